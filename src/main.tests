@@ -1,0 +1,49 @@
+// These tests run the real main on a simulated computer.
+import server/scenarios { CommandResult, run_command, write_file }
+
+const line: Str = embed "../examples/line.json"
+const lemonade: Str = embed "../examples/lemonade.json"
+
+fn with_tool(scene: fn()) {
+  scenarios.run(main, autostart: false, files: [("line", line), ("lemonade", lemonade)], scene)
+}
+
+test "the example fits its line" with scenarios {
+  with_tool(() => {
+    expect run_command("line lemonade") == CommandResult { stdout: "lemonade fits the line.\n" }
+  })
+}
+
+test "a recipe outside the limits is refused" with scenarios {
+  with_tool(() => {
+    write_file("magnum", lemonade.replace("750", "1500"))
+    expect run_command("line magnum") == CommandResult {
+      exit_code: 1,
+      stdout: """
+        Called off: the recipe doesn't fit the line.
+        filler: volume_ml is 1500, but must be 250 to 1000
+
+        """,
+    }
+  })
+}
+
+test "a mistake in the line file is named" with scenarios {
+  (right, wrong, message) = each(
+    (`"capper"`, `"filler"`, "different names"),
+    (`"capper"`, `" "`, "not blank"),
+    (`"capper"`, `"cap\nper"`, "one line"),
+    (`"cycle_ms": 50`, `"cycle_ms": 0`, "at least 1"),
+    (`"prepare_ms": 200`, `"prepare_ms": -1`, "prepare_ms"),
+    (`"conveyor": 4`, `"conveyor": 0`, "conveyor"),
+    (`"old_items": 30`, `"old_items": -1`, "old_items"),
+    (`"min": 250`, `"min": 2500`, "min above its max"),
+    (`"rejects": [18]`, `"rejcts": [18]`, "rejcts"),
+  )
+  with_tool(() => {
+    write_file("bad", line.replace(right, wrong))
+    run = run_command("bad lemonade")
+    expect run.exit_code == 2 and run.stdout == ""
+    expect run.stderr.contains(message)
+  })
+}
