@@ -1,0 +1,125 @@
+// The simulated line. Like real ones, its machines can't tell an old item from a new one. They do
+// as they're told, and work on whatever comes next with the settings that they have.
+import ./controls { Command, InfeedCommand, Reading }
+import ./layout { Item, Layout }
+import ./ledger { Counters }
+import ./recipe { Settings }
+
+pub type Motion = running | paused | stopped
+
+// How far a machine has got with the new settings.
+pub type Stage =
+  | unstaged
+  | preparing(Settings, time_left: Duration)
+  | prepared(Settings)
+  | switched(Settings)
+
+pub data Unit {
+  conveyor: Deque<Item> = Deque(),  // the first is the one that it's working on
+  counters: Counters = Counters {},
+  stage: Stage = :unstaged,
+  motion: Motion = :running,
+}
+
+type Infeed = old_only | open | stopped
+
+pub type Plant {
+  pub readonly layout: Layout,
+  pub readonly units: List<Unit>,
+  pub readonly admitted: Size = 0,
+  infeed: Infeed = :old_only,
+}
+
+pub fn Plant.new(take layout: Layout) -> Plant {
+  Plant { units: List.filled(layout.machines.size, Unit {}), layout }
+}
+
+// Runs one cycle of the infeed.
+pub fn Plant.feed(edit self) {
+  may_admit = match @infeed {
+    :old_only => @admitted < @layout.old_items
+    :open => true
+    :stopped => false
+  }
+
+  if may_admit and @has_room(0) {
+    @admitted += 1
+    @units[0].conveyor.push_back(@admitted)
+  }
+}
+
+// Runs one cycle of a machine.
+pub fn Plant.cycle(edit self, machine: Size) {
+  @units[machine].prepare(@layout.machines[machine].cycle_ms)
+  if @units[machine].motion is not :running or not @has_room(machine + 1) { return }
+
+  edit unit = @units[machine]
+  item = unit.conveyor.pop_front() else return
+  unit.counters.handled += 1
+  if @layout.machines[machine].rejects.has(item) {
+    unit.counters.rejects.push(unit.counters.handled)
+  } else if machine + 1 < @units.size {
+    @units[machine + 1].conveyor.push_back(item)
+  }
+}
+
+// There's always room after the last machine.
+fn Plant.has_room(self, machine: Size) -> Bool {
+  machine == @units.size or @units[machine].conveyor.size < @layout.machines[machine].conveyor
+}
+
+fn Unit.prepare(edit self, elapsed: Duration) {
+  :preparing(settings, time_left) = @stage else return
+  @stage = if time_left <= elapsed {
+    :prepared(settings)
+  } else {
+    :preparing(settings, time_left - elapsed)
+  }
+}
+
+// Returns false if the machine refuses.
+pub fn Plant.obey(edit self, machine: Size, command: Command) -> Bool {
+  edit unit = @units[machine]
+  if unit.motion is :stopped { return command is :stop }
+
+  match (command, unit.stage) {
+    (:stage(settings), :unstaged) => {
+      unit.stage = :preparing(settings, @layout.machines[machine].prepare_ms)
+    }
+    (:stage(_), _) | (:switch, :switched(_)) => {}  // This is a repeat.
+    (:switch, :prepared(settings)) => {
+      unit.stage = :switched(settings)
+      unit.motion = :paused
+    }
+    (:switch, _) | (:discard, :switched(_)) => return false
+    (:discard, _) => unit.stage = :unstaged
+    (:resume, _) => unit.motion = :running
+    (:stop, _) => unit.motion = :stopped
+  }
+
+  true
+}
+
+// Returns false if the infeed refuses.
+pub fn Plant.obey_at_infeed(edit self, command: InfeedCommand) -> Bool {
+  if @infeed is :stopped { return command is :stop }
+  @infeed = match command {
+    :admit_new => :open
+    :stop => :stopped
+  }
+
+  true
+}
+
+// Leaves out the reject reports for the machine's first `known` items.
+pub fn Plant.read(self, machine: Size, known: Size) -> Reading {
+  unit = @units[machine]
+  first_unknown = unit.counters.rejects.partition_point(count => count <= known)
+  Reading {
+    counters: Counters { ..unit.counters, rejects: unit.counters.rejects[first_unknown..] },
+    prepared: if unit.stage is :prepared(settings) | :switched(settings) { settings } else { none },
+    is_switched: unit.stage is :switched(_),
+  }
+}
+
+pub fn Plant.read_infeed(self) -> Size { @admitted }
