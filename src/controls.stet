@@ -18,3 +18,58 @@ pub data Reading {
   prepared: Settings? = none,  // the staged settings, once they're ready and also after the switch
   is_switched: Bool = false,
 }
+
+pub port Controls {
+  send(machine: Size, command: Command) within 1s -> done | refused
+  send_to_infeed(command: InfeedCommand) within 1s -> done | refused
+
+  // Leaves out the reject reports for the machine's first `known` items.
+  read(machine: Size, known: Size) within 1s -> Reading
+
+  // Returns how many items have been admitted.
+  read_infeed() within 1s -> Size
+}
+
+pub type Answer = done | refused | silent
+
+const attempts = 3
+
+pub fn send(machine: Size, command: Command) -> Answer {
+  for _ in 0..attempts {
+    match Controls.send(machine, command) {
+      :done => return :done
+      :refused => return :refused
+      :timed_out | :canceled | :malformed | :cut_short(_) => {}
+    }
+  }
+
+  :silent
+}
+
+pub fn send_to_infeed(command: InfeedCommand) -> Answer {
+  for _ in 0..attempts {
+    match Controls.send_to_infeed(command) {
+      :done => return :done
+      :refused => return :refused
+      :timed_out | :canceled | :malformed | :cut_short(_) => {}
+    }
+  }
+
+  :silent
+}
+
+pub fn read(machine: Size, known: Size) -> Reading? {
+  for _ in 0..attempts {
+    if Controls.read(machine, known) is :ok(reading) { return reading }
+  }
+
+  none
+}
+
+pub fn read_infeed() -> Size? {
+  for _ in 0..attempts {
+    if Controls.read_infeed() is :ok(admitted) { return admitted }
+  }
+
+  none
+}

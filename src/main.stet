@@ -4,8 +4,14 @@
 import cli
 import io
 import settings
+import tasks
+import ./controls { Controls }
 import ./layout { Layout }
-import ./recipe { Recipe }
+import ./plant { Plant }
+import ./recipe { Plan, Recipe }
+import ./report
+import ./simulation { Floor, Wiring }
+import ./worker { Outcome }
 
 // Changes a simulated production line over to a new product.
 data Options {
@@ -21,26 +27,41 @@ table Exit     | code: u8 {
   changed_over | 0
   called_off   | 1
   bad_input    | 2
+  stopped      | 3
+  report_lost  | 4
 }
 
-fn read_plan(options: Options) -> recipe.Plan {
+fn read_plan(options: Options) -> Plan {
   line = settings.json_file<Layout>(options.line.path())
   recipe.check(line, settings.json_file<Recipe>(options.recipe.path()))
+}
+
+fn change_over(plan: Plan) -> Outcome {
+  with Floor = Plant.new(plan.layout), Controls = Wiring {} {
+    tasks.cancel_when(() => worker.run(plan), () => simulation.run(plan.layout))
+  }
+}
+
+fn finish(exit: Exit, text: Str) -> u8 {
+  io.write_stdout(text) catch e {
+    return io.report(Exit.report_lost.code, "{program}: the report was lost: {e}")
+  }
+
+  exit.code
 }
 
 fn main() -> u8 {
   options = cli.read<Options>(program) catch e { return cli.report(e) }
   plan = read_plan(options) catch e {
-    match e {
-      settings.Invalid(invalid) => return io.report(Exit.bad_input.code, "{program}: {invalid}")
-      recipe.Misfit(misfit) => {
-        Console.print("Called off: the recipe doesn't fit the line.")
-        for problem in misfit.problems { Console.print(problem) }
-        return Exit.called_off.code
-      }
+    return match e {
+      settings.Invalid(invalid) => io.report(Exit.bad_input.code, "{program}: {invalid}")
+      recipe.Misfit(misfit) => finish(:called_off, report.of_misfit(misfit))
     }
   }
 
-  Console.print("{plan.product} fits the line.")
-  Exit.changed_over.code
+  outcome = change_over(plan) catch worker.Halt(_) {
+    return finish(:stopped, "The changeover couldn't go on.\n")
+  }
+
+  finish(:changed_over, report.of_outcome(plan, outcome))
 }

@@ -1,4 +1,5 @@
 // These tests run the real main on a simulated computer.
+import sim
 import server/scenarios { CommandResult, run_command, write_file }
 
 const line: Str = embed "../examples/line.json"
@@ -8,9 +9,33 @@ fn with_tool(scene: fn()) {
   scenarios.run(main, autostart: false, files: [("line", line), ("lemonade", lemonade)], scene)
 }
 
-test "the example fits its line" with scenarios {
+test "the example changes over" with scenarios {
+  sim.set_max_delay(0ms)
   with_tool(() => {
-    expect run_command("line lemonade") == CommandResult { stdout: "lemonade fits the line.\n" }
+    expect run_command("line lemonade") == CommandResult {
+      stdout: """
+        Changed over from cola to lemonade.
+
+        machine  set for   rejected items
+        rinser   lemonade  none
+        filler   lemonade  7, 29
+        capper   lemonade  30
+        labeler  lemonade  18
+
+        46 admitted = 26 finished + 4 rejected + 0 set aside + 16 on the line
+
+        """,
+      stderr: """
+        Staged lemonade on 4 machines.
+        Every machine has confirmed its settings.
+        Switched rinser.
+        Admitting lemonade.
+        Switched filler.
+        Switched capper.
+        Switched labeler.
+
+        """,
+    }
   })
 }
 

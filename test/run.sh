@@ -20,7 +20,7 @@ expect_text() {
 }
 
 expect_exit 0 "$examples/line.json" "$examples/lemonade.json"
-expect_text out 'lemonade fits the line.'
+expect_text out 'Changed over from cola to lemonade.'
 
 expect_exit 2 "$examples/line.json" missing
 expect_text err 'no such file or folder'

@@ -1,0 +1,35 @@
+// Runs the simulated line in real time, and connects the worker's controls to it.
+import tasks
+import ./controls { Command, Controls, InfeedCommand }
+import ./layout { Layout }
+import ./plant { Plant }
+
+pub shared port Floor = Plant { feed, cycle, obey, obey_at_infeed, read, read_infeed }
+
+// Runs the infeed and each machine at its own pace, until it's canceled.
+pub fn run(layout: Layout) {
+  _ = tasks.all(
+    () => {
+      while tasks.sleep(layout.infeed_ms) is :woke { Floor.feed() }
+    },
+    () => tasks.each_index(layout.machines.size, machine => {
+      while tasks.sleep(layout.machines[machine].cycle_ms) is :woke { Floor.cycle(machine) }
+    }),
+  )
+}
+
+pub data Wiring {}
+
+pub Wiring is Controls {
+  fn send(self, machine: Size, command: Command) -> Controls.send {
+    if Floor.obey(machine, command) { :done } else { :refused }
+  }
+
+  fn send_to_infeed(self, command: InfeedCommand) -> Controls.send_to_infeed {
+    if Floor.obey_at_infeed(command) { :done } else { :refused }
+  }
+
+  fn read(self, machine: Size, known: Size) -> Controls.read { :ok(Floor.read(machine, known)) }
+
+  fn read_infeed(self) -> Controls.read_infeed { :ok(Floor.read_infeed()) }
+}
