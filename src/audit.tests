@@ -1,6 +1,7 @@
 // A simulated line that knows what really becomes of each item, and fails the test as soon as the
 // worker breaks a rule.
 import ./controls { Command, InfeedCommand, Reading }
+import ./defects { Defect }
 import ./layout { Item }
 import ./ledger { Place }
 import ./plant { Plant }
@@ -14,7 +15,9 @@ pub shared type Audit {
   confirmed: Set<Size> = Set(),
 }
 
-pub fn Audit.new(plan: Plan) -> Audit { Audit { plan, plant: Plant.new(plan.layout) } }
+pub fn Audit.new(plan: Plan, defects: [Defect] = []) -> Audit {
+  Audit { plan, plant: Plant.new(plan.layout, defects) }
+}
 
 fn Audit.is_new(self, item: Item) -> Bool { item > @plan.layout.old_items }
 

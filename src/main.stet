@@ -1,4 +1,4 @@
-// recipe-switch LINE RECIPE
+// recipe-switch LINE RECIPE [--patience DURATION] [--fault FAULT]...
 //
 // Changes a simulated production line over to a new product.
 import cli
@@ -6,6 +6,7 @@ import io
 import settings
 import tasks
 import ./controls { Controls }
+import ./defects { Defect }
 import ./layout { Layout }
 import ./plant { Plant }
 import ./recipe { Plan, Recipe }
@@ -15,11 +16,20 @@ import ./worker { Outcome }
 
 // Changes a simulated production line over to a new product.
 data Options {
-  line: cli.File,    // the line's machines and their limits, as JSON
-  recipe: cli.File,  // the new product's settings, as JSON
+  line: cli.File,                 // the line's machines and their limits, as JSON
+  recipe: cli.File,               // the new product's settings, as JSON
+  patience: Patience = 3s,        // how much longer than its rated time a machine may take
+  faults: List<defects.Request>,  // simulate a fault, as in capper=hang
 }
 
-Options is cli.Cli { line as "LINE", recipe as "RECIPE" }
+type Patience = Duration where it >= 0ms, "can't be negative"
+
+Options is cli.Cli {
+  line as "LINE"
+  recipe as "RECIPE"
+  patience as "--patience DURATION"
+  faults as "--fault FAULT"
+}
 
 const program = "recipe-switch"
 
@@ -36,9 +46,9 @@ fn read_plan(options: Options) -> Plan {
   recipe.check(line, settings.json_file<Recipe>(options.recipe.path()))
 }
 
-fn change_over(plan: Plan) -> Outcome {
-  with Floor = Plant.new(plan.layout), Controls = Wiring {} {
-    tasks.cancel_when(() => worker.run(plan), () => simulation.run(plan.layout))
+fn change_over(plan: Plan, patience: Duration, injected: [Defect]) -> Outcome {
+  with Floor = Plant.new(plan.layout, injected), Controls = Wiring {} {
+    tasks.cancel_when(() => worker.run(plan, patience), () => simulation.run(plan.layout))
   }
 }
 
@@ -59,9 +69,18 @@ fn main() -> u8 {
     }
   }
 
-  outcome = change_over(plan) catch worker.Halt(_) {
+  injected = defects.locate(options.faults, plan.layout) catch e {
+    return io.report(Exit.bad_input.code, "{program}: --fault: the line has no machine {e.name}")
+  }
+
+  outcome = change_over(plan, options.patience, injected) catch worker.Halt(_) {
     return finish(:stopped, "The changeover couldn't go on.\n")
   }
 
-  finish(:changed_over, report.of_outcome(plan, outcome))
+  exit: Exit = match outcome.ending {
+    :changed_over => :changed_over
+    :called_off => :called_off
+  }
+
+  finish(exit, report.of_outcome(plan, outcome))
 }

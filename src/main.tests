@@ -26,7 +26,7 @@ test "the example changes over" with scenarios {
 
         """,
       stderr: """
-        Staged lemonade on 4 machines.
+        Staging lemonade on 4 machines.
         Every machine has confirmed its settings.
         Switched rinser.
         Admitting lemonade.
@@ -68,6 +68,41 @@ test "a mistake in the line file is named" with scenarios {
   with_tool(() => {
     write_file("bad", line.replace(right, wrong))
     run = run_command("bad lemonade")
+    expect run.exit_code == 2 and run.stdout == ""
+    expect run.stderr.contains(message)
+  })
+}
+
+test "a machine that never gets ready calls the changeover off" with scenarios {
+  with_tool(() => {
+    expect run_command("line lemonade --fault capper=hang") == CommandResult {
+      exit_code: 1,
+      stdout: """
+        Called off: the line is still set for cola.
+        capper didn't confirm the new settings in time.
+
+        machine  set for  rejected items
+        rinser   cola     none
+        filler   cola     7, 29
+        capper   cola     30
+        labeler  cola     18
+
+        30 admitted = 26 finished + 4 rejected + 0 set aside + 0 on the line
+
+        """,
+      stderr: "Staging lemonade on 4 machines.\n",
+    }
+  })
+}
+
+test "a mistake in an option is named" with scenarios {
+  (option, message) = each(
+    ("--fault corker=hang", "no machine corker"),
+    ("--fault capper=melt", "must be MACHINE=KIND"),
+    ("--patience=-1s", "--patience"),
+  )
+  with_tool(() => {
+    run = run_command("line lemonade {option}")
     expect run.exit_code == 2 and run.stdout == ""
     expect run.stderr.contains(message)
   })

@@ -1,6 +1,7 @@
 // The simulated line. Like real ones, its machines can't tell an old item from a new one. They do
 // as they're told, and work on whatever comes next with the settings that they have.
 import ./controls { Command, InfeedCommand, Reading }
+import ./defects { Defect, Kind }
 import ./layout { Item, Layout }
 import ./ledger { Counters }
 import ./recipe { Settings }
@@ -19,6 +20,7 @@ pub data Unit {
   counters: Counters = Counters {},
   stage: Stage = :unstaged,
   motion: Motion = :running,
+  defects: List<Defect> = [],
 }
 
 type Infeed = old_only | open | stopped
@@ -30,8 +32,10 @@ pub type Plant {
   infeed: Infeed = :old_only,
 }
 
-pub fn Plant.new(take layout: Layout) -> Plant {
-  Plant { units: List.filled(layout.machines.size, Unit {}), layout }
+pub fn Plant.new(take layout: Layout, defects: [Defect] = []) -> Plant {
+  var units = List.filled(layout.machines.size, Unit {})
+  for defect in defects { units[defect.machine].defects.push(defect) }
+  Plant { layout, units }
 }
 
 // Runs one cycle of the infeed.
@@ -68,13 +72,19 @@ fn Plant.has_room(self, machine: Size) -> Bool {
   machine == @units.size or @units[machine].conveyor.size < @layout.machines[machine].conveyor
 }
 
+fn Unit.has(self, kind: Kind) -> Bool { @defects.any(defect => defect.kind == kind) }
+
 fn Unit.prepare(edit self, elapsed: Duration) {
   :preparing(settings, time_left) = @stage else return
-  @stage = if time_left <= elapsed {
-    :prepared(settings)
-  } else {
-    :preparing(settings, time_left - elapsed)
+  if time_left > elapsed {
+    @stage = :preparing(settings, time_left - elapsed)
+  } else if not @has(:hang) {
+    @stage = :prepared(if @has(:garble) { garbled(settings) } else { settings })
   }
+}
+
+fn garbled(settings: Settings) -> Settings {
+  if settings.is_empty() { Map.of_pairs([("noise", 0)]) } else { Map() }
 }
 
 // Returns false if the machine refuses.
@@ -83,6 +93,7 @@ pub fn Plant.obey(edit self, machine: Size, command: Command) -> Bool {
   if unit.motion is :stopped { return command is :stop }
 
   match (command, unit.stage) {
+    (:stage(_), _) if unit.has(:refuse) => return false
     (:stage(settings), :unstaged) => {
       unit.stage = :preparing(settings, @layout.machines[machine].prepare_ms)
     }

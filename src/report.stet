@@ -2,15 +2,26 @@
 import unicode
 import ./layout { Item }
 import ./recipe { Misfit, Plan }
-import ./worker { Outcome }
+import ./worker { Ending, Outcome }
 
 pub fn of_misfit(misfit: Misfit) -> Text {
   "Called off: the recipe doesn't fit the line.\n{misfit.problems.join("\n")}\n"
 }
 
 pub fn of_outcome(plan: Plan, outcome: Outcome) -> Text {
-  headline = "Changed over from {plan.layout.product} to {plan.product}."
-  "{headline}\n\n{machine_table(plan, outcome)}\n{totals(outcome)}\n"
+  var report = "{headline(plan, outcome.ending)}\n"
+  for fault in outcome.faults {
+    report.add("{plan.layout.machines[fault.machine].name} {fault.trouble.words}.\n")
+  }
+
+  "{report}\n{machine_table(plan, outcome)}\n{totals(outcome)}\n"
+}
+
+fn headline(plan: Plan, ending: Ending) -> Text {
+  match ending {
+    :changed_over => "Changed over from {plan.layout.product} to {plan.product}."
+    :called_off => "Called off: the line is still set for {plan.layout.product}."
+  }
 }
 
 fn machine_table(plan: Plan, outcome: Outcome) -> Text {

@@ -2,45 +2,104 @@
 import io
 import tasks
 import ./controls { Answer, Command, Reading }
+import ./faults { Fault, Trouble }
 import ./ledger { Ledger }
 import ./recipe { Plan }
 
+// Time limits count these pauses and not the clock, so that a slow link or a busy computer isn't
+// blamed on a machine.
 const poll_interval = 10ms
+
+pub type Ending =
+  | changed_over
+  | called_off  // The line goes on with the old product.
 
 // What the worker knows about the line.
 pub data Outcome {
+  ending: Ending,
+  faults: List<Fault>,
   ledger: Ledger,
   readings: List<Reading>,  // the latest from each machine
 }
 
-type Worker { plan: read Plan, ledger: Ledger, readings: List<Reading> }
+type Worker {
+  plan: read Plan,
+  patience: Duration,
+  ledger: Ledger,
+  readings: List<Reading>,
+  faults: List<Fault> = [],
+}
 
 // The changeover can't go on.
 pub data Halt {}
 
-pub fn run(plan: Plan) -> Outcome {
+// A machine may take `patience` longer than its rated time before that counts as a fault.
+pub fn run(plan: Plan, patience: Duration) -> Outcome {
   count = plan.layout.machines.size
-  var worker = Worker { plan, ledger: Ledger.new(count), readings: List.filled(count, Reading {}) }
-  worker.prepare()
-  worker.follow_boundary()
-  Outcome { ledger: worker.ledger, readings: worker.readings }
+  readings = List.filled(count, Reading {})
+  var worker = Worker { plan, patience, ledger: Ledger.new(count), readings }
+  ending = worker.change_over()
+  Outcome { ending, faults: worker.faults, ledger: worker.ledger, readings: worker.readings }
 }
 
-// Stages the settings on all the machines at once, and waits for each to confirm them.
-fn Worker.prepare(edit self) {
+fn Worker.change_over(edit self) -> Ending {
+  @stage_everywhere()
+  if not @wait_for_confirmations() {
+    @discard_everywhere()
+    return :called_off
+  }
+
+  @follow_boundary()
+  :changed_over
+}
+
+fn Worker.stage_everywhere(edit self) {
+  io.print_error("Staging {@plan.product} on {@readings.size.with_noun("machine", "machines")}.")
   answers = tasks.map_index(@readings.size, machine => {
     controls.send(machine, :stage(@plan.settings[machine]))
   })
 
-  for answer in answers { expect_done(answer) }
-  io.print_error("Staged {@plan.product} on {@readings.size.with_noun("machine", "machines")}.")
+  for machine, answer in answers {
+    if answer is :refused { @note(machine, :refused_settings) } else { expect_done(answer) }
+  }
+}
 
-  while any machine in 0..@readings.size { not @has_confirmed(machine) } { @poll() }
-  io.print_error("Every machine has confirmed its settings.")
+// Returns false if a machine won't confirm its settings.
+fn Worker.wait_for_confirmations(edit self) -> Bool {
+  var waited = 0ms
+  while @faults.is_empty() {
+    if every machine in 0..@readings.size { @has_confirmed(machine) } {
+      io.print_error("Every machine has confirmed its settings.")
+      return true
+    }
+
+    @poll()
+    waited += poll_interval
+    for machine in 0..@readings.size {
+      if @staging_trouble(machine, waited) is some(trouble) { @note(machine, trouble) }
+    }
+  }
+
+  false
 }
 
 fn Worker.has_confirmed(self, machine: Size) -> Bool {
   @readings[machine].prepared == @plan.settings[machine]
+}
+
+fn Worker.staging_trouble(self, machine: Size, waited: Duration) -> Trouble? {
+  if @has_confirmed(machine) { return none }
+  if @readings[machine].prepared is not none { return :wrong_settings }
+
+  // A machine only finishes preparing at the end of a cycle.
+  rated = @plan.layout.machines[machine]
+  if waited > rated.prepare_ms + rated.cycle_ms + @patience { :unprepared } else { none }
+}
+
+fn Worker.discard_everywhere(edit self) {
+  answers = tasks.map_index(@readings.size, machine => controls.send(machine, :discard))
+  for answer in answers { expect_done(answer) }
+  @poll()
 }
 
 // A machine pauses when it switches, and only goes on once the next one has switched too. So a new
@@ -61,6 +120,10 @@ fn Worker.follow_boundary(edit self) {
 
   expect_done(controls.send(@readings.size - 1, :resume))
   @poll()
+}
+
+fn Worker.note(edit self, machine: Size, trouble: Trouble) {
+  @faults.push_unique(Fault { machine, trouble })
 }
 
 fn expect_done(answer: Answer) {

@@ -1,5 +1,6 @@
 import ./audit { Audit }
 import ./controls { Controls }
+import ./defects { Defect, Kind }
 import ./layout { Layout, Limit, Machine }
 import ./ledger { Place }
 import ./recipe { Recipe }
@@ -43,7 +44,7 @@ fn plan_of(sketch: Sketch) -> Plan {
 }
 
 fn run_with_line(plan: Plan) -> Outcome {
-  tasks.cancel_when(() => run(plan), () => simulation.run(plan.layout))
+  tasks.cancel_when(() => run(plan, 100ms), () => simulation.run(plan.layout))
 }
 
 // An item may have moved on since the last reading, but the ledger is never ahead of it.
@@ -62,11 +63,36 @@ test "any sound line changes over" (sketch: Sketch) {
   plan = plan_of(sketch)
   with Floor = Audit.new(plan), Controls = Wiring {} {
     outcome = run_with_line(plan)
+    expect outcome.ending is :changed_over and outcome.faults.is_empty()
     expect_truthful(outcome.ledger.places, Floor.places)
     expect outcome.ledger.places[..sketch.old_items].all(place => place is :finished | :rejected(_))
 
     // The line goes on to make the new product.
     tasks.limit_waits(1s, () => simulation.run(plan.layout))
     expect Floor.places[sketch.old_items..].has(:finished)
+  }
+}
+
+test "a machine that doesn't confirm its settings calls the changeover off" (
+  sketch: Sketch,
+  pick: Few,
+) {
+  (kind, trouble) = each(
+    (Kind.refuse, Trouble.refused_settings),
+    (Kind.hang, Trouble.unprepared),
+    (Kind.garble, Trouble.wrong_settings),
+  )
+  plan = plan_of(sketch)
+  machine = pick % plan.settings.size
+  with Floor = Audit.new(plan, [Defect { machine, kind }]), Controls = Wiring {} {
+    outcome = run_with_line(plan)
+    expect outcome.ending is :called_off and outcome.faults == [Fault { machine, trouble }]
+    expect_truthful(outcome.ledger.places, Floor.places)
+    expect Floor.plant.units.all(unit => unit.stage is :unstaged)
+
+    // The old items run out, and no new ones follow.
+    tasks.limit_waits(1s, () => simulation.run(plan.layout))
+    expect Floor.places.size == sketch.old_items
+    expect Floor.places.all(place => place is :finished | :rejected(_))
   }
 }
