@@ -12,6 +12,7 @@ pub shared type Audit {
   plan: Plan,
   pub plant: Plant,
   pub places: List<Place> = [],
+  pub spoiled: List<Item> = [],  // caught in a jam, or made with the wrong settings
   confirmed: Set<Size> = Set(),
 }
 
@@ -34,11 +35,12 @@ pub Audit is Floor {
   fn cycle(edit self, machine: Size) {
     earlier = copy @plant.units[machine]
     @plant.cycle(machine)
-    counters = @plant.units[machine].counters
+    unit = copy @plant.units[machine]
     item = earlier.conveyor.first() else return
-    if @plant.units[machine].conveyor.first() == item { return }
+    if unit.is_seized and unit.alarm is not none { @spoiled.push_unique(item) }
+    if unit.conveyor.first() == item { return }
 
-    @places[item - 1] = if counters.rejects.has(counters.handled) {
+    @places[item - 1] = if unit.counters.rejects.has(unit.counters.handled) {
       :rejected(machine)
     } else if machine + 1 == @plant.units.size {
       :finished
@@ -46,8 +48,10 @@ pub Audit is Floor {
       :on_line(machine + 1)
     }
 
-    // Each item is made with its own product's settings.
-    if @is_new(item) {
+    // Each item is made with its own product's settings, unless the machine has lost them.
+    if @is_new(item) and unit.alarm is some(:restarted) {
+      @spoiled.push_unique(item)
+    } else if @is_new(item) {
       expect earlier.stage == :switched(@plan.settings[machine])
     } else {
       expect earlier.stage is not :switched(_)
@@ -75,4 +79,6 @@ pub Audit is Floor {
   }
 
   fn read_infeed(self) -> Size { @plant.read_infeed() }
+
+  fn is_silent(self, machine: Size) -> Bool { @plant.is_silent(machine) }
 }

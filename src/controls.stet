@@ -13,10 +13,13 @@ pub type Command =
 // The infeed pauses by itself after the last old item.
 pub type InfeedCommand = admit_new | stop
 
+pub type Alarm = jammed | restarted
+
 pub data Reading {
   counters: Counters = Counters {},
   prepared: Settings? = none,  // the staged settings, once they're ready and also after the switch
   is_switched: Bool = false,
+  alarm: Alarm? = none,
 }
 
 pub port Controls {

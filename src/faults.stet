@@ -1,9 +1,16 @@
 // What the worker can find wrong with the line.
 
-pub table Trouble  | words: Str {
-  refused_settings | "refused the new settings"
-  unprepared       | "didn't confirm the new settings in time"
-  wrong_settings   | "confirmed other settings than it was sent"
+pub type Source = infeed | machine(Size)
+
+// Trouble with staging leaves the old settings in use, so it needn't stop the line.
+pub table Trouble  | stops_line: Bool | words: Str {
+  refused_settings | false            | "refused the new settings"
+  unprepared       | false            | "didn't confirm the new settings in time"
+  wrong_settings   | false            | "confirmed other settings than it was sent"
+  refused_command  | true             | "refused a command"
+  silent           | true             | "didn't answer"
+  jammed           | true             | "jammed"
+  restarted        | true             | "restarted, and lost its counter and any new settings"
 }
 
-pub data Fault { machine: Size, trouble: Trouble }
+pub data Fault { source: Source, trouble: Trouble }

@@ -19,7 +19,7 @@ data Options {
   line: cli.File,                 // the line's machines and their limits, as JSON
   recipe: cli.File,               // the new product's settings, as JSON
   patience: Patience = 3s,        // how much longer than its rated time a machine may take
-  faults: List<defects.Request>,  // simulate a fault, as in capper=hang
+  faults: List<defects.Request>,  // simulate a fault, as in capper=hang or filler=jam@12
 }
 
 type Patience = Duration where it >= 0ms, "can't be negative"
@@ -73,13 +73,11 @@ fn main() -> u8 {
     return io.report(Exit.bad_input.code, "{program}: --fault: the line has no machine {e.name}")
   }
 
-  outcome = change_over(plan, options.patience, injected) catch worker.Halt(_) {
-    return finish(:stopped, "The changeover couldn't go on.\n")
-  }
-
+  outcome = change_over(plan, options.patience, injected)
   exit: Exit = match outcome.ending {
     :changed_over => :changed_over
     :called_off => :called_off
+    :stopped => :stopped
   }
 
   finish(exit, report.of_outcome(plan, outcome))

@@ -98,7 +98,7 @@ test "a machine that never gets ready calls the changeover off" with scenarios {
 test "a mistake in an option is named" with scenarios {
   (option, message) = each(
     ("--fault corker=hang", "no machine corker"),
-    ("--fault capper=melt", "must be MACHINE=KIND"),
+    ("--fault capper=melt", "must be MACHINE=refuse"),
     ("--patience=-1s", "--patience"),
   )
   with_tool(() => {
@@ -106,4 +106,40 @@ test "a mistake in an option is named" with scenarios {
     expect run.exit_code == 2 and run.stdout == ""
     expect run.stderr.contains(message)
   })
+}
+
+fn report_after(fault: Str) -> Text {
+  sim.set_max_delay(0ms)
+  run = run_command("line lemonade --fault {fault}")
+  expect run.exit_code == 3 and run.stderr.ends_with("Stopping the line.\n")
+  run.stdout
+}
+
+test "a restart sets aside the items that got the old settings" with scenarios {
+  with_tool(() => {
+    expect report_after("filler=restart@33") == """
+      Stopped during the change from cola to lemonade.
+      filler restarted, and lost its counter and any new settings.
+      Set aside items 33-38, last seen going into filler.
+
+      machine  set for   rejected items
+      rinser   lemonade  none
+      filler   cola      7, 29
+      capper   lemonade  30
+      labeler  cola      18
+
+      41 admitted = 19 finished + 4 rejected + 6 set aside + 12 on the line
+
+      """
+  })
+}
+
+test "each fault is named, with its stretch of items" with scenarios {
+  (fault, expected) = each(
+    ("capper=jam@12", "capper jammed.\nSet aside items 12-13, last seen going into capper.\n"),
+    ("capper=silence@25", "capper didn't answer.\nSet aside items 25-28, 30, last seen going"),
+    ("capper=silence@25", "capper   (unknown)  none\n"),
+    ("labeler=stick", "labeler refused a command.\nNo items need to be set aside.\n"),
+  )
+  with_tool(() => { expect report_after(fault).contains(expected) })
 }

@@ -1,6 +1,6 @@
 // The simulated line. Like real ones, its machines can't tell an old item from a new one. They do
 // as they're told, and work on whatever comes next with the settings that they have.
-import ./controls { Command, InfeedCommand, Reading }
+import ./controls { Alarm, Command, InfeedCommand, Reading }
 import ./defects { Defect, Kind }
 import ./layout { Item, Layout }
 import ./ledger { Counters }
@@ -21,6 +21,9 @@ pub data Unit {
   stage: Stage = :unstaged,
   motion: Motion = :running,
   defects: List<Defect> = [],
+  alarm: Alarm? = none,
+  is_seized: Bool = false,
+  is_silent: Bool = false,
 }
 
 type Infeed = old_only | open | stopped
@@ -58,7 +61,11 @@ pub fn Plant.cycle(edit self, machine: Size) {
   if @units[machine].motion is not :running or not @has_room(machine + 1) { return }
 
   edit unit = @units[machine]
-  item = unit.conveyor.pop_front() else return
+  item = unit.conveyor.first() else return
+  unit.strike(item)
+  if unit.is_seized { return }
+
+  _ = unit.conveyor.pop_front()
   unit.counters.handled += 1
   if @layout.machines[machine].rejects.has(item) {
     unit.counters.rejects.push(unit.counters.handled)
@@ -73,6 +80,25 @@ fn Plant.has_room(self, machine: Size) -> Bool {
 }
 
 fn Unit.has(self, kind: Kind) -> Bool { @defects.any(defect => defect.kind == kind) }
+
+// Sets off the defects that are due at this item. Each strikes only once.
+fn Unit.strike(edit self, item: Item) {
+  while @defects.find_where(defect => defect.item is some(due) and due <= item) is some(at) {
+    match @defects.remove(at).kind {
+      :jam => {
+        @is_seized = true
+        @alarm = @alarm else :jammed
+      }
+      :silence => @is_silent = true
+      :restart => {
+        @counters = Counters {}
+        @stage = :unstaged
+        @alarm = :restarted
+      }
+      :refuse | :hang | :garble | :stick => panic("only a defect that strikes has an item")
+    }
+  }
+}
 
 fn Unit.prepare(edit self, elapsed: Duration) {
   :preparing(settings, time_left) = @stage else return
@@ -94,6 +120,7 @@ pub fn Plant.obey(edit self, machine: Size, command: Command) -> Bool {
 
   match (command, unit.stage) {
     (:stage(_), _) if unit.has(:refuse) => return false
+    (:switch, _) if unit.has(:stick) => return false
     (:stage(settings), :unstaged) => {
       unit.stage = :preparing(settings, @layout.machines[machine].prepare_ms)
     }
@@ -130,7 +157,10 @@ pub fn Plant.read(self, machine: Size, known: Size) -> Reading {
     counters: Counters { ..unit.counters, rejects: unit.counters.rejects[first_unknown..] },
     prepared: if unit.stage is :prepared(settings) | :switched(settings) { settings } else { none },
     is_switched: unit.stage is :switched(_),
+    alarm: unit.alarm,
   }
 }
 
 pub fn Plant.read_infeed(self) -> Size { @admitted }
+
+pub fn Plant.is_silent(self, machine: Size) -> Bool { @units[machine].is_silent }

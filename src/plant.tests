@@ -72,3 +72,27 @@ test "a command that arrives after a stop is refused" {
   plant.run(3)
   expect plant.read_infeed() == 1 and plant.read(0, 0) == Reading { prepared: tall }
 }
+
+fn with_defect(kind: Kind, item: Item) -> Plant {
+  Plant.new(json.decode<Layout>(line), [Defect { machine: 1, kind, item }])
+}
+
+test "a jam strikes at the next item if its own was rejected" {
+  var plant = with_defect(:jam, 2)
+  plant.run(20)
+  expect plant.read(1, 0) == Reading { counters: Counters { handled: 1 }, alarm: :jammed }
+  expect plant.units[1].conveyor.first() == 3
+}
+
+test "a machine that restarts counts from zero, and has lost its new settings" {
+  var plant = with_defect(:restart, 4)
+  expect plant.obey(1, :stage(tall))
+  plant.run(20)
+  expect plant.read(1, 0) == Reading { counters: Counters { handled: 2 }, alarm: :restarted }
+}
+
+test "a silent machine goes on working" {
+  var plant = with_defect(:silence, 1)
+  plant.run(20)
+  expect plant.is_silent(1) and plant.units[1].counters.handled == 4
+}

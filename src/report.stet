@@ -1,5 +1,6 @@
 // Words the outcome of a changeover for the line's operator.
 import unicode
+import ./faults { Fault, Source }
 import ./layout { Item }
 import ./recipe { Misfit, Plan }
 import ./worker { Ending, Outcome }
@@ -11,9 +12,10 @@ pub fn of_misfit(misfit: Misfit) -> Text {
 pub fn of_outcome(plan: Plan, outcome: Outcome) -> Text {
   var report = "{headline(plan, outcome.ending)}\n"
   for fault in outcome.faults {
-    report.add("{plan.layout.machines[fault.machine].name} {fault.trouble.words}.\n")
+    report.add("{name(plan, fault.source)} {fault.trouble.words}.\n")
   }
 
+  if outcome.ending is :stopped { report.add(stretches(plan, outcome)) }
   "{report}\n{machine_table(plan, outcome)}\n{totals(outcome)}\n"
 }
 
@@ -21,17 +23,51 @@ fn headline(plan: Plan, ending: Ending) -> Text {
   match ending {
     :changed_over => "Changed over from {plan.layout.product} to {plan.product}."
     :called_off => "Called off: the line is still set for {plan.layout.product}."
+    :stopped => "Stopped during the change from {plan.layout.product} to {plan.product}."
   }
+}
+
+fn name(plan: Plan, source: Source) -> Text {
+  match source {
+    :infeed => "The infeed"
+    :machine(machine) => plan.layout.machines[machine].name
+  }
+}
+
+fn stretches(plan: Plan, outcome: Outcome) -> Text {
+  var lines = ""
+  for at, machine in plan.layout.machines {
+    items = outcome.ledger.items_at(:set_aside(at))
+    if items.is_empty() { continue }
+    noun = if items.size == 1 { "item" } else { "items" }
+    lines.add("Set aside {noun} {ranges(items)}, last seen going into {machine.name}.\n")
+  }
+
+  if is_silent(outcome, :infeed) {
+    uncounted = outcome.ledger.places.size + 1
+    lines.add("Set aside any items from {uncounted} on, which the infeed didn't report.\n")
+  }
+
+  if lines.is_empty() { "No items need to be set aside.\n" } else { lines }
+}
+
+fn is_silent(outcome: Outcome, source: Source) -> Bool {
+  outcome.faults.has(Fault { source, trouble: :silent })
 }
 
 fn machine_table(plan: Plan, outcome: Outcome) -> Text {
   var rows: List<List<Text>> = [["machine", "set for", "rejected items"]]
   for at, machine in plan.layout.machines {
-    product = if outcome.readings[at].is_switched { plan.product } else { plan.layout.product }
-    rows.push([machine.name, product, ranges(outcome.ledger.items_at(:rejected(at)))])
+    rejected = outcome.ledger.items_at(:rejected(at))
+    rows.push([machine.name, set_for(plan, outcome, at), ranges(rejected)])
   }
 
   unicode.format_table(rows, [])
+}
+
+fn set_for(plan: Plan, outcome: Outcome, machine: Size) -> Text {
+  if is_silent(outcome, :machine(machine)) { return "(unknown)" }
+  if outcome.readings[machine].is_switched { plan.product } else { plan.layout.product }
 }
 
 fn totals(outcome: Outcome) -> Text {

@@ -4,7 +4,7 @@ import ./controls { Command, Controls, InfeedCommand }
 import ./layout { Layout }
 import ./plant { Plant }
 
-pub shared port Floor = Plant { feed, cycle, obey, obey_at_infeed, read, read_infeed }
+pub shared port Floor = Plant { feed, cycle, obey, obey_at_infeed, read, read_infeed, is_silent }
 
 // Runs the infeed and each machine at its own pace, until it's canceled.
 pub fn run(layout: Layout) {
@@ -22,6 +22,11 @@ pub data Wiring {}
 
 pub Wiring is Controls {
   fn send(self, machine: Size, command: Command) -> Controls.send {
+    if Floor.is_silent(machine) {
+      _ = tasks.sleep(forever)  // The caller's time limit ends this.
+      return :timed_out
+    }
+
     if Floor.obey(machine, command) { :done } else { :refused }
   }
 
@@ -29,7 +34,14 @@ pub Wiring is Controls {
     if Floor.obey_at_infeed(command) { :done } else { :refused }
   }
 
-  fn read(self, machine: Size, known: Size) -> Controls.read { :ok(Floor.read(machine, known)) }
+  fn read(self, machine: Size, known: Size) -> Controls.read {
+    if Floor.is_silent(machine) {
+      _ = tasks.sleep(forever)  // The caller's time limit ends this.
+      return :timed_out
+    }
+
+    :ok(Floor.read(machine, known))
+  }
 
   fn read_infeed(self) -> Controls.read_infeed { :ok(Floor.read_infeed()) }
 }

@@ -2,7 +2,7 @@
 import io
 import tasks
 import ./controls { Answer, Command, Reading }
-import ./faults { Fault, Trouble }
+import ./faults { Fault, Source, Trouble }
 import ./ledger { Ledger }
 import ./recipe { Plan }
 
@@ -13,6 +13,7 @@ const poll_interval = 10ms
 pub type Ending =
   | changed_over
   | called_off  // The line goes on with the old product.
+  | stopped
 
 // What the worker knows about the line.
 pub data Outcome {
@@ -30,15 +31,19 @@ type Worker {
   faults: List<Fault> = [],
 }
 
-// The changeover can't go on.
-pub data Halt {}
+// The line has to be stopped. The reasons are in the worker's faults.
+data Halt {}
 
 // A machine may take `patience` longer than its rated time before that counts as a fault.
 pub fn run(plan: Plan, patience: Duration) -> Outcome {
   count = plan.layout.machines.size
   readings = List.filled(count, Reading {})
   var worker = Worker { plan, patience, ledger: Ledger.new(count), readings }
-  ending = worker.change_over()
+  ending = worker.change_over() catch Halt(_) {
+    worker.stop_line()
+    Ending.stopped
+  }
+
   Outcome { ending, faults: worker.faults, ledger: worker.ledger, readings: worker.readings }
 }
 
@@ -60,8 +65,10 @@ fn Worker.stage_everywhere(edit self) {
   })
 
   for machine, answer in answers {
-    if answer is :refused { @note(machine, :refused_settings) } else { expect_done(answer) }
+    @note_answer(:machine(machine), answer, refusal: :refused_settings)
   }
+
+  @halt_at_fault()
 }
 
 // Returns false if a machine won't confirm its settings.
@@ -76,7 +83,7 @@ fn Worker.wait_for_confirmations(edit self) -> Bool {
     @poll()
     waited += poll_interval
     for machine in 0..@readings.size {
-      if @staging_trouble(machine, waited) is some(trouble) { @note(machine, trouble) }
+      if @staging_trouble(machine, waited) is some(trouble) { @note(:machine(machine), trouble) }
     }
   }
 
@@ -98,7 +105,7 @@ fn Worker.staging_trouble(self, machine: Size, waited: Duration) -> Trouble? {
 
 fn Worker.discard_everywhere(edit self) {
   answers = tasks.map_index(@readings.size, machine => controls.send(machine, :discard))
-  for answer in answers { expect_done(answer) }
+  for machine, answer in answers { @note_answer(:machine(machine), answer) }
   @poll()
 }
 
@@ -107,47 +114,98 @@ fn Worker.discard_everywhere(edit self) {
 fn Worker.follow_boundary(edit self) {
   for machine in 0..@readings.size {
     while not @ledger.has_cleared(machine, @plan.layout.old_items) { @poll() }
-    expect_done(controls.send(machine, :switch))
+    @order(machine, :switch)
     io.print_error("Switched {@plan.layout.machines[machine].name}.")
 
     if machine == 0 {
-      expect_done(controls.send_to_infeed(:admit_new))
+      @note_answer(:infeed, controls.send_to_infeed(:admit_new))
+      @halt_at_fault()
       io.print_error("Admitting {@plan.product}.")
     } else {
-      expect_done(controls.send(machine - 1, :resume))
+      @order(machine - 1, :resume)
     }
   }
 
-  expect_done(controls.send(@readings.size - 1, :resume))
+  @order(@readings.size - 1, :resume)
   @poll()
 }
 
-fn Worker.note(edit self, machine: Size, trouble: Trouble) {
-  @faults.push_unique(Fault { machine, trouble })
+fn Worker.order(edit self, machine: Size, command: Command) {
+  @note_answer(:machine(machine), controls.send(machine, command))
+  @halt_at_fault()
 }
 
-fn expect_done(answer: Answer) {
-  if answer is not :done { fail Halt {} }
+// Stops everything at once. A machine that doesn't confirm that may still be moving items, so it
+// counts as faulty too.
+fn Worker.stop_line(edit self) {
+  io.print_error("Stopping the line.")
+  (at_infeed, answers) = tasks.all(
+    () => controls.send_to_infeed(:stop),
+    () => tasks.map_index(@readings.size, machine => controls.send(machine, :stop)),
+  )
+
+  @note_answer(:infeed, at_infeed)
+  for machine, answer in answers { @note_answer(:machine(machine), answer) }
+  @read_line()
+
+  for fault in @faults {
+    if fault.trouble.stops_line and fault.source is :machine(machine) { @ledger.set_aside(machine) }
+  }
 }
 
 fn Worker.poll(edit self) {
   if tasks.sleep(poll_interval) is not :woke { fail Halt {} }
   @read_line()
+  @halt_at_fault()
 }
 
 // Reads the infeed and all the machines at once, and brings the ledger up to date.
 fn Worker.read_line(edit self) {
-  (admitted, readings) = tasks.all(
+  (at_infeed, answers) = tasks.all(
     () => controls.read_infeed(),
     () => tasks.map_index(@readings.size, machine => {
       controls.read(machine, @ledger.stations[machine].handled)
     }),
   )
 
-  @ledger.admit(admitted else fail Halt {})
-  for machine, answer in readings {
-    reading = answer else fail Halt {}
-    @ledger.record(machine, reading.counters)
-    @readings[machine] = reading
+  if at_infeed is some(admitted) { @ledger.admit(admitted) } else { @note(:infeed, :silent) }
+  for machine, answer in answers {
+    if answer is some(reading) {
+      @take_in(machine, reading)
+    } else {
+      @note(:machine(machine), :silent)
+    }
   }
+}
+
+fn Worker.take_in(edit self, machine: Size, reading: Reading) {
+  @readings[machine] = reading
+  if reading.alarm is some(:restarted) {
+    // Its counter has begun again, so it no longer says which items are done.
+    return @note(:machine(machine), :restarted)
+  }
+
+  if reading.alarm is some(:jammed) { @note(:machine(machine), :jammed) }
+  @ledger.record(machine, reading.counters)
+}
+
+fn Worker.note_answer(
+  edit self,
+  source: Source,
+  answer: Answer,
+  refusal: Trouble = :refused_command,
+) {
+  match answer {
+    :done => {}
+    :refused => @note(source, refusal)
+    :silent => @note(source, :silent)
+  }
+}
+
+fn Worker.note(edit self, source: Source, trouble: Trouble) {
+  @faults.push_unique(Fault { source, trouble })
+}
+
+fn Worker.halt_at_fault(self) {
+  if @faults.any(fault => fault.trouble.stops_line) { fail Halt {} }
 }

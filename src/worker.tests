@@ -1,7 +1,7 @@
 import ./audit { Audit }
 import ./controls { Controls }
 import ./defects { Defect, Kind }
-import ./layout { Layout, Limit, Machine }
+import ./layout { Item, Layout, Limit, Machine }
 import ./ledger { Place }
 import ./recipe { Recipe }
 import ./simulation { Floor, Wiring }
@@ -27,7 +27,7 @@ fn plan_of(sketch: Sketch) -> Plan {
       prepare_ms: 4ms * part.prepare.ms,
       conveyor: 1 + part.extra_room,
       limits: Map.of_pairs([("dial", Limit { min: 0, max: 9 })]),
-      rejects: Set.of(part.rejects.map(few => layout.Item(few + 1))),
+      rejects: Set.of(part.rejects.map(few => Item(few + 1))),
     })
 
     settings["m{at}"] = Map.of_pairs([("dial", layout.Value.units(at))])
@@ -53,7 +53,8 @@ fn expect_truthful(believed: [Place], real: [Place]) {
   for at, place in believed {
     match (place, real[at]) {
       (:on_line(seen), :on_line(now) | :rejected(now)) => expect seen <= now
-      (:on_line(_), :finished) => {}
+      (:set_aside(seen), :on_line(now) | :rejected(now)) => expect seen <= now
+      (:on_line(_) | :set_aside(_), :finished) => {}
       else => expect place == real[at]
     }
   }
@@ -86,7 +87,8 @@ test "a machine that doesn't confirm its settings calls the changeover off" (
   machine = pick % plan.settings.size
   with Floor = Audit.new(plan, [Defect { machine, kind }]), Controls = Wiring {} {
     outcome = run_with_line(plan)
-    expect outcome.ending is :called_off and outcome.faults == [Fault { machine, trouble }]
+    expect outcome.ending is :called_off
+      and outcome.faults == [Fault { source: :machine(machine), trouble }]
     expect_truthful(outcome.ledger.places, Floor.places)
     expect Floor.plant.units.all(unit => unit.stage is :unstaged)
 
@@ -94,5 +96,53 @@ test "a machine that doesn't confirm its settings calls the changeover off" (
     tasks.limit_waits(1s, () => simulation.run(plan.layout))
     expect Floor.places.size == sketch.old_items
     expect Floor.places.all(place => place is :finished | :rejected(_))
+  }
+}
+
+data Mishap { pick: Few, kind: Kind, item: Few }
+
+fn defects_of(mishaps: [Mishap], plan: Plan) -> List<Defect> {
+  mishaps.map(mishap => Defect {
+    machine: mishap.pick % plan.settings.size,
+    kind: mishap.kind,
+    item: if mishap.kind.strikes_at_item { Item(mishap.item + 1) } else { none },
+  })
+}
+
+// Compares the outcome with the items' real places, and with those that were really spoiled.
+fn expect_accounted_for(outcome: Outcome, real: [Place], spoiled: [Item]) {
+  places = outcome.ledger.places
+  expect_truthful(places, real)
+  if outcome.ending is not :stopped {
+    expect outcome.ledger.tally().set_aside == 0
+    return
+  }
+
+  // The report has its own line for what a silent infeed may have admitted.
+  if not outcome.faults.has(Fault { source: :infeed, trouble: :silent }) {
+    expect places.size == real.size
+  }
+
+  for item in spoiled {
+    if places.get(item - 1) is some(place) { expect place is :set_aside(_) }
+  }
+
+  // Every other item is just where the ledger says.
+  for at, place in places {
+    if place is not :set_aside(_) { expect place == real[at] }
+  }
+}
+
+test "whatever goes wrong with the machines, each item is accounted for" (
+  sketch: Sketch,
+  first: Mishap,
+  second: Mishap?,
+) {
+  plan = plan_of(sketch)
+  injected = defects_of(if second is some(other) { [first, other] } else { [first] }, plan)
+  with Floor = Audit.new(plan, injected), Controls = Wiring {} {
+    outcome = run_with_line(plan)
+    tasks.limit_waits(1s, () => simulation.run(plan.layout))  // A silent machine works on.
+    expect_accounted_for(outcome, Floor.places, Floor.spoiled)
   }
 }
