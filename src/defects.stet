@@ -7,6 +7,7 @@ pub table Kind | strikes_at_item: Bool {
   garble       | false  // it prepares other settings than it was sent
   stick        | false  // it refuses to switch
   jam          | true   // it stops with an item in it, and raises an alarm
+  stall        | true   // it does the same, but raises no alarm
   silence      | true   // it stops answering, but goes on working
   restart      | true   // it loses its counter and any new settings, but goes on working
 }
@@ -21,7 +22,7 @@ pub Request is Shown {
 }
 
 pub Request is FromText {
-  misfit = "must be MACHINE=refuse|hang|garble|stick or MACHINE=jam|silence|restart@ITEM"
+  misfit = "must be MACHINE=refuse|hang|garble|stick or MACHINE=jam|stall|silence|restart@ITEM"
 
   fn read(text: Str) -> Request? {
     (name, rest) = text.cut_last('=')

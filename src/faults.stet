@@ -10,6 +10,7 @@ pub table Trouble  | stops_line: Bool | words: Str {
   refused_command  | true             | "refused a command"
   silent           | true             | "didn't answer"
   jammed           | true             | "jammed"
+  stalled          | true             | "stopped moving items"
   restarted        | true             | "restarted, and lost its counter and any new settings"
 }
 

@@ -97,6 +97,9 @@ pub fn Ledger.has_cleared(self, machine: Size, items: Size) -> Bool {
   @stations[machine].cleared >= items
 }
 
+// Counts the first items, up to the oldest that's still on the line.
+pub fn Ledger.gone(self) -> Size { @stations.last()?.cleared else @places.size }
+
 // Sets aside every item that was sent to the machine and that it hasn't accounted for.
 pub fn Ledger.set_aside(edit self, machine: Size) {
   claim @places.size == (old @places).size

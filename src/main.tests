@@ -139,7 +139,16 @@ test "each fault is named, with its stretch of items" with scenarios {
     ("capper=jam@12", "capper jammed.\nSet aside items 12-13, last seen going into capper.\n"),
     ("capper=silence@25", "capper didn't answer.\nSet aside items 25-28, 30, last seen going"),
     ("capper=silence@25", "capper   (unknown)  none\n"),
+    ("capper=stall@12", "capper stopped moving items.\nSet aside items 12-17, last seen going"),
     ("labeler=stick", "labeler refused a command.\nNo items need to be set aside.\n"),
   )
   with_tool(() => { expect report_after(fault).contains(expected) })
+}
+
+test "a machine that's slower than the patience hasn't stalled" with scenarios {
+  with_tool(() => {
+    slow = line.replace(`"cycle_ms": 90`, `"cycle_ms": 900`)
+    write_file("slow", slow.replace(`"old_items": 30`, `"old_items": 3`))
+    expect run_command("slow lemonade --patience 100ms").exit_code == 0
+  })
 }

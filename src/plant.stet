@@ -89,6 +89,7 @@ fn Unit.strike(edit self, item: Item) {
         @is_seized = true
         @alarm = @alarm else :jammed
       }
+      :stall => @is_seized = true
       :silence => @is_silent = true
       :restart => {
         @counters = Counters {}

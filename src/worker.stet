@@ -3,6 +3,7 @@ import io
 import tasks
 import ./controls { Answer, Command, Reading }
 import ./faults { Fault, Source, Trouble }
+import ./layout { Item }
 import ./ledger { Ledger }
 import ./recipe { Plan }
 
@@ -113,7 +114,7 @@ fn Worker.discard_everywhere(edit self) {
 // item can't reach a machine that's on the old settings, however late the worker is.
 fn Worker.follow_boundary(edit self) {
   for machine in 0..@readings.size {
-    while not @ledger.has_cleared(machine, @plan.layout.old_items) { @poll() }
+    @wait_for_old_items(machine)
     @order(machine, :switch)
     io.print_error("Switched {@plan.layout.machines[machine].name}.")
 
@@ -128,6 +129,35 @@ fn Worker.follow_boundary(edit self) {
 
   @order(@readings.size - 1, :resume)
   @poll()
+}
+
+// Nothing is in the way of the oldest item, so it has to move on in every cycle. If it doesn't,
+// the machine that has it is to blame, and not those that are held up behind it.
+fn Worker.wait_for_old_items(edit self, machine: Size) {
+  var waited = 0ms
+  while not @ledger.has_cleared(machine, @plan.layout.old_items) {
+    (item, holder) = @oldest_item()
+    if waited > @cycle_of(holder) + @patience {
+      @note(holder, :stalled)
+      fail Halt {}
+    }
+
+    @poll()
+    waited = if @oldest_item() == (item, holder) { waited + poll_interval } else { 0ms }
+  }
+}
+
+// Returns the oldest item that hasn't left the line, and what it's waiting for.
+fn Worker.oldest_item(self) -> (Item, Source) {
+  gone = @ledger.gone()
+  (gone + 1, if @ledger.places.get(gone) is some(:on_line(at)) { :machine(at) } else { :infeed })
+}
+
+fn Worker.cycle_of(self, source: Source) -> Duration {
+  match source {
+    :infeed => @plan.layout.infeed_ms
+    :machine(machine) => @plan.layout.machines[machine].cycle_ms
+  }
 }
 
 fn Worker.order(edit self, machine: Size, command: Command) {

@@ -146,3 +146,22 @@ test "whatever goes wrong with the machines, each item is accounted for" (
     expect_accounted_for(outcome, Floor.places, Floor.spoiled)
   }
 }
+
+test "a stall is blamed on its own machine, and not on those that it holds up" (
+  sketch: Sketch,
+  pick: Few,
+) {
+  plan = plan_of(Sketch { ..sketch, old_items: 6 })
+  machine = pick % plan.settings.size
+  with Floor = Audit.new(plan, [Defect { machine, kind: :stall, item: 1 }]), Controls = Wiring {} {
+    outcome = run_with_line(plan)
+
+    // If every old item is rejected upstream, none reaches the machine.
+    if Floor.places.first_items(6).has(:on_line(machine)) {
+      expect outcome.faults == [Fault { source: :machine(machine), trouble: :stalled }]
+      expect outcome.ledger.places.first_items(6).has(:set_aside(machine))
+    } else {
+      expect outcome.ending is :changed_over
+    }
+  }
+}
