@@ -1,5 +1,6 @@
 // What the worker can ask of the line. Every command is safe to repeat, and a stop is final, so a
 // command that arrives twice or late does no harm.
+import tasks
 import ./ledger { Counters }
 import ./recipe { Settings }
 
@@ -37,42 +38,38 @@ pub type Answer = done | refused | silent
 
 const attempts = 3
 
-pub fn send(machine: Size, command: Command) -> Answer {
-  for _ in 0..attempts {
-    match Controls.send(machine, command) {
-      :done => return :done
-      :refused => return :refused
-      :timed_out | :canceled | :malformed | :cut_short(_) => {}
+// Repeats a call until it's answered. A cancel doesn't cut it short, since that would look like a
+// silent machine, and since the line still has to be stopped after one.
+fn persist<T: Owned>(call: fn() -> T?) -> T? {
+  tasks.uncanceled(forever, () => {
+    for _ in 0..attempts {
+      if call() is some(answer) { return answer }
     }
-  }
 
-  :silent
+    none
+  })
+}
+
+pub fn send(machine: Size, command: Command) -> Answer {
+  persist<Answer>(() => match Controls.send(machine, command) {
+    :done => :done
+    :refused => :refused
+    :timed_out | :canceled | :malformed | :cut_short(_) => none
+  }) else :silent
 }
 
 pub fn send_to_infeed(command: InfeedCommand) -> Answer {
-  for _ in 0..attempts {
-    match Controls.send_to_infeed(command) {
-      :done => return :done
-      :refused => return :refused
-      :timed_out | :canceled | :malformed | :cut_short(_) => {}
-    }
-  }
-
-  :silent
+  persist<Answer>(() => match Controls.send_to_infeed(command) {
+    :done => :done
+    :refused => :refused
+    :timed_out | :canceled | :malformed | :cut_short(_) => none
+  }) else :silent
 }
 
 pub fn read(machine: Size, known: Size) -> Reading? {
-  for _ in 0..attempts {
-    if Controls.read(machine, known) is :ok(reading) { return reading }
-  }
-
-  none
+  persist(() => if Controls.read(machine, known) is :ok(reading) { reading } else { none })
 }
 
 pub fn read_infeed() -> Size? {
-  for _ in 0..attempts {
-    if Controls.read_infeed() is :ok(admitted) { return admitted }
-  }
-
-  none
+  persist(() => if Controls.read_infeed() is :ok(admitted) { admitted } else { none })
 }

@@ -4,6 +4,7 @@
 import cli
 import io
 import settings
+import sockets
 import tasks
 import ./controls { Controls }
 import ./defects { Defect }
@@ -12,7 +13,7 @@ import ./plant { Plant }
 import ./recipe { Plan, Recipe }
 import ./report
 import ./simulation { Floor, Wiring }
-import ./worker { Outcome }
+import ./worker { Ending }
 
 // Changes a simulated production line over to a new product.
 data Options {
@@ -46,10 +47,31 @@ fn read_plan(options: Options) -> Plan {
   recipe.check(line, settings.json_file<Recipe>(options.recipe.path()))
 }
 
-fn change_over(plan: Plan, patience: Duration, injected: [Defect]) -> Outcome {
-  with Floor = Plant.new(plan.layout, injected), Controls = Wiring {} {
-    tasks.cancel_when(() => worker.run(plan, patience), () => simulation.run(plan.layout))
+// This is longer than it takes to give up on a silent machine and then stop the line.
+const time_to_stop = 30s
+
+// A signal cancels only the worker. The line runs on until the worker has stopped it.
+fn change_over(plan: Plan, patience: Duration, injected: [Defect]) -> u8 {
+  (outcome, received) = with Floor = Plant.new(plan.layout, injected), Controls = Wiring {} {
+    tasks.cancel_when(
+      () => sockets.until_signal(
+        [:int, :term, :hup],
+        time_to_stop,
+        () => worker.run(plan, patience),
+      ),
+      () => simulation.run(plan.layout),
+    )
   }
+
+  exit_code = finish(exit_after(outcome.ending), report.of_outcome(plan, outcome))
+  if received is some(signal) { Signals.exit_with_signal(signal) }
+  exit_code
+}
+
+table exit_after(ending: Ending) -> Exit {
+  :changed_over            => :changed_over
+  :called_off              => :called_off
+  :stopped or :interrupted => :stopped
 }
 
 fn finish(exit: Exit, text: Str) -> u8 {
@@ -73,12 +95,5 @@ fn main() -> u8 {
     return io.report(Exit.bad_input.code, "{program}: --fault: the line has no machine {e.name}")
   }
 
-  outcome = change_over(plan, options.patience, injected)
-  exit: Exit = match outcome.ending {
-    :changed_over => :changed_over
-    :called_off => :called_off
-    :stopped => :stopped
-  }
-
-  finish(exit, report.of_outcome(plan, outcome))
+  change_over(plan, options.patience, injected)
 }

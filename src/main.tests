@@ -1,6 +1,6 @@
 // These tests run the real main on a simulated computer.
 import sim
-import server/scenarios { CommandResult, run_command, write_file }
+import server/scenarios { CommandResult, run_command, start_command, wait, write_file }
 
 const line: Str = embed "../examples/line.json"
 const lemonade: Str = embed "../examples/lemonade.json"
@@ -150,5 +150,26 @@ test "a machine that's slower than the patience hasn't stalled" with scenarios {
     slow = line.replace(`"cycle_ms": 90`, `"cycle_ms": 900`)
     write_file("slow", slow.replace(`"old_items": 30`, `"old_items": 3`))
     expect run_command("slow lemonade --patience 100ms").exit_code == 0
+  })
+}
+
+test "Ctrl-C stops the line and still reports" with scenarios {
+  with_tool(() => {
+    process = start_command("line lemonade")
+    wait(1s)
+    process.signal(:int)
+    expect process.wait_for_exit(1s) == 130
+    expect process.stdout().starts_with(
+      "Interrupted during the change from cola to lemonade.\nNo items need to be set aside.\n"
+    )
+  })
+}
+
+test "a report that can't be written has its own exit code" with scenarios {
+  with_tool(() => {
+    process = start_command("line lemonade")
+    process.close_output()
+    expect process.wait_for_exit(1m) == 4
+    expect process.stderr().contains("the report was lost")
   })
 }

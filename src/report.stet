@@ -15,7 +15,7 @@ pub fn of_outcome(plan: Plan, outcome: Outcome) -> Text {
     report.add("{name(plan, fault.source)} {fault.trouble.words}.\n")
   }
 
-  if outcome.ending is :stopped { report.add(stretches(plan, outcome)) }
+  if outcome.ending is :stopped | :interrupted { report.add(stretches(plan, outcome)) }
   "{report}\n{machine_table(plan, outcome)}\n{totals(outcome)}\n"
 }
 
@@ -24,6 +24,7 @@ fn headline(plan: Plan, ending: Ending) -> Text {
     :changed_over => "Changed over from {plan.layout.product} to {plan.product}."
     :called_off => "Called off: the line is still set for {plan.layout.product}."
     :stopped => "Stopped during the change from {plan.layout.product} to {plan.product}."
+    :interrupted => "Interrupted during the change from {plan.layout.product} to {plan.product}."
   }
 }
 

@@ -13,8 +13,9 @@ const poll_interval = 10ms
 
 pub type Ending =
   | changed_over
-  | called_off  // The line goes on with the old product.
-  | stopped
+  | called_off   // The line goes on with the old product.
+  | stopped      // after a fault
+  | interrupted  // The worker was canceled, and stopped the line.
 
 // What the worker knows about the line.
 pub data Outcome {
@@ -32,7 +33,7 @@ type Worker {
   faults: List<Fault> = [],
 }
 
-// The line has to be stopped. The reasons are in the worker's faults.
+// The line has to be stopped, because of a fault or a cancel.
 data Halt {}
 
 // A machine may take `patience` longer than its rated time before that counts as a fault.
@@ -41,8 +42,9 @@ pub fn run(plan: Plan, patience: Duration) -> Outcome {
   readings = List.filled(count, Reading {})
   var worker = Worker { plan, patience, ledger: Ledger.new(count), readings }
   ending = worker.change_over() catch Halt(_) {
+    reason: Ending = if worker.has_line_fault() { :stopped } else { :interrupted }
     worker.stop_line()
-    Ending.stopped
+    reason
   }
 
   Outcome { ending, faults: worker.faults, ledger: worker.ledger, readings: worker.readings }
@@ -69,7 +71,7 @@ fn Worker.stage_everywhere(edit self) {
     @note_answer(:machine(machine), answer, refusal: :refused_settings)
   }
 
-  @halt_at_fault()
+  @halt_if_needed()
 }
 
 // Returns false if a machine won't confirm its settings.
@@ -120,7 +122,7 @@ fn Worker.follow_boundary(edit self) {
 
     if machine == 0 {
       @note_answer(:infeed, controls.send_to_infeed(:admit_new))
-      @halt_at_fault()
+      @halt_if_needed()
       io.print_error("Admitting {@plan.product}.")
     } else {
       @order(machine - 1, :resume)
@@ -162,7 +164,7 @@ fn Worker.cycle_of(self, source: Source) -> Duration {
 
 fn Worker.order(edit self, machine: Size, command: Command) {
   @note_answer(:machine(machine), controls.send(machine, command))
-  @halt_at_fault()
+  @halt_if_needed()
 }
 
 // Stops everything at once. A machine that doesn't confirm that may still be moving items, so it
@@ -184,9 +186,9 @@ fn Worker.stop_line(edit self) {
 }
 
 fn Worker.poll(edit self) {
-  if tasks.sleep(poll_interval) is not :woke { fail Halt {} }
+  _ = tasks.sleep(poll_interval)  // A cancel is noticed below.
   @read_line()
-  @halt_at_fault()
+  @halt_if_needed()
 }
 
 // Reads the infeed and all the machines at once, and brings the ledger up to date.
@@ -236,6 +238,8 @@ fn Worker.note(edit self, source: Source, trouble: Trouble) {
   @faults.push_unique(Fault { source, trouble })
 }
 
-fn Worker.halt_at_fault(self) {
-  if @faults.any(fault => fault.trouble.stops_line) { fail Halt {} }
+fn Worker.halt_if_needed(self) {
+  if @has_line_fault() or tasks.is_canceled() { fail Halt {} }
 }
+
+fn Worker.has_line_fault(self) -> Bool { @faults.any(fault => fault.trouble.stops_line) }

@@ -113,7 +113,7 @@ fn defects_of(mishaps: [Mishap], plan: Plan) -> List<Defect> {
 fn expect_accounted_for(outcome: Outcome, real: [Place], spoiled: [Item]) {
   places = outcome.ledger.places
   expect_truthful(places, real)
-  if outcome.ending is not :stopped {
+  if outcome.ending is :changed_over | :called_off {
     expect outcome.ledger.tally().set_aside == 0
     return
   }
@@ -163,5 +163,20 @@ test "a stall is blamed on its own machine, and not on those that it holds up" (
     } else {
       expect outcome.ending is :changed_over
     }
+  }
+}
+
+test "a cancel at any time stops the line, with nothing to set aside" (sketch: Sketch, when: u8) {
+  plan = plan_of(sketch)
+  with Floor = Audit.new(plan), Controls = Wiring {} {
+    outcome = tasks.cancel_when(
+      () => tasks.limit_waits(2ms * Int(when), () => run(plan, 100ms)),
+      () => simulation.run(plan.layout),
+    )
+    expect outcome.ending is :interrupted | :changed_over and outcome.faults.is_empty()
+
+    tasks.limit_waits(1s, () => simulation.run(plan.layout))
+    expect_accounted_for(outcome, Floor.places, Floor.spoiled)
+    expect outcome.ledger.tally().set_aside == 0
   }
 }
