@@ -4,6 +4,7 @@ import ./defects { Defect, Kind }
 import ./layout { Item, Layout, Limit, Machine }
 import ./ledger { Place }
 import ./recipe { Recipe }
+import ./report
 import ./simulation { Floor, Wiring }
 
 // A small line. Its numbers are few, so that rejects often fall at the boundary.
@@ -178,5 +179,109 @@ test "a cancel at any time stops the line, with nothing to set aside" (sketch: S
     tasks.limit_waits(1s, () => simulation.run(plan.layout))
     expect_accounted_for(outcome, Floor.places, Floor.spoiled)
     expect outcome.ledger.tally().set_aside == 0
+  }
+}
+
+const busy_line = Sketch {
+  old_items: 4,
+  infeed: :fast,
+  first: Part { speed: :medium, prepare: :fast, extra_room: 1, rejects: [3] },
+  others: [
+    Part { speed: :medium, prepare: :medium, extra_room: 1, rejects: [1, 4] },
+    Part { speed: :slow, prepare: :fast, extra_room: 2, rejects: [] },
+  ],
+}
+
+// A simulation loses, delays and reorders the calls that go through a test's own provider.
+type Link {}
+
+Link is Controls {
+  forward send, send_to_infeed, read, read_infeed
+}
+
+test "whatever happens to the messages, the rules hold and each item is accounted for" {
+  plan = plan_of(busy_line)
+  injected: List<Defect> = each(
+    [],
+    [Defect { machine: 1, kind: :garble }],
+    [Defect { machine: 2, kind: :jam, item: 3 }],
+    [Defect { machine: 0, kind: :restart, item: 6 }],
+  )
+  with Floor = Audit.new(plan, injected), Controls = Wiring {}, Controls = Link {} {
+    outcome = simulate(() => run_with_line(plan))
+    tasks.limit_waits(1s, () => simulation.run(plan.layout))
+    expect_accounted_for(outcome, Floor.places, Floor.spoiled)
+  }
+}
+
+test "it takes three unanswered calls to stop a changeover" {
+  plan = plan_of(busy_line)
+  with Floor = Audit.new(plan), Controls = Wiring {}, Controls = Link {} {
+    outcome = simulate(only: [:lost_request, :lost_reply, :late_request], () => run_with_line(plan))
+    unanswered = Controls.send.calls.count(call => call.result is some(:timed_out))
+      + Controls.send_to_infeed.calls.count(call => call.result is some(:timed_out))
+      + Controls.read.calls.count(call => call.result is some(:timed_out))
+      + Controls.read_infeed.calls.count(call => call.result is some(:timed_out))
+    if outcome.ending is not :changed_over {
+      expect unanswered >= 3 and outcome.faults.map(fault => fault.trouble) == [:silent]
+    }
+  }
+}
+
+test "a switch that's never answered stops the line before any new item" {
+  plan = plan_of(Sketch { ..busy_line, others: [] })
+  with Floor = Audit.new(plan), Controls = Wiring {}, Controls = MuteSwitch {} {
+    outcome = run_with_line(plan)
+    expect outcome.faults == [Fault { source: :machine(0), trouble: :silent }]
+    expect Floor.places.size == 4 and Floor.plant.units[0].stage is :switched(_)
+    expect report.of_outcome(plan, outcome).contains("m0       (unknown)")
+  }
+}
+
+// A switch takes effect, but its answer is always lost.
+type MuteSwitch {}
+
+MuteSwitch is Controls {
+  fn send(self, machine: Size, command: Command) -> Controls.send {
+    answer = Controls.send(machine, command)
+    if command is :switch { :malformed } else { answer }
+  }
+
+  forward send_to_infeed, read, read_infeed
+}
+
+// It stops answering once it has admitted a second item.
+type MuteInfeed {}
+
+MuteInfeed is Controls {
+  fn read_infeed(self) -> Controls.read_infeed {
+    if Floor.read_infeed() >= 2 { :malformed } else { Controls.read_infeed() }
+  }
+
+  forward send, send_to_infeed, read
+}
+
+test "what a silent infeed may have admitted is set aside" {
+  plan = plan_of(Sketch { ..busy_line, infeed: :slow })
+  with Floor = Audit.new(plan), Controls = Wiring {}, Controls = MuteInfeed {} {
+    expect report.of_outcome(plan, run_with_line(plan)).contains(
+      "The infeed didn't answer.\nSet aside any items from 2 on, which the infeed didn't report.\n"
+    )
+  }
+}
+
+test "an infeed that refuses new items, or that has stalled, stops the line" {
+  plan = plan_of(busy_line)
+  with Floor = Audit.new(plan), Controls = Wiring {}, Controls = Link {} {
+    trouble = each(Trouble.refused_command, Trouble.stalled)
+    if trouble is :stalled {
+      expect Floor.obey_at_infeed(:stop)
+    } else {
+      Controls.send_to_infeed.answer_next(:refused)
+    }
+
+    outcome = run_with_line(plan)
+    expect outcome.ending is :stopped and outcome.faults == [Fault { source: :infeed, trouble }]
+    expect_accounted_for(outcome, Floor.places, Floor.spoiled)
   }
 }
