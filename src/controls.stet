@@ -34,6 +34,20 @@ pub port Controls {
   read_infeed() within 1s -> Size
 }
 
+// The machine has given this reading.
+pub spec fn has_reported(machine: Int, reading: Reading) -> Bool {
+  any Controls.read(asked, _) returned answer {
+    asked == machine and answer is :ok(given) and identical(given, reading)
+  }
+}
+
+// The machine has answered that it has switched.
+pub spec fn has_switched(machine: Int) -> Bool {
+  any Controls.send(asked, command) returned answer {
+    asked == machine and command is :switch and answer is :done
+  }
+}
+
 pub type Answer = done | refused | silent
 
 const attempts = 3
@@ -51,6 +65,8 @@ fn persist<T: Owned>(call: fn() -> T?) -> T? {
 }
 
 pub fn send(machine: Size, command: Command) -> Answer {
+  claim if command is :switch and result is :done { has_switched(machine) }
+
   persist<Answer>(() => match Controls.send(machine, command) {
     :done => :done
     :refused => :refused
@@ -67,6 +83,8 @@ pub fn send_to_infeed(command: InfeedCommand) -> Answer {
 }
 
 pub fn read(machine: Size, known: Size) -> Reading? {
+  claim if result is some(reading) { has_reported(machine, reading) }
+
   persist(() => if Controls.read(machine, known) is :ok(reading) { reading } else { none })
 }
 

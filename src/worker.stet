@@ -1,11 +1,11 @@
 // Carries out a changeover: stages the settings, and then follows the last old item down the line.
 import io
 import tasks
-import ./controls { Answer, Command, Reading }
+import ./controls { Answer, Command, Controls, Reading, has_reported, has_switched }
 import ./faults { Fault, Source, Trouble }
 import ./layout { Item }
-import ./ledger { Ledger }
-import ./recipe { Plan }
+import ./ledger { Ledger, is_past }
+import ./recipe { Plan, Settings, fits }
 
 // Time limits count these pauses and not the clock, so that a slow link or a busy computer isn't
 // blamed on a machine.
@@ -32,12 +32,45 @@ type Worker {
   readings: List<Reading>,
   faults: List<Fault> = [],
 }
+  claim @readings.size == @plan.settings.size
 
 // The line has to be stopped, because of a fault or a cancel.
 data Halt {}
 
+spec fn has_reported_ready(machine: Int, settings: Settings) -> Bool {
+  any Controls.read(asked, _) returned answer {
+    asked == machine and answer is :ok(reading) and reading.prepared == settings
+  }
+}
+
 // A machine may take `patience` longer than its rated time before that counts as a fault.
 pub fn run(plan: Plan, patience: Duration) -> Outcome {
+  // No machine is given a setting outside its limits.
+  claim before Controls.send(machine, command) {
+    if command is :stage(settings) {
+      machine < plan.settings.size and fits(settings, plan.layout.machines[machine])
+    }
+  }
+
+  // No new item is admitted until every machine has confirmed its staged settings.
+  claim before Controls.send_to_infeed(command) {
+    if command is :admit_new {
+      every machine in 0..plan.settings.size { has_reported_ready(machine, plan.settings[machine]) }
+    }
+  }
+
+  // No new item is sent to a machine that hasn't confirmed its switch.
+  claim before Controls.send_to_infeed(command) {
+    if command is :admit_new { has_switched(0) }
+  }
+
+  claim before Controls.send(machine, command) {
+    if command is :resume and machine + 1 < plan.settings.size { has_switched(machine + 1) }
+  }
+
+  // So the rule about switching, which is on `Worker.send`, covers every command.
+  claim never uses Controls.send except [Worker.send]
+
   count = plan.layout.machines.size
   readings = List.filled(count, Reading {})
   var worker = Worker { plan, patience, ledger: Ledger.new(count), readings }
@@ -51,6 +84,8 @@ pub fn run(plan: Plan, patience: Duration) -> Outcome {
 }
 
 fn Worker.change_over(edit self) -> Ending {
+  proved require every reading in @readings { reading.prepared is none }
+
   @stage_everywhere()
   if not @wait_for_confirmations() {
     @discard_everywhere()
@@ -63,9 +98,8 @@ fn Worker.change_over(edit self) -> Ending {
 
 fn Worker.stage_everywhere(edit self) {
   io.print_error("Staging {@plan.product} on {@readings.size.with_noun("machine", "machines")}.")
-  answers = tasks.map_index(@readings.size, machine => {
-    controls.send(machine, :stage(@plan.settings[machine]))
-  })
+  answers =
+    tasks.map_index(@readings.size, machine => { @send(machine, :stage(@plan.settings[machine])) })
 
   for machine, answer in answers {
     @note_answer(:machine(machine), answer, refusal: :refused_settings)
@@ -76,8 +110,17 @@ fn Worker.stage_everywhere(edit self) {
 
 // Returns false if a machine won't confirm its settings.
 fn Worker.wait_for_confirmations(edit self) -> Bool {
+  proved require every reading in @readings { reading.prepared is none }
+  claim if succeeds and result {
+    every machine in 0..@readings.size { has_reported_ready(machine, @plan.settings[machine]) }
+  }
+
   var waited = 0ms
   while @faults.is_empty() {
+    invariant every machine, reading in @readings {
+      reading.prepared is none or has_reported(machine, reading)
+    }
+
     if every machine in 0..@readings.size { @has_confirmed(machine) } {
       io.print_error("Every machine has confirmed its settings.")
       return true
@@ -107,7 +150,7 @@ fn Worker.staging_trouble(self, machine: Size, waited: Duration) -> Trouble? {
 }
 
 fn Worker.discard_everywhere(edit self) {
-  answers = tasks.map_index(@readings.size, machine => controls.send(machine, :discard))
+  answers = tasks.map_index(@readings.size, machine => @send(machine, :discard))
   for machine, answer in answers { @note_answer(:machine(machine), answer) }
   @poll()
 }
@@ -162,8 +205,25 @@ fn Worker.cycle_of(self, source: Source) -> Duration {
   }
 }
 
+// A machine switches only after every old item upstream has passed through it or been rejected.
+spec fn Worker.may_send(self, machine: Int, command: Command) -> Bool {
+  old_items = @plan.layout.old_items
+  command is not :switch
+    or (old_items <= @ledger.places.size
+      and every at in 0..old_items { is_past(@ledger.places[at], machine) })
+}
+
+fn Worker.send(self, machine: Size, command: Command) -> Answer {
+  proved require @may_send(machine, command)
+
+  controls.send(machine, command)
+}
+
 fn Worker.order(edit self, machine: Size, command: Command) {
-  @note_answer(:machine(machine), controls.send(machine, command))
+  proved require @may_send(machine, command)
+  claim if succeeds and command is :switch { has_switched(machine) }
+
+  @note_answer(:machine(machine), @send(machine, command))
   @halt_if_needed()
 }
 
@@ -173,7 +233,7 @@ fn Worker.stop_line(edit self) {
   io.print_error("Stopping the line.")
   (at_infeed, answers) = tasks.all(
     () => controls.send_to_infeed(:stop),
-    () => tasks.map_index(@readings.size, machine => controls.send(machine, :stop)),
+    () => tasks.map_index(@readings.size, machine => @send(machine, :stop)),
   )
 
   @note_answer(:infeed, at_infeed)
@@ -186,13 +246,24 @@ fn Worker.stop_line(edit self) {
 }
 
 fn Worker.poll(edit self) {
+  claim @has_only_heard_since(old @readings)
+
   _ = tasks.sleep(poll_interval)  // A cancel is noticed below.
   @read_line()
   @halt_if_needed()
 }
 
+// Each reading is the earlier one, or one that its machine has given since.
+spec fn Worker.has_only_heard_since(self, earlier: [Reading]) -> Bool {
+  @readings.size == earlier.size and every machine in 0..earlier.size {
+    identical(@readings[machine], earlier[machine]) or has_reported(machine, @readings[machine])
+  }
+}
+
 // Reads the infeed and all the machines at once, and brings the ledger up to date.
 fn Worker.read_line(edit self) {
+  claim @has_only_heard_since(old @readings)
+
   (at_infeed, answers) = tasks.all(
     () => controls.read_infeed(),
     () => tasks.map_index(@readings.size, machine => {
@@ -200,8 +271,14 @@ fn Worker.read_line(edit self) {
     }),
   )
 
+  prove every machine, answer in answers {
+    if answer is some(reading) { has_reported(machine, reading) }
+  }
+
   if at_infeed is some(admitted) { @ledger.admit(admitted) } else { @note(:infeed, :silent) }
   for machine, answer in answers {
+    invariant @has_only_heard_since(old @readings)
+
     if answer is some(reading) {
       @take_in(machine, reading)
     } else {
