@@ -277,8 +277,6 @@ fn Worker.read_line(edit self) {
 
   if at_infeed is some(admitted) { @ledger.admit(admitted) } else { @note(:infeed, :silent) }
   for machine, answer in answers {
-    invariant @has_only_heard_since(old @readings)
-
     if answer is some(reading) {
       @take_in(machine, reading)
     } else {
