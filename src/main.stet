@@ -32,8 +32,6 @@ Options is cli.Cli {
   faults as "--fault FAULT"
 }
 
-const program = "recipe-switch"
-
 table Exit     | code: u8 {
   changed_over | 0
   called_off   | 1
@@ -76,23 +74,26 @@ table exit_after(ending: Ending) -> Exit {
 
 fn finish(exit: Exit, text: Str) -> u8 {
   io.write_stdout(text) catch e {
-    return io.report(Exit.report_lost.code, "{program}: the report was lost: {e}")
+    return io.report(Exit.report_lost.code, "recipe-switch: the report was lost: {e}")
   }
 
   exit.code
 }
 
 fn main() -> u8 {
-  options = cli.read<Options>(program) catch e { return cli.report(e) }
+  options = cli.read<Options>("recipe-switch") catch e { return cli.report(e) }
   plan = read_plan(options) catch e {
     return match e {
-      settings.Invalid(invalid) => io.report(Exit.bad_input.code, "{program}: {invalid}")
+      settings.Invalid(invalid) => io.report(Exit.bad_input.code, "recipe-switch: {invalid}")
       recipe.Misfit(misfit) => finish(:called_off, report.of_misfit(misfit))
     }
   }
 
   injected = defects.locate(options.faults, plan.layout) catch e {
-    return io.report(Exit.bad_input.code, "{program}: --fault: the line has no machine {e.name}")
+    return io.report(
+      Exit.bad_input.code,
+      "recipe-switch: --fault: the line has no machine {e.name}",
+    )
   }
 
   change_over(plan, options.patience, injected)

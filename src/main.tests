@@ -69,7 +69,7 @@ test "a mistake in the line file is named" with scenarios {
     write_file("bad", line.replace(right, wrong))
     run = run_command("bad lemonade")
     expect run.exit_code == 2 and run.stdout == ""
-    expect run.stderr.contains(message)
+    expect run.stderr.starts_with("recipe-switch: ") and run.stderr.contains(message)
   })
 }
 
@@ -104,7 +104,7 @@ test "a mistake in an option is named" with scenarios {
   with_tool(() => {
     run = run_command("line lemonade {option}")
     expect run.exit_code == 2 and run.stdout == ""
-    expect run.stderr.contains(message)
+    expect run.stderr.starts_with("recipe-switch: ") and run.stderr.contains(message)
   })
 }
 
