@@ -24,3 +24,25 @@ expect_text out 'Changed over from cola to lemonade.'
 
 expect_exit 2 "$examples/line.json" missing
 expect_text err 'no such file or folder'
+
+expect_exit 1 "$examples/line.json" "$examples/lemonade.json" --fault capper=hang --patience 500ms
+expect_text out "capper didn't confirm the new settings in time."
+
+# The stretch's end depends on timing, but it always has the item that jammed.
+expect_exit 3 "$examples/line.json" "$examples/lemonade.json" --fault capper=jam@12
+grep -Eq '^Set aside items? 12\b.*going into capper' out
+
+expect_exit 3 "$examples/line.json" "$examples/lemonade.json" --fault labeler=silence@5
+expect_text out "labeler didn't answer."
+
+# A signal stops the line, and the report still comes.
+sed 's/"old_items": 30/"old_items": 3000/' "$examples/line.json" > long.json
+rm err
+"$PROGRAM" long.json "$examples/lemonade.json" > out 2> err &
+worker=$!
+until grep -qs Staging err; do kill -0 $worker; sleep 0.1; done
+kill -TERM $worker
+code=0
+wait $worker || code=$?
+[ "$code" = 143 ]
+expect_text out 'Interrupted during the change from cola to lemonade.'

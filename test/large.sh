@@ -1,0 +1,18 @@
+#!/bin/sh
+# Changes over a line of 1,000 machines behind 3,000 old items. Each machine rejects one of them.
+set -eu
+
+# Prints the template once for each machine, with its number in place of N.
+for_machines() {
+  seq 1000 | sed "s/.*/$(printf %s "$1" | sed 's/N/\&/g')/" | paste -sd, -
+}
+
+machines=$(for_machines '{"name":"mN","cycle_ms":1,"limits":{"x":{"min":0,"max":N}},"rejects":[N]}')
+echo "{\"product\":\"cola\",\"old_items\":3000,\"infeed_ms\":1,\"machines\":[$machines]}" > line.json
+echo "{\"product\":\"tea\",\"settings\":{$(for_machines '"mN":{"x":N}')}}" > tea.json
+
+"$PROGRAM" line.json tea.json > out 2> err
+[ "$(grep -Ec '^m([0-9]+) +tea +\1$' out)" = 1000 ]
+
+# Every old item is gone, and the totals add up.
+tail -n 1 out | awk '{ exit !($4 >= 2000 && $7 == 1000 && $10 == 0 && $1 == $4 + $7 + $14) }'
