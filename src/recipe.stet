@@ -8,6 +8,11 @@ pub data Recipe { product: Name, settings: Map<Name, Settings> }
 
 pub Recipe is Json
 
+// A machine that has no settings may be left out of the recipe.
+fn Recipe.settings_for(self, machine: Machine) -> Settings {
+  @settings.get(machine.name) else Settings()
+}
+
 // A recipe that fits a line. Only `check` makes one.
 pub type Plan {
   pub readonly layout: Layout,
@@ -28,10 +33,22 @@ pub spec fn fits(settings: Settings, machine: Machine) -> Bool {
     })
 }
 
-pub fn check(take layout: Layout, recipe: Recipe) -> Plan {
+pub fn check(layout: Layout, recipe: Recipe) -> Plan {
+  // A recipe is accepted exactly when it fits every machine, and names no others.
+  claim succeeds
+    == ((every machine in layout.machines { fits(recipe.settings_for(machine), machine) })
+      and (every name, _ in recipe.settings { layout.find_machine(name) is not none }))
+
+  // Each machine gets the settings that the recipe has under its name.
+  claim if succeeds {
+    identical(result.layout, layout) and every at, machine in layout.machines {
+      identical(result.settings[at], recipe.settings_for(machine))
+    }
+  }
+
   var problems = List<Text>(), settings = List<Settings>()
   for machine in layout.machines {
-    given = recipe.settings.get(machine.name) else Settings()
+    given = recipe.settings_for(machine)
     problems.append(machine_problems(given, machine))
     settings.push(given)
   }
