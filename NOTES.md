@@ -4,11 +4,24 @@
 - **How close may new items follow old ones?** The spec doesn't say. Here they never share a conveyor: a machine that has switched waits until the next one has switched too. That leaves a gap of one machine, and a late switch then can't spoil an item.
 - **How much is set aside after a fault?** Here it's every item that was sent to the faulty machine, and that the machine hadn't accounted for in its last trusted reading. For a jam, that includes the items queued in front of it, which may well be sound.
 - **When is a changeover over?** Here it's when the last machine runs on the new settings. The command reports then, with new items still on the line.
+- **Can a counter be wrong?** Here it's taken as right unless its machine reports a restart. Items are also taken to keep their order, and to leave the line early only as reported rejects. If one fell off unreported, the worker would see a stall, and the stretch could name the wrong item.
 
 ## Rules that must always hold
 1. No machine is given a setting outside its limits.
 2. No new item is admitted until every machine has confirmed its staged settings.
 3. A machine switches only after every old item upstream has passed through it or been rejected.
-4. No new item is sent to a machine that's still on the old settings.
+4. No new item is sent to a machine that hasn't confirmed its switch.
 5. Items admitted always equal those finished, rejected, set aside or still on the line.
 6. After a fault, every item that may have been spoiled is in a stretch to set aside.
+
+## Other rules
+- The line starts empty, and the old items are admitted while the new settings are being staged.
+- A machine or the infeed counts as silent when three calls in a row each go unanswered for a second. That stops the line, even during staging.
+- A changeover that's called off discards the staged settings on every machine, and doesn't stop the line.
+- A stop doesn't undo any switch. The report says what each machine is set for, or "(unknown)" if it went silent.
+- A machine that doesn't confirm a stop counts as faulty, so its items are set aside too.
+- If the infeed goes silent, any items after its last count are to be set aside, and aren't in the totals.
+- A stall is only noticed when it holds up an old item that a switch is waiting for. A stall on a new item doesn't keep the changeover from ending.
+- A simulated fault at an item that never reaches its machine strikes at the next item that does. If none comes before the changeover ends, it doesn't strike.
+- Unless the line was stopped, the totals are as of the last reading.
+- After SIGINT, SIGTERM or SIGHUP, the command reports and then ends by that signal.

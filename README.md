@@ -1,6 +1,80 @@
 # recipe-switch
 
-Changes a simulated production line over to a new product.
+Changes a simulated production line over to a new product while the last old items are still on it. It checks a recipe against each machine's limits, stages it everywhere, and waits until every machine has confirmed it. It then follows the item counters and reject reports, and switches each machine once its last old item has gone. It reports the changeover, or which items to set aside after a fault.
+
+The infeed and the machines run in real time, each at its own pace, and the worker talks to all of them at once.
+
+## Running it
 
     stet build -o tmp/recipe-switch
     tmp/recipe-switch examples/line.json examples/lemonade.json
+    tmp/recipe-switch examples/line.json examples/lemonade.json --fault filler=restart@33
+
+Progress goes to standard error, and the report to standard output. The last command prints this, give or take an item, since the line keeps moving until it's stopped:
+
+    Stopped during the change from cola to lemonade.
+    filler restarted, and lost its counter and any new settings.
+    Set aside items 33-37, last seen going into filler.
+
+    machine  set for   rejected items
+    rinser   lemonade  none
+    filler   cola      7, 29
+    capper   lemonade  30
+    labeler  cola      18
+
+    40 admitted = 19 finished + 4 rejected + 5 set aside + 12 on the line
+
+Items are numbered from 1 in the order that they're admitted, old ones first. If a faulty machine went on working, some of the items to set aside may be further down the line, in a reject bin or among the finished ones.
+
+| Exit code | Meaning |
+|-|-|
+| 0 | The line changed over |
+| 1 | It was called off, as the recipe doesn't fit or a machine didn't confirm it. The line keeps its old settings |
+| 2 | A file or an option is wrong |
+| 3 | The line was stopped after a fault |
+| 4 | The report couldn't be written |
+
+Ctrl-C stops the line and prints the report.
+
+### The files
+The line file has the old `product`, the number of `old_items` still to be admitted, the time between admissions (`infeed_ms`), and the `machines` in order. Each machine has these:
+
+| Field | Meaning | Default |
+|-|-|-|
+| `name` | What the recipe and the report call it | |
+| `cycle_ms` | It finishes at most one item in this time | |
+| `prepare_ms` | How long it takes to prepare staged settings | 0 |
+| `conveyor` | How many items fit in it and in front of it | 10 |
+| `limits` | A `min` and a `max` for each of its settings | none |
+| `rejects` | The items that it will reject | none |
+
+The recipe has the new `product`, and under `settings` a value for every setting of every machine. Values and limits have up to six decimal places.
+
+### Options
+`--patience 3s` is how much longer than its rated time a machine may take to prepare, or to move an old item. `--fault MACHINE=KIND` makes a machine misbehave, and can be repeated.
+
+| Kind | The machine |
+|-|-|
+| `refuse` | refuses the new settings |
+| `hang` | never finishes preparing them |
+| `garble` | prepares other settings than it was sent |
+| `stick` | refuses to switch |
+| `jam@ITEM` | stops at that item, and raises an alarm |
+| `stall@ITEM` | stops at that item, with no alarm |
+| `silence@ITEM` | stops answering, but goes on working |
+| `restart@ITEM` | loses its counter and any new settings, but goes on working |
+
+## What's proved
+These hold whatever the machines answer, and whichever messages are lost.
+- A recipe is accepted exactly when it gives each machine all its settings and no others, within its limits, and names no other machine. No machine is sent settings outside its limits.
+- The infeed isn't told to admit new items until every machine has reported the recipe's settings as prepared.
+- A machine isn't told to switch until the worker's ledger shows that every old item has been admitted, and has passed through that machine or been rejected. The ledger never credits a machine with more items than the counter that it's given. That it matches where the items really are is only tested.
+- The infeed isn't told to admit new items, and a machine isn't told to resume, until the next machine has confirmed its switch.
+- In the ledger's totals, the items admitted equal those finished, rejected, set aside or still on the line.
+
+## What's only tested
+- That a sound line does change over, and that each item is made with its own product's settings.
+- That faults are noticed, and that every spoiled item is among those to set aside.
+- The simulated machines, the reading of files and options, and the wording of the report.
+
+The tests run generated lines and faults against an audit that knows where each item really is. They also lose, delay and reorder the worker's messages.

@@ -16,7 +16,7 @@ pub data Limit { min: Value, max: Value } where min <= max, "has a min above its
 
 pub data Machine {
   name: Name,
-  cycle_ms: Pace,           // the time that it takes for each item
+  cycle_ms: Pace,           // it finishes at most one item in each cycle
   prepare_ms: Delay = 0ms,  // the time that it takes to prepare staged settings
   conveyor: Capacity = 10,  // how many items fit in it and in front of it
   limits: Map<Name, Limit> = Map(),
