@@ -4,20 +4,48 @@ import ./controls { Command, InfeedCommand, Reading }
 import ./defects { Defect }
 import ./layout { Item }
 import ./ledger { Place }
-import ./plant { Plant }
+import ./plant { Plant, Unit }
 import ./recipe { Plan }
 import ./simulation { Floor }
+
+// The item was caught in a jam at the machine, or made there with the wrong settings.
+pub data Spoilage { item: Item, machine: Size }
 
 pub shared type Audit {
   plan: Plan,
   pub plant: Plant,
   pub places: List<Place> = [],
-  pub spoiled: List<Item> = [],  // caught in a jam, or made with the wrong settings
+  spoiled: List<Spoilage> = [],
+  is_infeed_stopped: Bool = false,
   confirmed: Set<Size> = Set(),
+  switched: Set<Size> = Set(),
+
+  // Whether a machine had an alarm or was silent when the worker gave its closing command, which is
+  // a discard or the last machine's resume. It's none until then.
+  was_faulty_at_close: Bool? = none,
 }
 
 pub fn Audit.new(plan: Plan, defects: [Defect] = []) -> Audit {
   Audit { plan, plant: Plant.new(plan.layout, defects) }
+}
+
+// What really became of the line.
+pub data Findings {
+  places: List<Place>,
+  spoiled: List<Spoilage>,
+  units: List<Unit>,
+  is_infeed_stopped: Bool,
+  was_faulty_at_close: Bool?,
+}
+
+pub fn Audit.findings(self) -> Findings {
+  Findings {
+    places: @places,
+    spoiled: @spoiled,
+    units: @plant.units,
+    is_infeed_stopped: @is_infeed_stopped,
+    was_faulty_at_close: @was_faulty_at_close,
+  }
 }
 
 fn Audit.is_new(self, item: Item) -> Bool { item > @plan.layout.old_items }
@@ -29,7 +57,9 @@ pub Audit is Floor {
     @places.push(:on_line(0))
 
     // No new item is admitted until every machine has confirmed its staged settings.
-    if @is_new(@places.size) { expect @confirmed.size == @plant.units.size }
+    if @is_new(@places.size) {
+      expect @confirmed.size == @plant.units.size and @switched.has(0)
+    }
   }
 
   fn cycle(edit self, machine: Size) {
@@ -37,7 +67,10 @@ pub Audit is Floor {
     @plant.cycle(machine)
     unit = copy @plant.units[machine]
     item = earlier.conveyor.first() else return
-    if unit.is_seized and unit.alarm is not none { @spoiled.push_unique(item) }
+    if unit.is_seized and unit.alarm is not none {
+      @spoiled.push_unique(Spoilage { item, machine })
+    }
+
     if unit.conveyor.first() == item { return }
 
     @places[item - 1] = if unit.counters.rejects.has(unit.counters.handled) {
@@ -48,9 +81,12 @@ pub Audit is Floor {
       :on_line(machine + 1)
     }
 
+    // No new item is sent to a machine that hasn't switched.
+    if @is_new(item) and @places[item - 1] is :on_line(next) { expect @switched.has(next) }
+
     // Each item is made with its own product's settings, unless the machine has lost them.
     if @is_new(item) and unit.alarm is some(:restarted) {
-      @spoiled.push_unique(item)
+      @spoiled.push_unique(Spoilage { item, machine })
     } else if @is_new(item) {
       expect earlier.stage == :switched(@plan.settings[machine])
     } else {
@@ -67,10 +103,22 @@ pub Audit is Floor {
       }
     }
 
-    @plant.obey(machine, command)
+    if command is :stage(settings) { expect settings == @plan.settings[machine] }
+
+    is_closing = command is :discard or (command is :resume and machine + 1 == @plant.units.size)
+    if is_closing and @was_faulty_at_close is none {
+      @was_faulty_at_close = @plant.units.any(unit => unit.alarm is not none or unit.is_silent)
+    }
+
+    has_obeyed = @plant.obey(machine, command)
+    if has_obeyed and command is :switch { @switched.add(machine) }
+    has_obeyed
   }
 
-  fn obey_at_infeed(edit self, command: InfeedCommand) -> Bool { @plant.obey_at_infeed(command) }
+  fn obey_at_infeed(edit self, command: InfeedCommand) -> Bool {
+    if command is :stop { @is_infeed_stopped = true }
+    @plant.obey_at_infeed(command)
+  }
 
   fn read(edit self, machine: Size, known: Size) -> Reading {
     reading = @plant.read(machine, known)

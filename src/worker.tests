@@ -1,4 +1,4 @@
-import ./audit { Audit }
+import ./audit { Audit, Findings }
 import ./controls { Controls }
 import ./defects { Defect, Kind }
 import ./layout { Item, Layout, Limit, Machine }
@@ -110,28 +110,79 @@ fn defects_of(mishaps: [Mishap], plan: Plan) -> List<Defect> {
   })
 }
 
-// Compares the outcome with the items' real places, and with those that were really spoiled.
-fn expect_accounted_for(outcome: Outcome, real: [Place], spoiled: [Item]) {
+// Compares the outcome and its report with what really became of the line and its items.
+fn expect_accounted_for(plan: Plan, outcome: Outcome, audit: Findings) {
   places = outcome.ledger.places
-  expect_truthful(places, real)
-  if outcome.ending is :changed_over | :called_off {
-    expect outcome.ledger.tally().set_aside == 0
-    return
+  expect_truthful(places, audit.places)
+  match outcome.ending {
+    :changed_over | :called_off => expect_left_running(outcome, audit)
+    :stopped | :interrupted => expect_stopped(outcome, audit)
   }
+
+  // The report names just the items that the ledger has set aside.
+  var set_aside = List<Int>()
+  for at, place in places {
+    if place is :set_aside(_) { set_aside.push(at + 1) }
+  }
+
+  expect items_to_set_aside(report.of_outcome(plan, outcome)).sorted() == set_aside
+}
+
+fn expect_left_running(outcome: Outcome, audit: Findings) {
+  expect outcome.ledger.tally().set_aside == 0
+  expect not audit.is_infeed_stopped and audit.units.all(unit => unit.motion is :running)
+
+  // An item can only have been spoiled after the worker's work was done, and then the ledger
+  // doesn't show it as having passed that machine.
+  expect audit.was_faulty_at_close == false
+  for spoilage in audit.spoiled {
+    if outcome.ledger.places.get(spoilage.item - 1) is some(place) {
+      expect place is :on_line(at) and at <= spoilage.machine
+    }
+  }
+}
+
+fn expect_stopped(outcome: Outcome, audit: Findings) {
+  places = outcome.ledger.places
 
   // The report has its own line for what a silent infeed may have admitted.
   if not outcome.faults.has(Fault { source: :infeed, trouble: :silent }) {
-    expect places.size == real.size
+    expect audit.is_infeed_stopped and places.size == audit.places.size
   }
 
-  for item in spoiled {
-    if places.get(item - 1) is some(place) { expect place is :set_aside(_) }
+  for machine, unit in audit.units {
+    is_silent = outcome.faults.has(Fault { source: :machine(machine), trouble: :silent })
+    expect unit.motion is :stopped or is_silent
   }
 
-  // Every other item is just where the ledger says.
+  for spoilage in audit.spoiled {
+    if places.get(spoilage.item - 1) is some(place) { expect place is :set_aside(_) }
+  }
+
+  // Items are only set aside at a faulty machine, and every other is just where the ledger says.
   for at, place in places {
-    if place is not :set_aside(_) { expect place == real[at] }
+    if place is :set_aside(machine) {
+      expect outcome.faults.any(fault => fault.source == :machine(machine))
+    } else {
+      expect place == audit.places[at]
+    }
   }
+}
+
+// Reads the numbers back from lines such as "Set aside items 3, 5-8, last seen going into m1."
+fn items_to_set_aside(text: Str) -> List<Int> {
+  var items = List<Int>()
+  for line in text.lines() {
+    if not line.starts_with("Set aside item") { continue }
+    for word in line.replace(",", "").words() {
+      (low, high) = word.cut('-')
+      if low.to_int() is some(first) and (high else low).to_int() is some(last) {
+        for item in first..=last { items.push(item) }
+      }
+    }
+  }
+
+  items
 }
 
 test "whatever goes wrong with the machines, each item is accounted for" (
@@ -144,7 +195,12 @@ test "whatever goes wrong with the machines, each item is accounted for" (
   with Floor = Audit.new(plan, injected), Controls = Wiring {} {
     outcome = run_with_line(plan)
     tasks.limit_waits(1s, () => simulation.run(plan.layout))  // A silent machine works on.
-    expect_accounted_for(outcome, Floor.places, Floor.spoiled)
+    expect_accounted_for(plan, outcome, Floor.findings())
+
+    // No sound machine is blamed.
+    for fault in outcome.faults {
+      expect injected.any(defect => fault.source == :machine(defect.machine))
+    }
   }
 }
 
@@ -177,7 +233,7 @@ test "a cancel at any time stops the line, with nothing to set aside" (sketch: S
     expect outcome.ending is :interrupted | :changed_over and outcome.faults.is_empty()
 
     tasks.limit_waits(1s, () => simulation.run(plan.layout))
-    expect_accounted_for(outcome, Floor.places, Floor.spoiled)
+    expect_accounted_for(plan, outcome, Floor.findings())
     expect outcome.ledger.tally().set_aside == 0
   }
 }
@@ -210,7 +266,7 @@ test "whatever happens to the messages, the rules hold and each item is accounte
   with Floor = Audit.new(plan, injected), Controls = Wiring {}, Controls = Link {} {
     outcome = simulate(() => run_with_line(plan))
     tasks.limit_waits(1s, () => simulation.run(plan.layout))
-    expect_accounted_for(outcome, Floor.places, Floor.spoiled)
+    expect_accounted_for(plan, outcome, Floor.findings())
   }
 }
 
@@ -282,6 +338,6 @@ test "an infeed that refuses new items, or that has stalled, stops the line" {
 
     outcome = run_with_line(plan)
     expect outcome.ending is :stopped and outcome.faults == [Fault { source: :infeed, trouble }]
-    expect_accounted_for(outcome, Floor.places, Floor.spoiled)
+    expect_accounted_for(plan, outcome, Floor.findings())
   }
 }
