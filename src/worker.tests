@@ -7,11 +7,34 @@ import ./recipe { Recipe }
 import ./report
 import ./simulation { Floor, Wiring }
 
-// A small line. Its numbers are few, so that rejects often fall at the boundary.
-data Sketch { old_items: Few, infeed: Speed, first: Part, others: Parts }
-data Part { speed: Speed, prepare: Speed, extra_room: Few, rejects: List<Few> }
-type Parts = List<Part> where it.size <= 3
+data Sketch { old_items: OldItems, infeed: Speed, first: Part, others: Parts }
+data Part { speed: Speed, prepare: Speed, extra_room: Few, rejects: List<Spot> }
+type Parts = List<Part> where it.size <= 6
 type Few = Int where 0 <= it <= 6
+
+// A short run is all on the line at once, while a long one fills it and lasts beyond the staging.
+type OldItems = few(Few) | many(Many)
+type Many = Int where 7 <= it <= 60
+
+// An item for a reject or a fault. Most are counted from the boundary, where they matter most.
+type Spot = from_start(Early) | before_boundary(Few) | after_boundary(Late)
+type Early = Int where 1 <= it <= 70
+type Late = Int where 1 <= it <= 20
+
+fn OldItems.count(self) -> Size {
+  match self {
+    :few(count) => count
+    :many(count) => count
+  }
+}
+
+fn Spot.item(self, old_items: Size) -> Item {
+  match self {
+    :from_start(item) => item
+    :before_boundary(gap) => max(old_items - gap, 1)
+    :after_boundary(gap) => old_items + gap
+  }
+}
 
 table Speed | ms: Int {
   fast      | 3
@@ -20,6 +43,7 @@ table Speed | ms: Int {
 }
 
 fn plan_of(sketch: Sketch) -> Plan {
+  old_items = sketch.old_items.count()
   var machines = List<Machine>(), settings = Map<layout.Name, recipe.Settings>()
   for at, part in [sketch.first] + sketch.others {
     machines.push(Machine {
@@ -28,24 +52,25 @@ fn plan_of(sketch: Sketch) -> Plan {
       prepare_ms: 4ms * part.prepare.ms,
       conveyor: 1 + part.extra_room,
       limits: Map.of_pairs([("dial", Limit { min: 0, max: 9 })]),
-      rejects: Set.of(part.rejects.map(few => Item(few + 1))),
+      rejects: Set.of(part.rejects.map(spot => spot.item(old_items))),
     })
 
     settings["m{at}"] = Map.of_pairs([("dial", layout.Value.units(at))])
   }
 
-  line = Layout {
-    product: "cola",
-    old_items: sketch.old_items,
-    infeed_ms: 1ms * sketch.infeed.ms,
-    machines,
-  }
+  line = Layout { product: "cola", old_items, infeed_ms: 1ms * sketch.infeed.ms, machines }
 
   recipe.check(line, Recipe { product: "tea", settings })
 }
 
 fn run_with_line(plan: Plan) -> Outcome {
   tasks.cancel_when(() => run(plan, 100ms), () => simulation.run(plan.layout))
+}
+
+// Leaves time for the slowest line to finish its old items, and to make some new ones.
+fn let_line_run(plan: Plan) {
+  items = plan.layout.old_items + 16
+  tasks.limit_waits(1ms * Speed.slow.ms * items * 2, () => simulation.run(plan.layout))
 }
 
 // An item may have moved on since the last reading, but the ledger is never ahead of it.
@@ -67,11 +92,13 @@ test "any sound line changes over" (sketch: Sketch) {
     outcome = run_with_line(plan)
     expect outcome.ending is :changed_over and outcome.faults.is_empty()
     expect_truthful(outcome.ledger.places, Floor.places)
-    expect outcome.ledger.places[..sketch.old_items].all(place => place is :finished | :rejected(_))
+    expect outcome.ledger.places[..plan.layout.old_items].all(
+      place => place is :finished | :rejected(_)
+    )
 
     // The line goes on to make the new product.
-    tasks.limit_waits(1s, () => simulation.run(plan.layout))
-    expect Floor.places[sketch.old_items..].has(:finished)
+    let_line_run(plan)
+    expect Floor.places[plan.layout.old_items..].has(:finished)
   }
 }
 
@@ -94,19 +121,19 @@ test "a machine that doesn't confirm its settings calls the changeover off" (
     expect Floor.plant.units.all(unit => unit.stage is :unstaged)
 
     // The old items run out, and no new ones follow.
-    tasks.limit_waits(1s, () => simulation.run(plan.layout))
-    expect Floor.places.size == sketch.old_items
+    let_line_run(plan)
+    expect Floor.places.size == plan.layout.old_items
     expect Floor.places.all(place => place is :finished | :rejected(_))
   }
 }
 
-data Mishap { pick: Few, kind: Kind, item: Few }
+data Mishap { pick: Few, kind: Kind, spot: Spot }
 
 fn defects_of(mishaps: [Mishap], plan: Plan) -> List<Defect> {
   mishaps.map(mishap => Defect {
     machine: mishap.pick % plan.settings.size,
     kind: mishap.kind,
-    item: if mishap.kind.strikes_at_item { Item(mishap.item + 1) } else { none },
+    item: if mishap.kind.strikes_at_item { mishap.spot.item(plan.layout.old_items) } else { none },
   })
 }
 
@@ -125,7 +152,7 @@ fn expect_accounted_for(plan: Plan, outcome: Outcome, audit: Findings) {
     if place is :set_aside(_) { set_aside.push(at + 1) }
   }
 
-  expect items_to_set_aside(report.of_outcome(plan, outcome)).sorted() == set_aside
+  expect reported_stretches(plan, outcome).sorted() == set_aside
 }
 
 fn expect_left_running(outcome: Outcome, audit: Findings) {
@@ -170,9 +197,9 @@ fn expect_stopped(outcome: Outcome, audit: Findings) {
 }
 
 // Reads the numbers back from lines such as "Set aside items 3, 5-8, last seen going into m1."
-fn items_to_set_aside(text: Str) -> List<Int> {
+fn reported_stretches(plan: Plan, outcome: Outcome) -> List<Int> {
   var items = List<Int>()
-  for line in text.lines() {
+  for line in report.of_outcome(plan, outcome).lines() {
     if not line.starts_with("Set aside item") { continue }
     for word in line.replace(",", "").words() {
       (low, high) = word.cut('-')
@@ -194,7 +221,7 @@ test "whatever goes wrong with the machines, each item is accounted for" (
   injected = defects_of(if second is some(other) { [first, other] } else { [first] }, plan)
   with Floor = Audit.new(plan, injected), Controls = Wiring {} {
     outcome = run_with_line(plan)
-    tasks.limit_waits(1s, () => simulation.run(plan.layout))  // A silent machine works on.
+    let_line_run(plan)  // A silent machine works on.
     expect_accounted_for(plan, outcome, Floor.findings())
 
     // No sound machine is blamed.
@@ -204,19 +231,50 @@ test "whatever goes wrong with the machines, each item is accounted for" (
   }
 }
 
+// Each machine is slower than the one before it, so the conveyors fill up.
+const long_line = Sketch {
+  old_items: :many(24),
+  infeed: :fast,
+  first: Part { speed: :fast, prepare: :fast, extra_room: 2, rejects: [:from_start(9)] },
+  others: [
+    Part { speed: :medium, prepare: :medium, extra_room: 3, rejects: [:before_boundary(0)] },
+    Part { speed: :medium, prepare: :fast, extra_room: 0, rejects: [:after_boundary(2)] },
+    Part { speed: :slow, prepare: :fast, extra_room: 4, rejects: [:from_start(15)] },
+  ],
+}
+
+test "each item is accounted for after a fault at any machine and any item of a long run" {
+  plan = plan_of(long_line)
+  kind = each(Kind.jam, :stall, :silence, :restart)
+  defect = Defect { machine: each(0..4), kind, item: Item(each(1..37)) }
+  with Floor = Audit.new(plan, [defect]), Controls = Wiring {} {
+    outcome = run_with_line(plan)
+    let_line_run(plan)
+    expect_accounted_for(plan, outcome, Floor.findings())
+    expect outcome.faults.all(fault => fault.source == :machine(defect.machine))
+
+    // Item 23 is the last old one that reaches every machine.
+    if defect.item is some(item) and item <= 23 { expect outcome.ending is :stopped }
+  }
+}
+
 test "a stall is blamed on its own machine, and not on those that it holds up" (
   sketch: Sketch,
   pick: Few,
+  spot: Spot,
 ) {
-  plan = plan_of(Sketch { ..sketch, old_items: 6 })
+  old_items = max(sketch.old_items.count(), 6)
+  plan = plan_of(if old_items == 6 { Sketch { ..sketch, old_items: :few(6) } } else { sketch })
   machine = pick % plan.settings.size
-  with Floor = Audit.new(plan, [Defect { machine, kind: :stall, item: 1 }]), Controls = Wiring {} {
+  item = each(Item(1), min(spot.item(old_items), old_items))
+  with Floor = Audit.new(plan, [Defect { machine, kind: :stall, item }]), Controls = Wiring {} {
     outcome = run_with_line(plan)
+    expect_accounted_for(plan, outcome, Floor.findings())
 
-    // If every old item is rejected upstream, none reaches the machine.
-    if Floor.places.first_items(6).has(:on_line(machine)) {
+    // If the old items from that one on are all rejected upstream, none stalls the machine.
+    if Floor.places.first_items(old_items).has(:on_line(machine)) {
       expect outcome.faults == [Fault { source: :machine(machine), trouble: :stalled }]
-      expect outcome.ledger.places.first_items(6).has(:set_aside(machine))
+      expect outcome.ledger.places.first_items(old_items).has(:set_aside(machine))
     } else {
       expect outcome.ending is :changed_over
     }
@@ -225,25 +283,31 @@ test "a stall is blamed on its own machine, and not on those that it holds up" (
 
 test "a cancel at any time stops the line, with nothing to set aside" (sketch: Sketch, when: u8) {
   plan = plan_of(sketch)
+  tick = each(2ms, 15ms)  // The longer one reaches the end of a long run.
   with Floor = Audit.new(plan), Controls = Wiring {} {
     outcome = tasks.cancel_when(
-      () => tasks.limit_waits(2ms * Int(when), () => run(plan, 100ms)),
+      () => tasks.limit_waits(tick * Int(when), () => run(plan, 100ms)),
       () => simulation.run(plan.layout),
     )
     expect outcome.ending is :interrupted | :changed_over and outcome.faults.is_empty()
 
-    tasks.limit_waits(1s, () => simulation.run(plan.layout))
+    let_line_run(plan)
     expect_accounted_for(plan, outcome, Floor.findings())
     expect outcome.ledger.tally().set_aside == 0
   }
 }
 
 const busy_line = Sketch {
-  old_items: 4,
+  old_items: :few(4),
   infeed: :fast,
-  first: Part { speed: :medium, prepare: :fast, extra_room: 1, rejects: [3] },
+  first: Part { speed: :medium, prepare: :fast, extra_room: 1, rejects: [:from_start(4)] },
   others: [
-    Part { speed: :medium, prepare: :medium, extra_room: 1, rejects: [1, 4] },
+    Part {
+      speed: :medium,
+      prepare: :medium,
+      extra_room: 1,
+      rejects: [:from_start(2), :from_start(5)],
+    },
     Part { speed: :slow, prepare: :fast, extra_room: 2, rejects: [] },
   ],
 }
@@ -265,7 +329,7 @@ test "whatever happens to the messages, the rules hold and each item is accounte
   )
   with Floor = Audit.new(plan, injected), Controls = Wiring {}, Controls = Link {} {
     outcome = simulate(() => run_with_line(plan))
-    tasks.limit_waits(1s, () => simulation.run(plan.layout))
+    let_line_run(plan)
     expect_accounted_for(plan, outcome, Floor.findings())
   }
 }
