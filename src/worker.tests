@@ -1,8 +1,10 @@
+import sim
 import ./audit { Audit, Findings }
 import ./controls { Controls }
 import ./defects { Defect, Kind }
 import ./layout { Item, Layout, Limit, Machine }
 import ./ledger { Place }
+import ./noisy_link { Interference, Noise, NoisyLink }
 import ./recipe { Recipe }
 import ./report
 import ./simulation { Floor, Wiring }
@@ -320,6 +322,7 @@ Link is Controls {
 }
 
 test "whatever happens to the messages, the rules hold and each item is accounted for" {
+  set_time_limit(120s)
   plan = plan_of(busy_line)
   injected: List<Defect> = each(
     [],
@@ -327,8 +330,30 @@ test "whatever happens to the messages, the rules hold and each item is accounte
     [Defect { machine: 2, kind: :jam, item: 3 }],
     [Defect { machine: 0, kind: :restart, item: 6 }],
   )
+
+  // Each kind gets its own search, which is short enough for every call to be hit.
+  kind = each(sim.FaultKind.all)
+  other_kinds = sim.FaultKind.all.filter(other => other != kind)
   with Floor = Audit.new(plan, injected), Controls = Wiring {}, Controls = Link {} {
-    outcome = simulate(() => run_with_line(plan))
+    outcome = simulate(except: other_kinds, () => run_with_line(plan))
+    let_line_run(plan)
+    expect_accounted_for(plan, outcome, Floor.findings())
+  }
+}
+
+// A simulation mostly tries one fault in a run. This link mishandles messages all through it, so
+// that retries run out and a stop goes astray too.
+test "over a noisy link, the rules hold and each item is accounted for" (
+  sketch: Sketch,
+  mishap: Mishap?,
+  seed: u32,
+) {
+  plan = plan_of(sketch)
+  injected = defects_of(if mishap is some(only) { [only] } else { [] }, plan)
+  noise = Noise.new(seed, percent: each(5, 20, 50))
+  with Floor = Audit.new(plan, injected), Controls = Wiring {}, Interference = noise {
+    outcome = with Controls = NoisyLink {} { run_with_line(plan) }
+    noisy_link.deliver_held()
     let_line_run(plan)
     expect_accounted_for(plan, outcome, Floor.findings())
   }
