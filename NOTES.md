@@ -4,7 +4,7 @@
 - **How close may new items follow old ones?** The spec doesn't say. Here they never share a conveyor: a machine that has switched waits until the next one has switched too. That leaves a gap of one machine, and a late switch then can't spoil an item.
 - **How much is set aside after a fault?** Here it's every item that was sent to the faulty machine, and that the machine hadn't accounted for in its last trusted reading. For a jam, that includes the items queued in front of it, which may well be sound.
 - **When is a changeover over?** Here it's when the last machine runs on the new settings. The command reports then, with new items still on the line.
-- **Can a counter be wrong?** Here it's taken as right unless its machine reports a restart. Items are also taken to keep their order, and to leave the line early only as reported rejects. If one fell off unreported, the worker would see a stall, and the stretch could name the wrong item.
+- **Can a counter be wrong?** Here it's taken as right until its machine reports a restart, and never after that, even if the alarm goes. Items are also taken to keep their order, and to leave the line early only as reported rejects. If one fell off unreported, the worker would see a stall, and the stretch could name the wrong item.
 
 ## Rules that must always hold
 1. No machine is given a setting outside its limits.

@@ -287,13 +287,18 @@ fn Worker.read_line(edit self) {
 
 fn Worker.take_in(edit self, machine: Size, reading: Reading) {
   @readings[machine] = reading
-  if reading.alarm is some(:restarted) {
-    // Its counter has begun again, so it no longer says which items are done.
-    return @note(:machine(machine), :restarted)
+  match reading.alarm {
+    some(:restarted) => @note(:machine(machine), :restarted)
+    some(:jammed) => @note(:machine(machine), :jammed)
+    none => {}
   }
 
-  if reading.alarm is some(:jammed) { @note(:machine(machine), :jammed) }
-  @ledger.record(machine, reading.counters)
+  // After a restart its counter no longer says which items are done, even if the alarm has gone.
+  if not @has_restarted(machine) { @ledger.record(machine, reading.counters) }
+}
+
+fn Worker.has_restarted(self, machine: Size) -> Bool {
+  @faults.has(Fault { source: :machine(machine), trouble: :restarted })
 }
 
 fn Worker.note_answer(

@@ -1,9 +1,9 @@
 import sim
 import ./audit { Audit, Findings }
-import ./controls { Controls }
+import ./controls { Alarm, Controls }
 import ./defects { Defect, Kind }
 import ./layout { Item, Layout, Limit, Machine }
-import ./ledger { Place }
+import ./ledger { Counters, Place }
 import ./noisy_link { Interference, Noise, NoisyLink }
 import ./recipe { Recipe }
 import ./report
@@ -393,6 +393,17 @@ MuteSwitch is Controls {
   }
 
   forward send_to_infeed, read, read_infeed
+}
+
+test "a restarted machine's counter isn't trusted again when its alarm goes" {
+  plan = plan_of(Sketch { ..busy_line, others: [] })
+  var worker = Worker { plan, patience: 1s, ledger: Ledger.new(1), readings: [Reading {}] }
+  worker.ledger.admit(2)
+  worker.take_in(0, Reading { counters: Counters { handled: 1 }, alarm: :restarted })
+
+  alarm = each<Alarm?>(none, :jammed)
+  worker.take_in(0, Reading { counters: Counters { handled: 2 }, alarm })
+  expect worker.ledger.places == [:on_line(0), :on_line(0)]
 }
 
 // It stops answering once it has admitted a second item.
