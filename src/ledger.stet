@@ -1,6 +1,8 @@
 // Works out where each item is from the machines' counters and reject reports. Machines don't know
 // which item they hold, but items never overtake, so a machine's nth item is the nth that reached
 // it.
+part proofs/ledger
+
 import ./layout { Item }
 
 // Each number is a machine's position in the line.
@@ -34,6 +36,18 @@ pub type Ledger {
     station.handled == @places.count(place => was_handled_by(place, machine))
   }
 
+  // It has handled none of the items that it hasn't cleared, so no item overtakes another.
+  claim every machine, station in @stations {
+    every at in station.cleared..@places.size { not was_handled_by(@places[at], machine) }
+  }
+
+  // So its counter is the turn of the last item that it has cleared.
+  claim every machine, station in @stations {
+    station.handled == turn_of(@places, station.cleared - 1, machine)
+  }
+
+  claim @stations.size >= 1 and every place in @places { is_within(place, @stations.size) }
+
 pub data Tally { admitted: Size, finished: Size, rejected: Size, set_aside: Size, on_line: Size }
 
 // The item has passed through the machine or been rejected.
@@ -52,15 +66,67 @@ pub spec fn was_handled_by(place: Place, machine: Int) -> Bool {
   }
 }
 
+// The item hasn't been rejected before it could reach the machine.
+pub spec fn is_bound_for(place: Place, machine: Int) -> Bool {
+  not (place is :rejected(at) and at < machine)
+}
+
+pub spec fn is_within(place: Place, machines: Int) -> Bool {
+  match place {
+    :on_line(at) | :rejected(at) | :set_aside(at) => at < machines
+    :finished => true
+  }
+}
+
+spec fn place_after(machine: Size, machines: Int) -> Place {
+  if machine + 1 < machines { :on_line(machine + 1) } else { :finished }
+}
+
+// What the machine's counter comes to with the item at this index.
+pub spec fn turn_of(places: [Place], at: Int, machine: Int) -> Int {
+  places[..(at + 1).clamp(0, places.size)].count(place => is_bound_for(place, machine))
+}
+
+// The machine has handled the item that had this turn there, and has rejected it or passed it on.
+pub spec data Verdict { machine: Int, turn: Int, is_rejected: Bool }
+
+pub spec fn verdict_on(places: [Place], at: Int, machine: Int) -> Verdict {
+  is_rejected = places.get(at) is some(:rejected(by)) and by == machine
+  Verdict { machine, turn: turn_of(places, at, machine), is_rejected }
+}
+
+// The place of some item in the ledger is only right if the verdict is.
+pub spec fn Ledger.rests_on(self, verdict: Verdict) -> Bool {
+  opaque
+  0 <= verdict.machine < @stations.size and any at in 0..@places.size {
+    was_handled_by(@places[at], verdict.machine)
+      and verdict == verdict_on(@places, at, verdict.machine)
+  }
+}
+
+// The counters give this verdict. They may leave out the rejects among the first `known` items.
+pub spec fn Counters.shows(self, known: Int, verdict: Verdict) -> Bool {
+  known < verdict.turn <= @handled
+    and verdict.is_rejected == any turn in @rejects { turn == verdict.turn }
+}
+
 pub fn Ledger.new(machines: Size) -> Ledger {
+  require machines >= 1
+  claim every verdict: Verdict { not result.rests_on(verdict) }
+
   Ledger { places: [], stations: List.filled(machines, Station {}) }
 }
 
 // Takes in the infeed's counter.
 pub fn Ledger.admit(edit self, admitted: Size) {
   claim @places.size == max(admitted, (old @places).size)
+  claim every verdict: Verdict {
+    if @rests_on(verdict) { (old self).rests_on(verdict) }
+  }
 
+  spec earlier = self
   @places.grow_to(admitted, :on_line(0))
+  proof verdicts_are_kept(earlier, self)
 }
 
 // Takes in a machine's counters. Machines are read at slightly different times, so one may count
@@ -70,9 +136,44 @@ pub fn Ledger.record(edit self, machine: Size, counters: Counters) {
   claim @places.size == (old @places).size
   claim @stations[machine].handled <= max(counters.handled, (old @stations)[machine].handled)
 
+  // An item only moves on from this machine, once the counter has come to its turn. It's rejected
+  // exactly when there's a reject report for that turn.
+  claim every at, place in @places {
+    place == (old @places)[at] or (old self).is_counted(at, machine, counters, place)
+  }
+
+  // No item that the counter covers is left behind.
+  claim if not @places.has(:set_aside(machine)) {
+    every at, place in @places {
+      if place == :on_line(machine) { turn_of(@places, at, machine) > counters.handled }
+    }
+  } by {
+    none_is_left_behind(self, machine, counters.handled)
+  }
+
+  // So the only new verdicts are those that these counters give.
+  claim every verdict: Verdict {
+    if @rests_on(verdict) and not (old self).rests_on(verdict) {
+      verdict.machine == machine and counters.shows((old @stations)[machine].handled, verdict)
+    }
+  } by {
+    only_shown_verdicts_are_added(old self, self, machine, counters)
+  }
+
+  spec earlier = self
   onward: Place = if machine + 1 < @stations.size { :on_line(machine + 1) } else { :finished }
   edit station = @stations[machine]
   while station.cleared < @places.size {
+    invariant @places.size == earlier.places.size
+    invariant earlier.stations[machine].cleared <= station.cleared <= @places.size
+    invariant earlier.stations[machine].handled <= station.handled
+    invariant every at in station.cleared..@places.size { @places[at] == earlier.places[at] }
+    invariant station.handled
+      == earlier.places[..station.cleared].count(place => is_bound_for(place, machine))
+    invariant every at, place in @places {
+      place == earlier.places[at] or earlier.is_counted(at, machine, counters, place)
+    }
+
     match @places[station.cleared] {
       :on_line(at) if at == machine and station.handled < counters.handled => {
         station.handled += 1
@@ -85,6 +186,16 @@ pub fn Ledger.record(edit self, machine: Size, counters: Counters) {
 
     station.cleared += 1
   }
+}
+
+// The counters show that the machine has handled the item, and that it's now at this place.
+spec fn Ledger.is_counted(self, at: Int, machine: Size, counters: Counters, place: Place) -> Bool {
+  turn = turn_of(@places, at, machine)
+  onward = place_after(machine, @stations.size)
+  @places.get(at) == :on_line(machine)
+    and machine < @stations.size
+    and @stations[machine].handled < turn <= counters.handled
+    and place == if counters.rejects.has(turn) { :rejected(machine) } else { onward }
 }
 
 // Says whether the first `items` items have all passed through the machine or been rejected.
@@ -107,9 +218,16 @@ pub fn Ledger.set_aside(edit self, machine: Size) {
     @places[at] == if place == :on_line(machine) { :set_aside(machine) } else { place }
   }
 
+  claim every verdict: Verdict {
+    if @rests_on(verdict) { (old self).rests_on(verdict) }
+  }
+
+  spec earlier = self
   for edit place in @places {
     if place == :on_line(machine) { place = :set_aside(machine) }
   }
+
+  proof verdicts_are_kept(earlier, self)
 }
 
 pub fn Ledger.tally(self) -> Tally {

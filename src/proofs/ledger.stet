@@ -1,0 +1,103 @@
+part of ledger
+
+proof fn turns_rise(places: [Place], first: Int, machine: Int) {
+  require 0 <= first
+  claim every at in first..places.size {
+    if is_bound_for(places[at], machine) {
+      turn_of(places, at, machine) > turn_of(places, first - 1, machine)
+    }
+  }
+}
+
+proof fn none_is_left_behind(ledger: Ledger, machine: Size, counter: Size) {
+  require machine < ledger.stations.size
+  require ledger.stations[machine].handled >= counter
+    or match ledger.places.get(ledger.stations[machine].cleared) {
+      some(:on_line(at)) => at < machine
+      some(:set_aside(at)) => at <= machine
+      some(_) => false
+      none => true
+    }
+
+  claim if not ledger.places.has(:set_aside(machine)) {
+    every at, place in ledger.places {
+      if place == :on_line(machine) { turn_of(ledger.places, at, machine) > counter }
+    }
+  }
+
+  cleared = ledger.stations[machine].cleared
+  turns_rise(ledger.places, cleared, machine)
+  prove every at, place in ledger.places {
+    if place == :on_line(machine) {
+      at >= cleared and (machine == 0 or at < ledger.stations[machine - 1].cleared)
+    }
+  }
+}
+
+// An item's turn depends only on which items up to it were rejected upstream.
+pub proof fn same_turn(a: [Place], b: [Place], at: Int, machine: Int) {
+  require -1 <= at < a.size, at < b.size
+  require every i in 0..=at { is_bound_for(a[i], machine) == is_bound_for(b[i], machine) }
+  claim turn_of(a, at, machine) == turn_of(b, at, machine)
+  decreases at + 1
+
+  if at >= 0 { same_turn(a, b, at - 1, machine) }
+}
+
+proof fn verdicts_are_kept(earlier: Ledger, later: Ledger) {
+  require earlier.stations.size == later.stations.size, earlier.places.size <= later.places.size
+  require every at, place in later.places {
+    was = earlier.places.get(at) else :on_line(0)
+    place == was or (place is :set_aside(machine) and was == :on_line(machine))
+  }
+
+  claim every verdict: Verdict {
+    if later.rests_on(verdict) { earlier.rests_on(verdict) }
+  }
+
+  prove every machine in 0..later.stations.size {
+    every at in 0..earlier.places.size {
+      verdict_on(later.places, at, machine) == verdict_on(earlier.places, at, machine)
+    }
+  } by {
+    same_turn(later.places, earlier.places, at, machine)
+  }
+}
+
+proof fn only_shown_verdicts_are_added(
+  earlier: Ledger,
+  later: Ledger,
+  machine: Size,
+  counters: Counters,
+) {
+  require machine < earlier.stations.size
+  require earlier.stations.size == later.stations.size, earlier.places.size == later.places.size
+  require every at, place in later.places {
+    place == earlier.places[at] or earlier.is_counted(at, machine, counters, place)
+  }
+
+  claim every verdict: Verdict {
+    if later.rests_on(verdict) and not earlier.rests_on(verdict) {
+      verdict.machine == machine and counters.shows(earlier.stations[machine].handled, verdict)
+    }
+  }
+
+  prove every verdict: Verdict {
+    if later.rests_on(verdict) and not earlier.rests_on(verdict) {
+      verdict.machine == machine and counters.shows(earlier.stations[machine].handled, verdict)
+    }
+  } by {
+    other = verdict.machine
+    prove every at in 0..later.places.size {
+      if was_handled_by(later.places[at], other) {
+        turn_of(later.places, at, other) == turn_of(earlier.places, at, other)
+      }
+    } by {
+      prove if other > machine {
+        was_handled_by(earlier.places[at], other) and at < earlier.stations[other].cleared
+      }
+
+      same_turn(later.places, earlier.places, at, other)
+    }
+  }
+}
