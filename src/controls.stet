@@ -1,7 +1,7 @@
 // What the worker can ask of the line. Every command is safe to repeat, and a stop is final, so a
 // command that arrives twice or late does no harm.
 import tasks
-import ./ledger { Counters }
+import ./ledger { Counters, Verdict }
 import ./recipe { Settings }
 
 pub type Command =
@@ -39,6 +39,28 @@ pub spec fn has_reported(machine: Int, reading: Reading) -> Bool {
   any Controls.read(asked, _) returned answer {
     asked == machine and answer is :ok(given) and identical(given, reading)
   }
+}
+
+// The machine has given this reading, when it was asked to leave out its first `known` items.
+pub spec fn has_answered(machine: Int, known: Int, reading: Reading) -> Bool {
+  any Controls.read(asked, skipped) returned answer {
+    asked == machine and skipped == known and answer is :ok(given) and identical(given, reading)
+  }
+}
+
+// The verdict's own machine has given it, in a reading that didn't report a restart.
+pub spec fn was_reported(verdict: Verdict) -> Bool {
+  any Controls.read(asked, known) returned answer {
+    asked == verdict.machine
+      and answer is :ok(reading)
+      and reading.alarm is not some(:restarted)
+      and reading.counters.shows(known, verdict)
+  }
+}
+
+// The infeed has given this count.
+pub spec fn has_counted(admitted: Int) -> Bool {
+  any Controls.read_infeed returned answer { answer is :ok(count) and count == admitted }
 }
 
 // The machine has answered that it has switched.
@@ -83,11 +105,13 @@ pub fn send_to_infeed(command: InfeedCommand) -> Answer {
 }
 
 pub fn read(machine: Size, known: Size) -> Reading? {
-  claim if result is some(reading) { has_reported(machine, reading) }
+  claim if result is some(reading) { has_answered(machine, known, reading) }
 
   persist(() => if Controls.read(machine, known) is :ok(reading) { reading } else { none })
 }
 
 pub fn read_infeed() -> Size? {
+  claim if result is some(admitted) { has_counted(admitted) }
+
   persist(() => if Controls.read_infeed() is :ok(admitted) { admitted } else { none })
 }

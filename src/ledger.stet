@@ -135,6 +135,8 @@ pub fn Ledger.record(edit self, machine: Size, counters: Counters) {
   require machine < @stations.size
   claim @places.size == (old @places).size
   claim @stations[machine].handled <= max(counters.handled, (old @stations)[machine].handled)
+  claim @stations.size == (old @stations).size
+  claim every other, station in @stations { other == machine or station == (old @stations)[other] }
 
   // An item only moves on from this machine, once the counter has come to its turn. It's rejected
   // exactly when there's a reject report for that turn.

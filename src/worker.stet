@@ -1,10 +1,13 @@
 // Carries out a changeover: stages the settings, and then follows the last old item down the line.
 import io
 import tasks
-import ./controls { Answer, Command, Controls, Reading, has_reported, has_switched }
+import ./controls {
+  Answer, Command, Controls, Reading, has_answered, has_counted, has_reported, has_switched,
+  was_reported,
+}
 import ./faults { Fault, Source, Trouble }
 import ./layout { Item }
-import ./ledger { Ledger, is_past }
+import ./ledger { Ledger, Verdict, is_past }
 import ./recipe { Plan, Settings, fits }
 
 // Time limits count these pauses and not the clock, so that a slow link or a busy computer isn't
@@ -32,7 +35,24 @@ type Worker {
   readings: List<Reading>,
   faults: List<Fault> = [],
 }
-  claim @readings.size == @plan.settings.size
+  claim @readings.size == @plan.settings.size and @ledger.stations.size == @readings.size
+  claim every method except [take_in] { has_only_learned(old @ledger, @ledger) }
+
+// All that the later ledger adds to the earlier one has been reported by the line.
+spec fn has_only_learned(earlier: Ledger, later: Ledger) -> Bool {
+  (later.places.size == earlier.places.size or has_counted(later.places.size))
+    and every verdict: Verdict {
+      if later.rests_on(verdict) { earlier.rests_on(verdict) or was_reported(verdict) }
+    }
+}
+
+// The infeed has counted the ledger's items, and each machine has reported what the ledger says
+// that it did with them.
+spec fn is_as_reported(ledger: Ledger) -> Bool {
+  (ledger.places.is_empty() or has_counted(ledger.places.size)) and every verdict: Verdict {
+    if ledger.rests_on(verdict) { was_reported(verdict) }
+  }
+}
 
 // The line has to be stopped, because of a fault or a cancel.
 data Halt {}
@@ -70,6 +90,13 @@ pub fn run(plan: Plan, patience: Duration) -> Outcome {
 
   // So the rule about switching, which is on `Worker.send`, covers every command.
   claim never uses Controls.send except [Worker.send]
+
+  // That rule is about the ledger, which only holds what the line has reported.
+  claim before Worker.send(worker, _, command) {
+    if command is :switch { is_as_reported(worker.ledger) }
+  }
+
+  claim is_as_reported(result.ledger)
 
   count = plan.layout.machines.size
   readings = List.filled(count, Reading {})
@@ -117,6 +144,7 @@ fn Worker.wait_for_confirmations(edit self) -> Bool {
 
   var waited = 0ms
   while @faults.is_empty() {
+    invariant has_only_learned(old @ledger, @ledger)
     invariant every machine, reading in @readings {
       reading.prepared is none or has_reported(machine, reading)
     }
@@ -159,6 +187,8 @@ fn Worker.discard_everywhere(edit self) {
 // item can't reach a machine that's on the old settings, however late the worker is.
 fn Worker.follow_boundary(edit self) {
   for machine in 0..@readings.size {
+    invariant has_only_learned(old @ledger, @ledger)
+
     @wait_for_old_items(machine)
     @order(machine, :switch)
     io.print_error("Switched {@plan.layout.machines[machine].name}.")
@@ -181,6 +211,8 @@ fn Worker.follow_boundary(edit self) {
 fn Worker.wait_for_old_items(edit self, machine: Size) {
   var waited = 0ms
   while not @ledger.has_cleared(machine, @plan.layout.old_items) {
+    invariant has_only_learned(old @ledger, @ledger)
+
     (item, holder) = @oldest_item()
     if waited > @cycle_of(holder) + @patience {
       @note(holder, :stalled)
@@ -241,6 +273,8 @@ fn Worker.stop_line(edit self) {
   @read_line()
 
   for fault in @faults {
+    invariant has_only_learned(old @ledger, @ledger)
+
     if fault.trouble.stops_line and fault.source is :machine(machine) { @ledger.set_aside(machine) }
   }
 }
@@ -272,11 +306,18 @@ fn Worker.read_line(edit self) {
   )
 
   prove every machine, answer in answers {
-    if answer is some(reading) { has_reported(machine, reading) }
+    if answer is some(reading) {
+      has_answered(machine, @ledger.stations[machine].handled, reading)
+    }
   }
 
   if at_infeed is some(admitted) { @ledger.admit(admitted) } else { @note(:infeed, :silent) }
   for machine, answer in answers {
+    invariant has_only_learned(old @ledger, @ledger)
+    invariant every later in machine..@readings.size {
+      @ledger.stations[later] == (old @ledger).stations[later]
+    }
+
     if answer is some(reading) {
       @take_in(machine, reading)
     } else {
