@@ -1,6 +1,7 @@
 // What the worker can ask of the line. Every command is safe to repeat, and a stop is final, so a
 // command that arrives twice or late does no harm.
 import tasks
+import ./faults { Source }
 import ./ledger { Counters, Verdict }
 import ./recipe { Settings }
 
@@ -70,6 +71,28 @@ pub spec fn has_switched(machine: Int) -> Bool {
   }
 }
 
+// A stop was sent to the machine, or to the infeed, whether or not it arrived.
+pub spec fn was_told_to_stop(source: Source) -> Bool {
+  match source {
+    :infeed => any Controls.send_to_infeed(command) returned _ { command is :stop }
+    :machine(machine) => any Controls.send(asked, command) returned _ {
+      asked == machine and command is :stop
+    }
+  }
+}
+
+// The machine, or the infeed, has answered that it has stopped.
+pub spec fn has_stopped(source: Source) -> Bool {
+  match source {
+    :infeed => any Controls.send_to_infeed(command) returned answer {
+      command is :stop and answer is :done
+    }
+    :machine(machine) => any Controls.send(asked, command) returned answer {
+      asked == machine and command is :stop and answer is :done
+    }
+  }
+}
+
 pub type Answer = done | refused | silent
 
 const attempts = 3
@@ -88,6 +111,8 @@ fn persist<T: Owned>(call: fn() -> T?) -> T? {
 
 pub fn send(machine: Size, command: Command) -> Answer {
   claim if command is :switch and result is :done { has_switched(machine) }
+  claim if command is :stop { was_told_to_stop(:machine(machine)) }
+  claim if command is :stop and result is :done { has_stopped(:machine(machine)) }
 
   persist<Answer>(() => match Controls.send(machine, command) {
     :done => :done
@@ -97,6 +122,9 @@ pub fn send(machine: Size, command: Command) -> Answer {
 }
 
 pub fn send_to_infeed(command: InfeedCommand) -> Answer {
+  claim if command is :stop { was_told_to_stop(:infeed) }
+  claim if command is :stop and result is :done { has_stopped(:infeed) }
+
   persist<Answer>(() => match Controls.send_to_infeed(command) {
     :done => :done
     :refused => :refused

@@ -15,3 +15,11 @@ pub table Trouble  | stops_line: Bool | words: Str {
 }
 
 pub data Fault { source: Source, trouble: Trouble }
+
+// Something is wrong with it that's more than trouble with staging.
+pub spec fn is_faulty(faults: [Fault], source: Source) -> Bool {
+  any fault in faults {
+    fault.source == source
+      and fault.trouble is not :refused_settings | :unprepared | :wrong_settings
+  }
+}

@@ -2,10 +2,10 @@
 import io
 import tasks
 import ./controls {
-  Answer, Command, Controls, Reading, has_answered, has_counted, has_reported, has_switched,
-  was_reported,
+  Answer, Command, Controls, Reading, has_answered, has_counted, has_reported, has_stopped,
+  has_switched, was_reported, was_told_to_stop,
 }
-import ./faults { Fault, Source, Trouble }
+import ./faults { Fault, Source, Trouble, is_faulty }
 import ./layout { Item }
 import ./ledger { Ledger, Verdict, is_past }
 import ./recipe { Plan, Settings, fits }
@@ -37,6 +37,9 @@ type Worker {
 }
   claim @readings.size == @plan.settings.size and @ledger.stations.size == @readings.size
   claim every method except [take_in] { has_only_learned(old @ledger, @ledger) }
+  claim every method {
+    every fault in old @faults { @faults.has(fault) }
+  }
 
 // All that the later ledger adds to the earlier one has been reported by the line.
 spec fn has_only_learned(earlier: Ledger, later: Ledger) -> Bool {
@@ -61,6 +64,16 @@ spec fn has_reported_ready(machine: Int, settings: Settings) -> Bool {
   any Controls.read(asked, _) returned answer {
     asked == machine and answer is :ok(reading) and reading.prepared == settings
   }
+}
+
+// The infeed and each machine were told to stop. Any that didn't confirm it counts as faulty.
+spec fn is_line_stopped(faults: [Fault], machines: Size) -> Bool {
+  is_stop_settled(faults, :infeed)
+    and every machine in 0..machines { is_stop_settled(faults, :machine(machine)) }
+}
+
+spec fn is_stop_settled(faults: [Fault], source: Source) -> Bool {
+  was_told_to_stop(source) and (has_stopped(source) or is_faulty(faults, source))
 }
 
 // A machine may take `patience` longer than its rated time before that counts as a fault.
@@ -98,6 +111,15 @@ pub fn run(plan: Plan, patience: Duration) -> Outcome {
 
   claim is_as_reported(result.ledger)
 
+  // After a fault or a cancel, a stop is sent to the infeed and to every machine.
+  claim every fault in result.faults {
+    if is_faulty(result.faults, fault.source) { result.ending is :stopped | :interrupted }
+  }
+
+  claim if result.ending is :stopped | :interrupted {
+    is_line_stopped(result.faults, plan.settings.size)
+  }
+
   count = plan.layout.machines.size
   readings = List.filled(count, Reading {})
   var worker = Worker { plan, patience, ledger: Ledger.new(count), readings }
@@ -112,6 +134,7 @@ pub fn run(plan: Plan, patience: Duration) -> Outcome {
 
 fn Worker.change_over(edit self) -> Ending {
   proved require every reading in @readings { reading.prepared is none }
+  claim if succeeds { not @has_line_fault() }
 
   @stage_everywhere()
   if not @wait_for_confirmations() {
@@ -186,6 +209,8 @@ fn Worker.discard_everywhere(edit self) {
 // A machine pauses when it switches, and only goes on once the next one has switched too. So a new
 // item can't reach a machine that's on the old settings, however late the worker is.
 fn Worker.follow_boundary(edit self) {
+  claim if succeeds { not @has_line_fault() }
+
   for machine in 0..@readings.size {
     invariant has_only_learned(old @ledger, @ledger)
 
@@ -262,14 +287,25 @@ fn Worker.order(edit self, machine: Size, command: Command) {
 // Stops everything at once. A machine that doesn't confirm that may still be moving items, so it
 // counts as faulty too.
 fn Worker.stop_line(edit self) {
+  claim is_line_stopped(@faults, @readings.size)
+
   io.print_error("Stopping the line.")
   (at_infeed, answers) = tasks.all(
     () => controls.send_to_infeed(:stop),
     () => tasks.map_index(@readings.size, machine => @send(machine, :stop)),
   )
 
+  prove every machine, answer in answers {
+    was_told_to_stop(:machine(machine)) and (answer is not :done or has_stopped(:machine(machine)))
+  }
+
   @note_answer(:infeed, at_infeed)
-  for machine, answer in answers { @note_answer(:machine(machine), answer) }
+  for machine, answer in answers {
+    invariant is_line_stopped(@faults, machine)
+
+    @note_answer(:machine(machine), answer)
+  }
+
   @read_line()
 
   for fault in @faults {
