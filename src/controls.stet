@@ -135,11 +135,20 @@ pub fn send_to_infeed(command: InfeedCommand) -> Answer {
 pub fn read(machine: Size, known: Size) -> Reading? {
   claim if result is some(reading) { has_answered(machine, known, reading) }
 
+  // No reading is dropped.
+  claim every Controls.read(asked, _) returned answer {
+    asked == machine
+      and if answer is :ok(given) { result is some(reading) and identical(given, reading) }
+  }
+
   persist(() => if Controls.read(machine, known) is :ok(reading) { reading } else { none })
 }
 
 pub fn read_infeed() -> Size? {
   claim if result is some(admitted) { has_counted(admitted) }
+  claim every Controls.read_infeed returned answer {
+    if answer is :ok(count) { result == count }
+  }
 
   persist(() => if Controls.read_infeed() is :ok(admitted) { admitted } else { none })
 }

@@ -37,13 +37,52 @@ type Worker {
 }
   claim @readings.size == @plan.settings.size and @ledger.stations.size == @readings.size
   claim every method except [take_in] { has_only_learned(old @ledger, @ledger) }
-  claim every method {
-    every fault in old @faults { @faults.has(fault) }
+  claim every method { keeps_faults(old @faults, @faults) }
+  claim every method { has_every_alarm(@faults) and has_every_failure(@faults) }
+  claim every method { has_every_item(@ledger) }
+
+spec fn keeps_faults(earlier: [Fault], later: [Fault]) -> Bool {
+  every source: Source {
+    if is_faulty(earlier, source) { is_faulty(later, source) }
   }
+}
+
+// Whatever has raised an alarm, or hasn't given a reading when asked, counts as faulty.
+spec fn has_every_alarm(faults: [Fault]) -> Bool {
+  (every Controls.read(machine, _) returned answer {
+    if answer is :ok(reading) and reading.alarm is not none { is_faulty(faults, :machine(machine)) }
+  })
+    and (every controls.read(machine, _) returned answer {
+      answer is not none or is_faulty(faults, :machine(machine))
+    })
+    and (every controls.read_infeed returned answer {
+      answer is not none or is_faulty(faults, :infeed)
+    })
+}
+
+// So does whatever hasn't carried out a command, unless it only refused the new settings.
+spec fn has_every_failure(faults: [Fault]) -> Bool {
+  (every controls.send(machine, command) returned answer {
+    answer is :done
+      or (answer is :refused and command is :stage(_))
+      or is_faulty(faults, :machine(machine))
+  })
+    and (every controls.send_to_infeed returned answer {
+      answer is :done or is_faulty(faults, :infeed)
+    })
+}
+
+// The infeed has never counted more items than the ledger has.
+spec fn has_every_item(ledger: Ledger) -> Bool {
+  every Controls.read_infeed returned answer {
+    if answer is :ok(count) { count <= ledger.places.size }
+  }
+}
 
 // All that the later ledger adds to the earlier one has been reported by the line.
 spec fn has_only_learned(earlier: Ledger, later: Ledger) -> Bool {
-  (later.places.size == earlier.places.size or has_counted(later.places.size))
+  later.places.size >= earlier.places.size
+    and (later.places.size == earlier.places.size or has_counted(later.places.size))
     and every verdict: Verdict {
       if later.rests_on(verdict) { earlier.rests_on(verdict) or was_reported(verdict) }
     }
@@ -111,6 +150,12 @@ pub fn run(plan: Plan, patience: Duration) -> Outcome {
 
   claim is_as_reported(result.ledger)
 
+  // So the outcome's count of admitted items is the highest that the infeed has given.
+  claim has_every_item(result.ledger)
+
+  // No alarm, silence or refusal is overlooked.
+  claim has_every_alarm(result.faults), has_every_failure(result.faults)
+
   // After a fault or a cancel, a stop is sent to the infeed and to every machine.
   claim every fault in result.faults {
     if is_faulty(result.faults, fault.source) { result.ending is :stopped | :interrupted }
@@ -151,10 +196,11 @@ fn Worker.stage_everywhere(edit self) {
   answers =
     tasks.map_index(@readings.size, machine => { @send(machine, :stage(@plan.settings[machine])) })
 
-  for machine, answer in answers {
-    @note_answer(:machine(machine), answer, refusal: :refused_settings)
+  prove every controls.send(machine, command) returned answer {
+    answers.get(machine) == answer and command is :stage(_)
   }
 
+  @note_answers(answers, refusal: :refused_settings)
   @halt_if_needed()
 }
 
@@ -202,7 +248,9 @@ fn Worker.staging_trouble(self, machine: Size, waited: Duration) -> Trouble? {
 
 fn Worker.discard_everywhere(edit self) {
   answers = tasks.map_index(@readings.size, machine => @send(machine, :discard))
-  for machine, answer in answers { @note_answer(:machine(machine), answer) }
+  prove every controls.send(machine, _) returned answer { answers.get(machine) == answer }
+
+  @note_answers(answers)
   @poll()
 }
 
@@ -213,6 +261,8 @@ fn Worker.follow_boundary(edit self) {
 
   for machine in 0..@readings.size {
     invariant has_only_learned(old @ledger, @ledger)
+    invariant has_every_alarm(@faults), has_every_failure(@faults), has_every_item(@ledger)
+    invariant keeps_faults(old @faults, @faults)
 
     @wait_for_old_items(machine)
     @order(machine, :switch)
@@ -237,6 +287,8 @@ fn Worker.wait_for_old_items(edit self, machine: Size) {
   var waited = 0ms
   while not @ledger.has_cleared(machine, @plan.layout.old_items) {
     invariant has_only_learned(old @ledger, @ledger)
+    invariant has_every_alarm(@faults), has_every_failure(@faults), has_every_item(@ledger)
+    invariant keeps_faults(old @faults, @faults)
 
     (item, holder) = @oldest_item()
     if waited > @cycle_of(holder) + @patience {
@@ -299,13 +351,10 @@ fn Worker.stop_line(edit self) {
     was_told_to_stop(:machine(machine)) and (answer is not :done or has_stopped(:machine(machine)))
   }
 
+  prove every controls.send(machine, _) returned answer { answers.get(machine) == answer }
+
   @note_answer(:infeed, at_infeed)
-  for machine, answer in answers {
-    invariant is_line_stopped(@faults, machine)
-
-    @note_answer(:machine(machine), answer)
-  }
-
+  @note_answers(answers)
   @read_line()
 
   for fault in @faults {
@@ -347,11 +396,26 @@ fn Worker.read_line(edit self) {
     }
   }
 
+  prove every controls.read(machine, _) returned answer {
+    machine < answers.size and identical(answers[machine], answer)
+  }
+
+  prove every Controls.read(machine, _) returned answer {
+    if answer is :ok(given) {
+      answers.get(machine) is some(some(reading)) and identical(reading, given)
+    }
+  }
+
   if at_infeed is some(admitted) { @ledger.admit(admitted) } else { @note(:infeed, :silent) }
   for machine, answer in answers {
     invariant has_only_learned(old @ledger, @ledger)
     invariant every later in machine..@readings.size {
       @ledger.stations[later] == (old @ledger).stations[later]
+    }
+
+    invariant every done in 0..machine {
+      (answers[done] is some(reading) and reading.alarm is none)
+        or is_faulty(@faults, :machine(done))
     }
 
     if answer is some(reading) {
@@ -376,6 +440,17 @@ fn Worker.take_in(edit self, machine: Size, reading: Reading) {
 
 fn Worker.has_restarted(self, machine: Size) -> Bool {
   @faults.has(Fault { source: :machine(machine), trouble: :restarted })
+}
+
+// Takes an answer from each machine.
+fn Worker.note_answers(edit self, answers: [Answer], refusal: Trouble = :refused_command) {
+  claim every machine, answer in answers {
+    if answer is :silent or (answer is :refused and refusal.stops_line) {
+      is_faulty(@faults, :machine(machine))
+    }
+  }
+
+  for machine, answer in answers { @note_answer(:machine(machine), answer, refusal) }
 }
 
 fn Worker.note_answer(
