@@ -110,6 +110,23 @@ pub spec fn Counters.shows(self, known: Int, verdict: Verdict) -> Bool {
     and verdict.is_rejected == any turn in @rejects { turn == verdict.turn }
 }
 
+// A machine whose counter stands at `counter` hasn't handled any item that the ledger shows at it.
+pub spec fn Ledger.has_caught_up(self, machine: Size, counter: Size) -> Bool {
+  opaque
+  every at, place in @places {
+    if place == :on_line(machine) { turn_of(@places, at, machine) > counter }
+  }
+}
+
+// For the first machines, the later ledger has caught up with any counter that this one has.
+pub spec fn Ledger.stays_caught_up(self, later: Ledger, machines: Size) -> Bool {
+  every machine in 0..machines {
+    every counter: Size {
+      if @has_caught_up(machine, counter) { later.has_caught_up(machine, counter) }
+    }
+  }
+}
+
 pub fn Ledger.new(machines: Size) -> Ledger {
   require machines >= 1
   claim every verdict: Verdict { not result.rests_on(verdict) }
@@ -145,13 +162,11 @@ pub fn Ledger.record(edit self, machine: Size, counters: Counters) {
   }
 
   // No item that the counter covers is left behind.
-  claim if not @places.has(:set_aside(machine)) {
-    every at, place in @places {
-      if place == :on_line(machine) { turn_of(@places, at, machine) > counters.handled }
-    }
-  } by {
+  claim if not @places.has(:set_aside(machine)) { @has_caught_up(machine, counters.handled) } by {
     none_is_left_behind(self, machine, counters.handled)
   }
+
+  claim (old self).stays_caught_up(self, machine) by { upstream_is_kept(old self, self, machine) }
 
   // So the only new verdicts are those that these counters give.
   claim every verdict: Verdict {
@@ -222,6 +237,10 @@ pub fn Ledger.set_aside(edit self, machine: Size) {
 
   claim every verdict: Verdict {
     if @rests_on(verdict) { (old self).rests_on(verdict) }
+  }
+
+  claim (old self).stays_caught_up(self, @stations.size) by {
+    upstream_is_kept(old self, self, @stations.size)
   }
 
   spec earlier = self

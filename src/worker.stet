@@ -36,10 +36,12 @@ type Worker {
   faults: List<Fault> = [],
 }
   claim @readings.size == @plan.settings.size and @ledger.stations.size == @readings.size
+  claim spares_sound_machines(@ledger, @faults)
   claim every method except [take_in] { has_only_learned(old @ledger, @ledger) }
   claim every method { keeps_faults(old @faults, @faults) }
   claim every method { has_every_alarm(@faults) and has_every_failure(@faults) }
   claim every method { has_every_item(@ledger) }
+  claim every method except [order, stop_line] { has_sent_no_stop() }
 
 spec fn keeps_faults(earlier: [Fault], later: [Fault]) -> Bool {
   every source: Source {
@@ -105,10 +107,46 @@ spec fn has_reported_ready(machine: Int, settings: Settings) -> Bool {
   }
 }
 
+// Items are only set aside at a faulty machine.
+spec fn spares_sound_machines(ledger: Ledger, faults: [Fault]) -> Bool {
+  every place in ledger.places {
+    if place is :set_aside(machine) { is_faulty(faults, :machine(machine)) }
+  }
+}
+
+// No item is left on the line at a faulty machine. Nor has one moved on from a sound machine, by
+// that machine's reading.
+spec fn is_sorted_out(ledger: Ledger, faults: [Fault], readings: [Reading]) -> Bool {
+  every machine, reading in readings {
+    if is_faulty(faults, :machine(machine)) {
+      not ledger.places.has(:on_line(machine))
+    } else {
+      ledger.has_caught_up(machine, reading.counters.handled)
+    }
+  }
+}
+
+// Whatever is sound was read after its stop, so it hasn't moved an item since its reading.
+spec fn was_read_after_stop(faults: [Fault], readings: [Reading]) -> Bool {
+  (after controls.send(machine, command) returned _ {
+    command is not :stop
+      or is_faulty(faults, :machine(machine))
+      or (readings.get(machine) is some(reading) and has_reported(machine, reading))
+  })
+    and (after controls.send_to_infeed(command) returned _ {
+      command is not :stop or is_faulty(faults, :infeed) or Controls.read_infeed returned :ok(_)
+    })
+}
+
 // The infeed and each machine were told to stop. Any that didn't confirm it counts as faulty.
 spec fn is_line_stopped(faults: [Fault], machines: Size) -> Bool {
   is_stop_settled(faults, :infeed)
     and every machine in 0..machines { is_stop_settled(faults, :machine(machine)) }
+}
+
+spec fn has_sent_no_stop() -> Bool {
+  (every controls.send(_, command) returned _ { command is not :stop })
+    and (every controls.send_to_infeed(command) returned _ { command is not :stop })
 }
 
 spec fn is_stop_settled(faults: [Fault], source: Source) -> Bool {
@@ -164,6 +202,14 @@ pub fn run(plan: Plan, patience: Duration) -> Outcome {
   claim if result.ending is :stopped | :interrupted {
     is_line_stopped(result.faults, plan.settings.size)
   }
+
+  // Then each item that a faulty machine hasn't accounted for is set aside, and no others are.
+  claim if result.ending is :stopped | :interrupted {
+    is_sorted_out(result.ledger, result.faults, result.readings)
+  }
+
+  claim was_read_after_stop(result.faults, result.readings)
+  claim spares_sound_machines(result.ledger, result.faults)
 
   count = plan.layout.machines.size
   readings = List.filled(count, Reading {})
@@ -262,7 +308,7 @@ fn Worker.follow_boundary(edit self) {
   for machine in 0..@readings.size {
     invariant has_only_learned(old @ledger, @ledger)
     invariant has_every_alarm(@faults), has_every_failure(@faults), has_every_item(@ledger)
-    invariant keeps_faults(old @faults, @faults)
+    invariant keeps_faults(old @faults, @faults), has_sent_no_stop()
 
     @wait_for_old_items(machine)
     @order(machine, :switch)
@@ -288,7 +334,7 @@ fn Worker.wait_for_old_items(edit self, machine: Size) {
   while not @ledger.has_cleared(machine, @plan.layout.old_items) {
     invariant has_only_learned(old @ledger, @ledger)
     invariant has_every_alarm(@faults), has_every_failure(@faults), has_every_item(@ledger)
-    invariant keeps_faults(old @faults, @faults)
+    invariant keeps_faults(old @faults, @faults), has_sent_no_stop()
 
     (item, holder) = @oldest_item()
     if waited > @cycle_of(holder) + @patience {
@@ -331,6 +377,7 @@ fn Worker.send(self, machine: Size, command: Command) -> Answer {
 fn Worker.order(edit self, machine: Size, command: Command) {
   proved require @may_send(machine, command)
   claim if succeeds and command is :switch { has_switched(machine) }
+  claim command is :stop or has_sent_no_stop()
 
   @note_answer(:machine(machine), @send(machine, command))
   @halt_if_needed()
@@ -340,6 +387,8 @@ fn Worker.order(edit self, machine: Size, command: Command) {
 // counts as faulty too.
 fn Worker.stop_line(edit self) {
   claim is_line_stopped(@faults, @readings.size)
+  claim is_sorted_out(@ledger, @faults, @readings)
+  claim was_read_after_stop(@faults, @readings)
 
   io.print_error("Stopping the line.")
   (at_infeed, answers) = tasks.all(
@@ -357,8 +406,14 @@ fn Worker.stop_line(edit self) {
   @note_answers(answers)
   @read_line()
 
-  for fault in @faults {
+  for at, fault in @faults {
     invariant has_only_learned(old @ledger, @ledger)
+    invariant every machine in 0..@readings.size { @is_up_to_date(machine) }
+    invariant every done in @faults[..at] {
+      if done.trouble.stops_line and done.source is :machine(machine) {
+        not @ledger.places.has(:on_line(machine))
+      }
+    }
 
     if fault.trouble.stops_line and fault.source is :machine(machine) { @ledger.set_aside(machine) }
   }
@@ -379,8 +434,20 @@ spec fn Worker.has_only_heard_since(self, earlier: [Reading]) -> Bool {
   }
 }
 
+spec fn Worker.is_up_to_date(self, machine: Size) -> Bool {
+  is_faulty(@faults, :machine(machine))
+    or (@readings.get(machine) is some(reading)
+      and @ledger.has_caught_up(machine, reading.counters.handled))
+}
+
 // Reads the infeed and all the machines at once, and brings the ledger up to date.
 fn Worker.read_line(edit self) {
+  claim is_faulty(@faults, :infeed) or Controls.read_infeed returned :ok(_)
+  claim every machine in 0..@readings.size { @is_up_to_date(machine) }
+  claim every machine, reading in @readings {
+    is_faulty(@faults, :machine(machine)) or has_reported(machine, reading)
+  }
+
   claim @has_only_heard_since(old @readings)
 
   (at_infeed, answers) = tasks.all(
@@ -411,6 +478,11 @@ fn Worker.read_line(edit self) {
     invariant has_only_learned(old @ledger, @ledger)
     invariant every later in machine..@readings.size {
       @ledger.stations[later] == (old @ledger).stations[later]
+    }
+
+    invariant every done in 0..machine { @is_up_to_date(done) }
+    invariant every done in 0..machine {
+      is_faulty(@faults, :machine(done)) or has_reported(done, @readings[done])
     }
 
     invariant every done in 0..machine {

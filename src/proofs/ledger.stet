@@ -19,11 +19,7 @@ proof fn none_is_left_behind(ledger: Ledger, machine: Size, counter: Size) {
       none => true
     }
 
-  claim if not ledger.places.has(:set_aside(machine)) {
-    every at, place in ledger.places {
-      if place == :on_line(machine) { turn_of(ledger.places, at, machine) > counter }
-    }
-  }
+  claim if not ledger.places.has(:set_aside(machine)) { ledger.has_caught_up(machine, counter) }
 
   cleared = ledger.stations[machine].cleared
   turns_rise(ledger.places, cleared, machine)
@@ -42,6 +38,26 @@ pub proof fn same_turn(a: [Place], b: [Place], at: Int, machine: Int) {
   decreases at + 1
 
   if at >= 0 { same_turn(a, b, at - 1, machine) }
+}
+
+proof fn upstream_is_kept(earlier: Ledger, later: Ledger, machines: Size) {
+  require earlier.places.size == later.places.size
+  require every machine in 0..machines {
+    every at, place in later.places {
+      is_bound_for(place, machine) == is_bound_for(earlier.places[at], machine)
+        and (place != :on_line(machine) or place == earlier.places[at])
+    }
+  }
+
+  claim earlier.stays_caught_up(later, machines)
+
+  prove every machine in 0..machines {
+    every at in 0..later.places.size {
+      turn_of(later.places, at, machine) == turn_of(earlier.places, at, machine)
+    }
+  } by {
+    same_turn(later.places, earlier.places, at, machine)
+  }
 }
 
 proof fn verdicts_are_kept(earlier: Ledger, later: Ledger) {
