@@ -7,7 +7,8 @@ import ./controls {
 }
 import ./faults { Fault, Source, Trouble, is_faulty }
 import ./layout { Item }
-import ./ledger { Ledger, Verdict, is_past }
+import ./ledger { Ledger, Place, Verdict, is_past }
+import ./reality { are_past, is_never_ahead, is_reported_truly, is_well_founded }
 import ./recipe { Plan, Settings, fits }
 
 // Time limits count these pauses and not the clock, so that a slow link or a busy computer isn't
@@ -187,6 +188,25 @@ pub fn run(plan: Plan, patience: Duration) -> Outcome {
   }
 
   claim is_as_reported(result.ledger)
+
+  // So if those reports are true, no old item is really at a machine that's told to switch, or
+  // still on its way there.
+  claim before Worker.send(worker, machine, command) {
+    if command is :switch {
+      every real: List<Place> {
+        if is_reported_truly(real) {
+          is_well_founded(worker.ledger, real) and are_past(real, plan.layout.old_items, machine)
+        }
+      }
+    }
+  }
+
+  // Nor does the outcome show an item as further on than it really is, or as wrongly rejected.
+  claim every real: List<Place> {
+    if is_reported_truly(real) {
+      is_well_founded(result.ledger, real) and is_never_ahead(result.ledger, real)
+    }
+  }
 
   // So the outcome's count of admitted items is the highest that the infeed has given.
   claim has_every_item(result.ledger)

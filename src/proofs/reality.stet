@@ -1,0 +1,47 @@
+part of reality
+
+// If the machines upstream are rightly credited, an item that has left them has the right turn.
+proof fn turns_agree(ledger: Ledger, real: [Place], at: Int, machine: Size) {
+  require 0 <= at < ledger.places.size <= real.size, machine <= ledger.stations.size
+  require every upstream in 0..machine { agrees_at(ledger, real, upstream) }
+  require machine == 0 or was_handled_by(ledger.places[at], machine - 1)
+  claim turn_of(real, at, machine) == turn_of(ledger.places, at, machine)
+  claim is_bound_for(real[at], machine) == is_bound_for(ledger.places[at], machine)
+
+  if machine > 0 { prove at < ledger.stations[machine - 1].cleared }
+  prove every i in 0..=at {
+    is_bound_for(real[i], machine) == is_bound_for(ledger.places[i], machine)
+  } by {
+    if machine > 0 {
+      prove is_past(ledger.places[i], machine - 1)
+      if ledger.places[i] is :rejected(by) and by < machine {
+        prove agrees_at(ledger, real, by)
+      } else {
+        prove agrees_at(ledger, real, machine - 1)
+      }
+    }
+  }
+
+  same_turn(real, ledger.places, at, machine)
+}
+
+proof fn agrees_before(ledger: Ledger, real: [Place], machines: Size) {
+  require is_well_founded(ledger, real), machines <= ledger.stations.size
+  claim every machine in 0..machines { agrees_at(ledger, real, machine) }
+  decreases machines
+
+  if machines > 0 {
+    last = machines - 1
+    agrees_before(ledger, real, last)
+    prove every at, place in ledger.places {
+      if was_handled_by(place, last) {
+        was_handled_by(real[at], last)
+          and verdict_on(real, at, last) == verdict_on(ledger.places, at, last)
+      }
+    } by {
+      turns_agree(ledger, real, at, last)
+      prove ledger.rests_on(verdict_on(ledger.places, at, last))
+      prove is_true(verdict_on(ledger.places, at, last), real)
+    }
+  }
+}

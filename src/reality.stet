@@ -1,0 +1,87 @@
+// Compares a ledger with where the items really are, for claims alone. In each function, `real` has
+// the true place of every item that's been admitted.
+part proofs/reality
+
+import ./controls { has_counted, was_reported }
+import ./ledger {
+  Ledger, Place, Verdict, is_bound_for, is_past, same_turn, turn_of, verdict_on, was_handled_by,
+}
+
+// Whichever item had that turn at the machine has really been handled there, as the verdict says.
+pub spec fn is_true(verdict: Verdict, real: [Place]) -> Bool {
+  every at, place in real {
+    if is_bound_for(place, verdict.machine) and turn_of(real, at, verdict.machine) == verdict.turn {
+      was_handled_by(place, verdict.machine) and verdict == verdict_on(real, at, verdict.machine)
+    }
+  }
+}
+
+// What's assumed of the line: the infeed hasn't counted an item that it didn't admit, and counters
+// and reject reports have been right, except in a reading that reported a restart.
+pub spec fn is_reported_truly(real: [Place]) -> Bool {
+  (every admitted: Size {
+    if has_counted(admitted) { admitted <= real.size }
+  })
+    and every verdict: Verdict {
+      if was_reported(verdict) { is_true(verdict, real) }
+    }
+}
+
+// The ledger's items have really been admitted, and the verdicts that it rests on are true.
+pub spec fn is_well_founded(ledger: Ledger, real: [Place]) -> Bool {
+  opaque
+  ledger.places.size <= real.size and every verdict: Verdict {
+    if ledger.rests_on(verdict) { is_true(verdict, real) }
+  }
+}
+
+// What the ledger says that a machine did with an item, it really did.
+pub spec fn is_never_ahead(ledger: Ledger, real: [Place]) -> Bool {
+  ledger.places.size <= real.size
+    and every machine in 0..ledger.stations.size { agrees_at(ledger, real, machine) }
+}
+
+spec fn agrees_at(ledger: Ledger, real: [Place], machine: Int) -> Bool {
+  every at, place in ledger.places {
+    if was_handled_by(place, machine) {
+      at < real.size
+        and was_handled_by(real[at], machine)
+        and verdict_on(real, at, machine) == verdict_on(ledger.places, at, machine)
+    }
+  }
+}
+
+// The first `items` items have all been admitted, and have passed through the machine or been
+// rejected.
+pub spec fn are_past(places: [Place], items: Size, machine: Int) -> Bool {
+  items <= places.size and every at in 0..items { is_past(places[at], machine) }
+}
+
+pub proof fn true_verdicts_give_true_places(ledger: Ledger, real: [Place]) {
+  about is_well_founded(ledger, real)
+
+  require is_well_founded(ledger, real)
+
+  claim is_never_ahead(ledger, real)
+
+  agrees_before(ledger, real, ledger.stations.size)
+}
+
+pub proof fn items_are_really_past(ledger: Ledger, real: [Place], items: Size, machine: Size) {
+  about is_well_founded(ledger, real), are_past(real, items, machine)
+
+  require is_well_founded(ledger, real),
+    machine < ledger.stations.size,
+    are_past(ledger.places, items, machine)
+
+  claim are_past(real, items, machine)
+
+  true_verdicts_give_true_places(ledger, real)
+  prove every at in 0..items { is_past(real[at], machine) } by {
+    if ledger.places[at] is :rejected(by) {
+      prove agrees_at(ledger, real, by)
+    } else {
+      prove agrees_at(ledger, real, machine)
+    }
+  }
+}

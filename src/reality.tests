@@ -1,0 +1,45 @@
+import json
+import ./audit { Audit }
+import ./controls { Reading }
+import ./layout { Layout }
+import ./recipe { Recipe }
+import ./simulation { Floor }
+
+const line = """
+  \{"product": "cola", "old_items": 9, "infeed_ms": 1, "machines": [
+    \{"name": "a", "cycle_ms": 1, "rejects": [2, 7]},
+    \{"name": "b", "cycle_ms": 1, "rejects": [1, 5]},
+    \{"name": "c", "cycle_ms": 1, "rejects": [4]}
+  ]}
+  """
+
+type Position = Int where 0 <= it < 3
+type Step = feed | cycle(Position)
+
+// If no line met what the proofs assume, they would say nothing.
+test "the simulated line's readings are true, in the sense that the proofs assume" (
+  steps: List<Step>,
+) {
+  plan = recipe.check(json.decode<Layout>(line), Recipe { product: "tea", settings: Map() })
+  with Floor = Audit.new(plan) {
+    var heard = List<(Size, Reading)>()
+    for step in [Step.feed, :feed, :feed] + steps {
+      match step {
+        :feed => Floor.feed()
+        :cycle(machine) => {
+          Floor.cycle(machine)
+          heard.push((machine, Floor.read(machine, 0)))
+        }
+      }
+    }
+
+    real = Floor.places
+    prove every (machine, reading) in heard {
+      every turn in 1..=reading.counters.handled {
+        is_true(Verdict { machine, turn, is_rejected: reading.counters.rejects.has(turn) }, real)
+      }
+    }
+
+    expect real.size >= 3
+  }
+}
