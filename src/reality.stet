@@ -2,9 +2,11 @@
 // the true place of every item that's been admitted.
 part proofs/reality
 
-import ./controls { has_counted, was_reported }
+import ./controls { Reading, has_counted, was_reported }
+import ./faults { Fault, is_faulty }
 import ./ledger {
-  Ledger, Place, Verdict, is_bound_for, is_past, same_turn, turn_of, verdict_on, was_handled_by,
+  Ledger, Place, Verdict, is_bound_for, is_past, is_within, same_turn, turn_of, verdict_on,
+  was_handled_by,
 }
 
 // Whichever item had that turn at the machine has really been handled there, as the verdict says.
@@ -57,6 +59,49 @@ pub spec fn are_past(places: [Place], items: Size, machine: Int) -> Bool {
   items <= places.size and every at in 0..items { is_past(places[at], machine) }
 }
 
+// No item is left on the line at a faulty machine. Nor has one moved on from a sound machine, by
+// that machine's reading.
+pub spec fn is_sorted_out(ledger: Ledger, faults: [Fault], readings: [Reading]) -> Bool {
+  every machine, reading in readings {
+    if is_faulty(faults, :machine(machine)) {
+      not ledger.places.has(:on_line(machine))
+    } else {
+      ledger.has_caught_up(machine, reading.counters.handled)
+    }
+  }
+}
+
+// What's assumed after a stop: the items are on this line or have left it, nobody has set any aside
+// yet, and no sound machine has handled an item since its reading.
+pub spec fn has_stayed_put(faults: [Fault], readings: [Reading], real: [Place]) -> Bool {
+  (every place in real {
+    is_within(place, readings.size) and place is not :set_aside(_)
+  })
+    and every machine, reading in readings {
+      is_faulty(faults, :machine(machine))
+        or has_gone_no_further(machine, reading.counters.handled, real)
+    }
+}
+
+spec fn has_gone_no_further(machine: Size, counter: Size, real: [Place]) -> Bool {
+  every at, place in real {
+    if was_handled_by(place, machine) { turn_of(real, at, machine) <= counter }
+  }
+}
+
+// The item has reached the machine, which hasn't reported it as done in a trusted reading. If that
+// machine is faulty, the item may have been spoiled.
+pub spec fn is_unaccounted_for(real: [Place], at: Int, machine: Size) -> Bool {
+  real.get(at) is some(place)
+    and (place == :on_line(machine)
+      or (was_handled_by(place, machine) and not was_reported(verdict_on(real, at, machine))))
+}
+
+// Each item is set aside, or is really where the ledger says.
+pub spec fn is_exact(ledger: Ledger, real: [Place]) -> Bool {
+  every at, place in ledger.places { place is :set_aside(_) or real.get(at) == place }
+}
+
 pub proof fn true_verdicts_give_true_places(ledger: Ledger, real: [Place]) {
   about is_well_founded(ledger, real)
 
@@ -82,6 +127,38 @@ pub proof fn items_are_really_past(ledger: Ledger, real: [Place], items: Size, m
       prove agrees_at(ledger, real, by)
     } else {
       prove agrees_at(ledger, real, machine)
+    }
+  }
+}
+
+pub proof fn stopped_line_is_exact(
+  ledger: Ledger,
+  faults: [Fault],
+  readings: [Reading],
+  real: [Place],
+) {
+  about is_well_founded(ledger, real), has_stayed_put(faults, readings, real)
+
+  require is_well_founded(ledger, real), has_stayed_put(faults, readings, real)
+  require readings.size == ledger.stations.size, is_sorted_out(ledger, faults, readings)
+
+  claim is_exact(ledger, real)
+  claim every at, place in ledger.places {
+    every machine in 0..readings.size {
+      if place is not :set_aside(_) and was_handled_by(real[at], machine) {
+        ledger.rests_on(verdict_on(real, at, machine))
+      }
+    }
+  }
+
+  true_verdicts_give_true_places(ledger, real)
+  prove every at, place in ledger.places { place is :set_aside(_) or real[at] == place } by {
+    if place is :on_line(machine) {
+      waiting_item_is_there(ledger, real, at, machine, readings[machine].counters.handled)
+    } else if place is :rejected(machine) {
+      prove agrees_at(ledger, real, machine)
+    } else {
+      prove agrees_at(ledger, real, readings.size - 1)
     }
   }
 }

@@ -1,6 +1,5 @@
 import json
 import ./audit { Audit }
-import ./controls { Reading }
 import ./layout { Layout }
 import ./recipe { Recipe }
 import ./simulation { Floor }
@@ -40,6 +39,8 @@ test "the simulated line's readings are true, in the sense that the proofs assum
       }
     }
 
+    readings = List.filled_by(3, machine => Floor.read(machine, 0))
+    prove has_stayed_put([], readings, real)
     expect real.size >= 3
   }
 }

@@ -8,7 +8,10 @@ import ./controls {
 import ./faults { Fault, Source, Trouble, is_faulty }
 import ./layout { Item }
 import ./ledger { Ledger, Place, Verdict, is_past }
-import ./reality { are_past, is_never_ahead, is_reported_truly, is_well_founded }
+import ./reality {
+  are_past, is_never_ahead, is_reported_truly, is_sorted_out, is_well_founded, has_stayed_put,
+  is_exact, is_unaccounted_for,
+}
 import ./recipe { Plan, Settings, fits }
 
 // Time limits count these pauses and not the clock, so that a slow link or a busy computer isn't
@@ -115,18 +118,6 @@ spec fn spares_sound_machines(ledger: Ledger, faults: [Fault]) -> Bool {
   }
 }
 
-// No item is left on the line at a faulty machine. Nor has one moved on from a sound machine, by
-// that machine's reading.
-spec fn is_sorted_out(ledger: Ledger, faults: [Fault], readings: [Reading]) -> Bool {
-  every machine, reading in readings {
-    if is_faulty(faults, :machine(machine)) {
-      not ledger.places.has(:on_line(machine))
-    } else {
-      ledger.has_caught_up(machine, reading.counters.handled)
-    }
-  }
-}
-
 // Whatever is sound was read after its stop, so it hasn't moved an item since its reading.
 spec fn was_read_after_stop(faults: [Fault], readings: [Reading]) -> Bool {
   (after controls.send(machine, command) returned _ {
@@ -230,6 +221,25 @@ pub fn run(plan: Plan, patience: Duration) -> Outcome {
 
   claim was_read_after_stop(result.faults, result.readings)
   claim spares_sound_machines(result.ledger, result.faults)
+
+  // So if the reports are true and the sound machines stay stopped, every item that may have been
+  // spoiled is set aside, and any other that isn't set aside is just where the outcome says.
+  claim if result.ending is :stopped | :interrupted {
+    every real: List<Place> {
+      if is_reported_truly(real) and has_stayed_put(result.faults, result.readings, real) {
+        is_well_founded(result.ledger, real)
+          and is_exact(result.ledger, real)
+          and every at, place in result.ledger.places {
+            every machine in 0..plan.settings.size {
+              if is_faulty(result.faults, :machine(machine))
+                  and is_unaccounted_for(real, at, machine) {
+                place is :set_aside(_)
+              }
+            }
+          }
+      }
+    }
+  }
 
   count = plan.layout.machines.size
   readings = List.filled(count, Reading {})

@@ -45,3 +45,18 @@ proof fn agrees_before(ledger: Ledger, real: [Place], machines: Size) {
     }
   }
 }
+
+proof fn waiting_item_is_there(
+  ledger: Ledger,
+  real: [Place],
+  at: Int,
+  machine: Size,
+  counter: Size,
+) {
+  require is_never_ahead(ledger, real), ledger.places.get(at) == :on_line(machine)
+  require ledger.has_caught_up(machine, counter), has_gone_no_further(machine, counter, real)
+  claim real.get(at) == :on_line(machine) or real.get(at) == :set_aside(machine)
+
+  turns_agree(ledger, real, at, machine)
+  if machine > 0 { prove agrees_at(ledger, real, machine - 1) }
+}
