@@ -1,4 +1,6 @@
 // Carries out a changeover: stages the settings, and then follows the last old item down the line.
+part worker_terms
+
 import io
 import tasks
 import ./controls {
@@ -9,8 +11,8 @@ import ./faults { Fault, Source, Trouble, is_faulty }
 import ./layout { Item }
 import ./ledger { Ledger, Place, Verdict, is_past }
 import ./reality {
-  are_past, is_never_ahead, is_reported_truly, is_sorted_out, is_well_founded, has_stayed_put,
-  is_exact, is_unaccounted_for,
+  are_past, has_stayed_put, is_exact, is_never_ahead, is_reported_truly, is_sorted_out,
+  is_unaccounted_for, is_well_founded,
 }
 import ./recipe { Plan, Settings, fits }
 
@@ -41,109 +43,17 @@ type Worker {
 }
   claim @readings.size == @plan.settings.size and @ledger.stations.size == @readings.size
   claim spares_sound_machines(@ledger, @faults)
+
+  // These carry the claims of `run` through each step. `take_in` is handed its reading, and `order`
+  // its command, so their callers answer for those.
   claim every method except [take_in] { has_only_learned(old @ledger, @ledger) }
   claim every method { keeps_faults(old @faults, @faults) }
   claim every method { has_every_alarm(@faults) and has_every_failure(@faults) }
   claim every method { has_every_item(@ledger) }
   claim every method except [order, stop_line] { has_sent_no_stop() }
 
-spec fn keeps_faults(earlier: [Fault], later: [Fault]) -> Bool {
-  every source: Source {
-    if is_faulty(earlier, source) { is_faulty(later, source) }
-  }
-}
-
-// Whatever has raised an alarm, or hasn't given a reading when asked, counts as faulty.
-spec fn has_every_alarm(faults: [Fault]) -> Bool {
-  (every Controls.read(machine, _) returned answer {
-    if answer is :ok(reading) and reading.alarm is not none { is_faulty(faults, :machine(machine)) }
-  })
-    and (every controls.read(machine, _) returned answer {
-      answer is not none or is_faulty(faults, :machine(machine))
-    })
-    and (every controls.read_infeed returned answer {
-      answer is not none or is_faulty(faults, :infeed)
-    })
-}
-
-// So does whatever hasn't carried out a command, unless it only refused the new settings.
-spec fn has_every_failure(faults: [Fault]) -> Bool {
-  (every controls.send(machine, command) returned answer {
-    answer is :done
-      or (answer is :refused and command is :stage(_))
-      or is_faulty(faults, :machine(machine))
-  })
-    and (every controls.send_to_infeed returned answer {
-      answer is :done or is_faulty(faults, :infeed)
-    })
-}
-
-// The infeed has never counted more items than the ledger has.
-spec fn has_every_item(ledger: Ledger) -> Bool {
-  every Controls.read_infeed returned answer {
-    if answer is :ok(count) { count <= ledger.places.size }
-  }
-}
-
-// All that the later ledger adds to the earlier one has been reported by the line.
-spec fn has_only_learned(earlier: Ledger, later: Ledger) -> Bool {
-  later.places.size >= earlier.places.size
-    and (later.places.size == earlier.places.size or has_counted(later.places.size))
-    and every verdict: Verdict {
-      if later.rests_on(verdict) { earlier.rests_on(verdict) or was_reported(verdict) }
-    }
-}
-
-// The infeed has counted the ledger's items, and each machine has reported what the ledger says
-// that it did with them.
-spec fn is_as_reported(ledger: Ledger) -> Bool {
-  (ledger.places.is_empty() or has_counted(ledger.places.size)) and every verdict: Verdict {
-    if ledger.rests_on(verdict) { was_reported(verdict) }
-  }
-}
-
 // The line has to be stopped, because of a fault or a cancel.
 data Halt {}
-
-spec fn has_reported_ready(machine: Int, settings: Settings) -> Bool {
-  any Controls.read(asked, _) returned answer {
-    asked == machine and answer is :ok(reading) and reading.prepared == settings
-  }
-}
-
-// Items are only set aside at a faulty machine.
-spec fn spares_sound_machines(ledger: Ledger, faults: [Fault]) -> Bool {
-  every place in ledger.places {
-    if place is :set_aside(machine) { is_faulty(faults, :machine(machine)) }
-  }
-}
-
-// Whatever is sound was read after its stop, so it hasn't moved an item since its reading.
-spec fn was_read_after_stop(faults: [Fault], readings: [Reading]) -> Bool {
-  (after controls.send(machine, command) returned _ {
-    command is not :stop
-      or is_faulty(faults, :machine(machine))
-      or (readings.get(machine) is some(reading) and has_reported(machine, reading))
-  })
-    and (after controls.send_to_infeed(command) returned _ {
-      command is not :stop or is_faulty(faults, :infeed) or Controls.read_infeed returned :ok(_)
-    })
-}
-
-// The infeed and each machine were told to stop. Any that didn't confirm it counts as faulty.
-spec fn is_line_stopped(faults: [Fault], machines: Size) -> Bool {
-  is_stop_settled(faults, :infeed)
-    and every machine in 0..machines { is_stop_settled(faults, :machine(machine)) }
-}
-
-spec fn has_sent_no_stop() -> Bool {
-  (every controls.send(_, command) returned _ { command is not :stop })
-    and (every controls.send_to_infeed(command) returned _ { command is not :stop })
-}
-
-spec fn is_stop_settled(faults: [Fault], source: Source) -> Bool {
-  was_told_to_stop(source) and (has_stopped(source) or is_faulty(faults, source))
-}
 
 // A machine may take `patience` longer than its rated time before that counts as a fault.
 pub fn run(plan: Plan, patience: Duration) -> Outcome {
@@ -199,8 +109,9 @@ pub fn run(plan: Plan, patience: Duration) -> Outcome {
     }
   }
 
-  // So the outcome's count of admitted items is the highest that the infeed has given.
+  // The total of admitted items is the highest count that the infeed has given.
   claim has_every_item(result.ledger)
+  claim result.ledger.tally().admitted == 0 or has_counted(result.ledger.tally().admitted)
 
   // No alarm, silence or refusal is overlooked.
   claim has_every_alarm(result.faults), has_every_failure(result.faults)

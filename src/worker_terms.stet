@@ -1,0 +1,99 @@
+// The terms that the worker's claims use. Most compare what it knows with the calls that it has
+// made.
+part of worker
+
+spec fn has_reported_ready(machine: Int, settings: Settings) -> Bool {
+  any Controls.read(asked, _) returned answer {
+    asked == machine and answer is :ok(reading) and reading.prepared == settings
+  }
+}
+
+// The infeed has counted the ledger's items, and each machine has reported what the ledger says
+// that it did with them.
+spec fn is_as_reported(ledger: Ledger) -> Bool {
+  (ledger.places.is_empty() or has_counted(ledger.places.size)) and every verdict: Verdict {
+    if ledger.rests_on(verdict) { was_reported(verdict) }
+  }
+}
+
+// All that the later ledger adds to the earlier one has been reported by the line.
+spec fn has_only_learned(earlier: Ledger, later: Ledger) -> Bool {
+  later.places.size >= earlier.places.size
+    and (later.places.size == earlier.places.size or has_counted(later.places.size))
+    and every verdict: Verdict {
+      if later.rests_on(verdict) { earlier.rests_on(verdict) or was_reported(verdict) }
+    }
+}
+
+// The infeed has never counted more items than the ledger has.
+spec fn has_every_item(ledger: Ledger) -> Bool {
+  every Controls.read_infeed returned answer {
+    if answer is :ok(count) { count <= ledger.places.size }
+  }
+}
+
+// Whatever has raised an alarm, or hasn't given a reading when asked, counts as faulty.
+spec fn has_every_alarm(faults: [Fault]) -> Bool {
+  (every Controls.read(machine, _) returned answer {
+    if answer is :ok(reading) and reading.alarm is not none { is_faulty(faults, :machine(machine)) }
+  })
+    and (every controls.read(machine, _) returned answer {
+      answer is not none or is_faulty(faults, :machine(machine))
+    })
+    and (every controls.read_infeed returned answer {
+      answer is not none or is_faulty(faults, :infeed)
+    })
+}
+
+// So does whatever hasn't carried out a command, unless it only refused the new settings.
+spec fn has_every_failure(faults: [Fault]) -> Bool {
+  (every controls.send(machine, command) returned answer {
+    answer is :done
+      or (answer is :refused and command is :stage(_))
+      or is_faulty(faults, :machine(machine))
+  })
+    and (every controls.send_to_infeed returned answer {
+      answer is :done or is_faulty(faults, :infeed)
+    })
+}
+
+// Whatever was faulty still is.
+spec fn keeps_faults(earlier: [Fault], later: [Fault]) -> Bool {
+  every source: Source {
+    if is_faulty(earlier, source) { is_faulty(later, source) }
+  }
+}
+
+// The infeed and each machine were told to stop. Any that didn't confirm it counts as faulty.
+spec fn is_line_stopped(faults: [Fault], machines: Size) -> Bool {
+  is_stop_settled(faults, :infeed)
+    and every machine in 0..machines { is_stop_settled(faults, :machine(machine)) }
+}
+
+spec fn is_stop_settled(faults: [Fault], source: Source) -> Bool {
+  was_told_to_stop(source) and (has_stopped(source) or is_faulty(faults, source))
+}
+
+spec fn has_sent_no_stop() -> Bool {
+  (every controls.send(_, command) returned _ { command is not :stop })
+    and (every controls.send_to_infeed(command) returned _ { command is not :stop })
+}
+
+// Whatever is sound was read after its stop, so it hasn't moved an item since its reading.
+spec fn was_read_after_stop(faults: [Fault], readings: [Reading]) -> Bool {
+  (after controls.send(machine, command) returned _ {
+    command is not :stop
+      or is_faulty(faults, :machine(machine))
+      or (readings.get(machine) is some(reading) and has_reported(machine, reading))
+  })
+    and (after controls.send_to_infeed(command) returned _ {
+      command is not :stop or is_faulty(faults, :infeed) or Controls.read_infeed returned :ok(_)
+    })
+}
+
+// Items are only set aside at a faulty machine.
+spec fn spares_sound_machines(ledger: Ledger, faults: [Fault]) -> Bool {
+  every place in ledger.places {
+    if place is :set_aside(machine) { is_faulty(faults, :machine(machine)) }
+  }
+}
