@@ -20,7 +20,7 @@
 - A changeover that's called off discards the staged settings on every machine, and doesn't stop the line.
 - A stop doesn't undo any switch. The report says what each machine is set for, or "(unknown)" if it went silent.
 - A machine that doesn't confirm a stop counts as faulty, so its items are set aside too.
-- If the infeed goes silent, any items after its last count are to be set aside, and aren't in the totals.
+- If the infeed goes silent or refuses a command, any items after its last count are to be set aside, and aren't in the totals.
 - A stall is only noticed when it holds up an old item that a switch is waiting for. A stall on a new item doesn't keep the changeover from ending.
 - A simulated fault at an item that never reaches its machine strikes at the next item that does. If none comes before the changeover ends, it doesn't strike.
 - Unless the line was stopped, the totals are as of the last reading.

@@ -44,7 +44,9 @@ fn stretches(plan: Plan, outcome: Outcome) -> Text {
     lines.add("Set aside {noun} {ranges(items)}, last seen going into {machine.name}.\n")
   }
 
-  if is_silent(outcome, :infeed) {
+  // An infeed that doesn't answer or obey may still be admitting items.
+  has_refused = outcome.faults.has(Fault { source: :infeed, trouble: :refused_command })
+  if has_refused or is_silent(outcome, :infeed) {
     uncounted = outcome.ledger.places.size + 1
     lines.add("Set aside any items from {uncounted} on, which the infeed didn't report.\n")
   }

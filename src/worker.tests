@@ -1,6 +1,6 @@
 import sim
 import ./audit { Audit, Findings }
-import ./controls { Alarm, Controls }
+import ./controls { Alarm, Controls, InfeedCommand }
 import ./defects { Defect, Kind }
 import ./layout { Item, Layout, Limit, Machine }
 import ./ledger { Counters, Place }
@@ -423,6 +423,30 @@ test "what a silent infeed may have admitted is set aside" {
     expect report.of_outcome(plan, run_with_line(plan)).contains(
       "The infeed didn't answer.\nSet aside any items from 2 on, which the infeed didn't report.\n"
     )
+  }
+}
+
+// It refuses to stop.
+type RunawayInfeed {}
+
+RunawayInfeed is Controls {
+  fn send_to_infeed(self, command: InfeedCommand) -> Controls.send_to_infeed {
+    if command is :stop { :refused } else { Controls.send_to_infeed(command) }
+  }
+
+  forward send, read, read_infeed
+}
+
+test "what an infeed admits after it has refused to stop is set aside" {
+  plan = plan_of(Sketch { ..busy_line, infeed: :slow })
+  jam = Defect { machine: 0, kind: :jam, item: 1 }
+  with Floor = Audit.new(plan, [jam]), Controls = Wiring {}, Controls = RunawayInfeed {} {
+    outcome = run_with_line(plan)
+    let_line_run(plan)
+
+    counted = outcome.ledger.places.size
+    expect Floor.places.size > counted
+    expect report.of_outcome(plan, outcome).contains("Set aside any items from {counted + 1} on")
   }
 }
 
