@@ -255,6 +255,10 @@ pub fn Ledger.tally(self) -> Tally {
   claim result.admitted == result.finished + result.rejected + result.set_aside + result.on_line
   claim result.admitted == @places.size
 
+  // The finished items are those that the last machine has counted and not rejected.
+  claim result.finished + @places.count(place => place == :rejected(@stations.size - 1))
+    == @stations[@stations.size - 1].handled
+
   Tally {
     admitted: @places.size,
     finished: @places.count(place => place is :finished),
@@ -265,6 +269,11 @@ pub fn Ledger.tally(self) -> Tally {
 }
 
 pub fn Ledger.items_at(self, wanted: Place) -> List<Item> {
+  claim every item in result { @places.get(item - 1) == wanted }
+  claim every at, place in @places {
+    if place == wanted { result.has(at + 1) }
+  }
+
   var items = List<Item>()
   for at, place in @places {
     if place == wanted { items.push(at + 1) }

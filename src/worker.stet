@@ -80,7 +80,12 @@ pub fn run(plan: Plan, patience: Duration) -> Outcome {
     if command is :resume and machine + 1 < plan.settings.size { has_switched(machine + 1) }
   }
 
-  // So the rule about switching, which is on `Worker.send`, covers every command.
+  // A changeover is only reported once every machine has confirmed its switch.
+  claim if result.ending is :changed_over {
+    every machine in 0..plan.settings.size { has_switched(machine) }
+  }
+
+  // The rule about switching is on `Worker.send`, so every command has to go through that.
   claim never uses Controls.send except [Worker.send]
 
   // That rule is about the ledger, which only holds what the line has reported.
@@ -244,6 +249,10 @@ fn Worker.discard_everywhere(edit self) {
 // A machine pauses when it switches, and only goes on once the next one has switched too. So a new
 // item can't reach a machine that's on the old settings, however late the worker is.
 fn Worker.follow_boundary(edit self) {
+  claim if succeeds {
+    every machine in 0..@readings.size { has_switched(machine) }
+  }
+
   claim if succeeds { not @has_line_fault() }
 
   for machine in 0..@readings.size {

@@ -155,6 +155,15 @@ fn expect_accounted_for(plan: Plan, outcome: Outcome, audit: Findings) {
   }
 
   expect reported_stretches(plan, outcome).sorted() == set_aside
+
+  // Its totals count the ledger's items by their places.
+  finished = places.count(place => place is :finished)
+  rejected = places.count(place => place is :rejected(_))
+  on_line = places.size - finished - rejected - set_aside.size
+  expect report.of_outcome(plan, outcome).ends_with(
+    "\n{places.size} admitted = {finished} finished + {rejected} rejected"
+      + " + {set_aside.size} set aside + {on_line} on the line\n"
+  )
 }
 
 fn expect_left_running(outcome: Outcome, audit: Findings) {
