@@ -181,9 +181,7 @@ pub fn Ledger.record(edit self, machine: Size, counters: Counters) {
   onward: Place = if machine + 1 < @stations.size { :on_line(machine + 1) } else { :finished }
   edit station = @stations[machine]
   while station.cleared < @places.size {
-    invariant @places.size == earlier.places.size
     invariant earlier.stations[machine].cleared <= station.cleared <= @places.size
-    invariant earlier.stations[machine].handled <= station.handled
     invariant every at in station.cleared..@places.size { @places[at] == earlier.places[at] }
     invariant station.handled
       == earlier.places[..station.cleared].count(place => is_bound_for(place, machine))

@@ -5,8 +5,7 @@ part proofs/reality
 import ./controls { Reading, has_counted, was_reported }
 import ./faults { Fault, is_faulty }
 import ./ledger {
-  Ledger, Place, Verdict, is_bound_for, is_past, is_within, same_turn, turn_of, verdict_on,
-  was_handled_by,
+  Ledger, Place, Verdict, is_bound_for, is_past, is_within, turn_of, verdict_on, was_handled_by,
 }
 
 // Whichever item had that turn at the machine has really been handled there, as the verdict says.
@@ -123,11 +122,7 @@ pub proof fn items_are_really_past(ledger: Ledger, real: [Place], items: Size, m
 
   true_verdicts_give_true_places(ledger, real)
   prove every at in 0..items { is_past(real[at], machine) } by {
-    if ledger.places[at] is :rejected(by) {
-      prove agrees_at(ledger, real, by)
-    } else {
-      prove agrees_at(ledger, real, machine)
-    }
+    if ledger.places[at] is :rejected(by) { prove agrees_at(ledger, real, by) }
   }
 }
 
@@ -151,14 +146,11 @@ pub proof fn stopped_line_is_exact(
     }
   }
 
-  true_verdicts_give_true_places(ledger, real)
   prove every at, place in ledger.places { place is :set_aside(_) or real[at] == place } by {
     if place is :on_line(machine) {
       waiting_item_is_there(ledger, real, at, machine, readings[machine].counters.handled)
     } else if place is :rejected(machine) {
       prove agrees_at(ledger, real, machine)
-    } else {
-      prove agrees_at(ledger, real, readings.size - 1)
     }
   }
 }

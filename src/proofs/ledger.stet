@@ -1,14 +1,5 @@
 part of ledger
 
-proof fn turns_rise(places: [Place], first: Int, machine: Int) {
-  require 0 <= first
-  claim every at in first..places.size {
-    if is_bound_for(places[at], machine) {
-      turn_of(places, at, machine) > turn_of(places, first - 1, machine)
-    }
-  }
-}
-
 proof fn none_is_left_behind(ledger: Ledger, machine: Size, counter: Size) {
   require machine < ledger.stations.size
   require ledger.stations[machine].handled >= counter
@@ -22,7 +13,6 @@ proof fn none_is_left_behind(ledger: Ledger, machine: Size, counter: Size) {
   claim if not ledger.places.has(:set_aside(machine)) { ledger.has_caught_up(machine, counter) }
 
   cleared = ledger.stations[machine].cleared
-  turns_rise(ledger.places, cleared, machine)
   prove every at, place in ledger.places {
     if place == :on_line(machine) {
       at >= cleared and (machine == 0 or at < ledger.stations[machine - 1].cleared)
@@ -31,7 +21,7 @@ proof fn none_is_left_behind(ledger: Ledger, machine: Size, counter: Size) {
 }
 
 // An item's turn depends only on which items up to it were rejected upstream.
-pub proof fn same_turn(a: [Place], b: [Place], at: Int, machine: Int) {
+proof fn same_turn(a: [Place], b: [Place], at: Int, machine: Int) {
   require -1 <= at < a.size, at < b.size
   require every i in 0..=at { is_bound_for(a[i], machine) == is_bound_for(b[i], machine) }
   claim turn_of(a, at, machine) == turn_of(b, at, machine)
@@ -50,14 +40,6 @@ proof fn upstream_is_kept(earlier: Ledger, later: Ledger, machines: Size) {
   }
 
   claim earlier.stays_caught_up(later, machines)
-
-  prove every machine in 0..machines {
-    every at in 0..later.places.size {
-      turn_of(later.places, at, machine) == turn_of(earlier.places, at, machine)
-    }
-  } by {
-    same_turn(later.places, earlier.places, at, machine)
-  }
 }
 
 proof fn verdicts_are_kept(earlier: Ledger, later: Ledger) {
@@ -69,14 +51,6 @@ proof fn verdicts_are_kept(earlier: Ledger, later: Ledger) {
 
   claim every verdict: Verdict {
     if later.rests_on(verdict) { earlier.rests_on(verdict) }
-  }
-
-  prove every machine in 0..later.stations.size {
-    every at in 0..earlier.places.size {
-      verdict_on(later.places, at, machine) == verdict_on(earlier.places, at, machine)
-    }
-  } by {
-    same_turn(later.places, earlier.places, at, machine)
   }
 }
 
@@ -109,10 +83,6 @@ proof fn only_shown_verdicts_are_added(
         turn_of(later.places, at, other) == turn_of(earlier.places, at, other)
       }
     } by {
-      prove if other > machine {
-        was_handled_by(earlier.places[at], other) and at < earlier.stations[other].cleared
-      }
-
       same_turn(later.places, earlier.places, at, other)
     }
   }

@@ -8,21 +8,13 @@ proof fn turns_agree(ledger: Ledger, real: [Place], at: Int, machine: Size) {
   claim turn_of(real, at, machine) == turn_of(ledger.places, at, machine)
   claim is_bound_for(real[at], machine) == is_bound_for(ledger.places[at], machine)
 
-  if machine > 0 { prove at < ledger.stations[machine - 1].cleared }
   prove every i in 0..=at {
     is_bound_for(real[i], machine) == is_bound_for(ledger.places[i], machine)
   } by {
     if machine > 0 {
-      prove is_past(ledger.places[i], machine - 1)
-      if ledger.places[i] is :rejected(by) and by < machine {
-        prove agrees_at(ledger, real, by)
-      } else {
-        prove agrees_at(ledger, real, machine - 1)
-      }
+      if ledger.places[i] is :rejected(by) and by < machine { prove agrees_at(ledger, real, by) }
     }
   }
-
-  same_turn(real, ledger.places, at, machine)
 }
 
 proof fn agrees_before(ledger: Ledger, real: [Place], machines: Size) {
@@ -41,7 +33,6 @@ proof fn agrees_before(ledger: Ledger, real: [Place], machines: Size) {
     } by {
       turns_agree(ledger, real, at, last)
       prove ledger.rests_on(verdict_on(ledger.places, at, last))
-      prove is_true(verdict_on(ledger.places, at, last), real)
     }
   }
 }
@@ -58,5 +49,4 @@ proof fn waiting_item_is_there(
   claim real.get(at) == :on_line(machine) or real.get(at) == :set_aside(machine)
 
   turns_agree(ledger, real, at, machine)
-  if machine > 0 { prove agrees_at(ledger, real, machine - 1) }
 }
