@@ -264,17 +264,17 @@ fn Worker.follow_boundary(edit self) {
     @order(machine, :switch)
     io.print_error("Switched {@plan.layout.machines[machine].name}.")
 
-    if machine == 0 {
-      @note_answer(:infeed, controls.send_to_infeed(:admit_new))
-      @halt_if_needed()
-      io.print_error("Admitting {@plan.product}.")
-    } else {
-      @order(machine - 1, :resume)
-    }
+    if machine == 0 { @admit_new() } else { @order(machine - 1, :resume) }
   }
 
   @order(@readings.size - 1, :resume)
   @poll()
+}
+
+fn Worker.admit_new(edit self) {
+  @note_answer(:infeed, controls.send_to_infeed(:admit_new))
+  @halt_if_needed()
+  io.print_error("Admitting {@plan.product}.")
 }
 
 // Nothing is in the way of the oldest item, so it has to move on in every cycle. If it doesn't,
