@@ -13,6 +13,7 @@
 4. No new item is sent to a machine that hasn't confirmed its switch.
 5. Items admitted always equal those finished, rejected, set aside or still on the line.
 6. After a fault, every item that may have been spoiled is in a stretch to set aside.
+7. A fault, other than trouble with staging, sends a stop to the infeed and to every machine.
 
 ## Other rules
 - The line starts empty, and the old items are admitted while the new settings are being staged.

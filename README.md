@@ -65,16 +65,32 @@ The recipe has the new `product`, and under `settings` a value for every setting
 | `restart@ITEM` | loses its counter and any new settings, but goes on working |
 
 ## What's proved
-These hold whatever the machines answer, and whichever messages are lost.
+The worker keeps a ledger of where each item is. These hold whatever the machines answer, and whichever messages are lost.
 - A recipe is accepted exactly when it gives each machine all its settings and no others, within its limits, and names no other machine. No machine is sent settings outside its limits.
 - The infeed isn't told to admit new items until every machine has reported the recipe's settings as prepared.
-- A machine isn't told to switch until the worker's ledger shows that every old item has been admitted, and has passed through that machine or been rejected. The ledger never credits a machine with more items than the counter that it's given. That it matches where the items really are is only tested.
-- The infeed isn't told to admit new items, and a machine isn't told to resume, until the next machine has confirmed its switch.
-- In the ledger's totals, the items admitted equal those finished, rejected, set aside or still on the line.
+- A machine isn't told to switch until the ledger shows that every old item has been admitted, and has passed through that machine or been rejected.
+- The ledger only shows an item as passed on or rejected by a machine if that machine's own counter and reject reports said so for that very item, in a reading that didn't report a restart.
+- The infeed isn't told to admit new items, and a machine isn't told to resume, until the next machine has confirmed its switch. A run only ends as changed over once every machine has confirmed its switch.
+- The total of admitted items is the highest count that the infeed has given. It equals the items finished, rejected, set aside or still on the line.
+- A machine or the infeed counts as faulty if an alarm of its reaches the worker, if the worker gives up on a call to it, or if it refuses any command but the staging of settings.
+- If anything counts as faulty, the run ends as stopped or interrupted. In such a run a stop was sent to the infeed and to every machine. Each either confirmed it and was read afterward, or counts as faulty.
+- Every item that the ledger then has at a faulty machine is set aside, and no other item ever is.
+
+These are about the real items, so they assume that the infeed's count, and the counters and reject reports of any reading without a restart, are true of items that keep their order.
+- When a machine is told to switch, every old item has really passed through it or been rejected.
+- The outcome never has an item further on than it really is, or rejected by a machine that didn't reject it.
+- After a stop, every counted item that may have been spoiled is set aside. That's each one that has reached a faulty machine, and that the machine hasn't reported as done in such a reading. Every counted item that isn't set aside is just where the outcome says. These two also assume that no sound machine moves an item after it has confirmed its stop.
+
+The proofs end at the commands that the worker sends and the outcome that it returns. They don't say that a run ends, or that it ends well.
 
 ## What's only tested
-- That a sound line does change over, and that each item is made with its own product's settings.
-- That faults are noticed, and that every spoiled item is among those to set aside.
-- The simulated machines, the reading of files and options, and the wording of the report.
+- That a sound line does change over, and that no sound machine is blamed.
+- That a stall, or a machine that doesn't get ready, is noticed, and that a called-off line keeps running on its old settings.
+- That the simulated line does what the proofs assume, and pauses when it switches, so that each item is made with its own product's settings.
+- That the report prints the outcome's stretches and totals, and warns of items that a faulty infeed didn't count.
+- That a restarted machine's counter stays untrusted if its alarm goes.
+- The reading of files and options, signals and exit codes.
 
-The tests run generated lines and faults against an audit that knows where each item really is. They also lose, delay and reorder the worker's messages.
+The tests compare each run with an audit that knows where each item really is. They draw lines of up to 7 machines and 60 old items, with rejects and faults among both the old and the new items, and run them over a link that loses, delays and reorders messages. One fixed line also gets every single message fault, and another gets a jam, stall, silence or restart at each machine and each of its first 36 items.
+
+Nothing covers a fault that strikes after a machine's last reading, in a run that leaves the line running.
