@@ -145,6 +145,29 @@ test "each fault is named, with its stretch of items" with scenarios {
   with_tool(() => { expect report_after(fault).contains(expected) })
 }
 
+test "a stall on a new item isn't reported as a changeover" with scenarios {
+  with_tool(() => {
+    expect report_after("rinser=stall@31").contains(
+      "rinser stopped moving items.\nSet aside items 31-34, last seen going into rinser.\n"
+    )
+  })
+}
+
+test "a line that has stalled isn't left running when the changeover is called off" with scenarios {
+  with_tool(() => {
+    expect report_after("filler=stall@3 --fault capper=garble")
+      .contains("filler stopped moving items.\nSet aside items 3-8, last seen going into filler.\n")
+  })
+}
+
+test "a stall is noticed while older items are still moving" with scenarios {
+  with_tool(() => {
+    expect report_after("rinser=stall@31 --fault labeler=stick --patience 200ms").contains(
+      "rinser stopped moving items.\nSet aside items 31-34, last seen going into rinser.\n"
+    )
+  })
+}
+
 test "a machine that's slower than the patience hasn't stalled" with scenarios {
   with_tool(() => {
     slow = line.replace(`"cycle_ms": 90`, `"cycle_ms": 900`)
