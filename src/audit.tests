@@ -20,8 +20,11 @@ pub shared type Audit {
   confirmed: Set<Size> = Set(),
   switched: Set<Size> = Set(),
 
-  // Whether a machine had an alarm or was silent when the worker gave its closing command, which is
-  // a discard or the last machine's resume. It's none until then.
+  // How many times each machine has been read since it seized up.
+  seized_readings: Map<Size, Int> = Map(),
+
+  // Whether a machine had an alarm, had seized up or was silent when the worker gave its closing
+  // command, which is a discard or the last machine's resume. It's none until then.
   was_faulty_at_close: Bool? = none,
 }
 
@@ -35,6 +38,7 @@ pub data Findings {
   spoiled: List<Spoilage>,
   units: List<Unit>,
   is_infeed_stopped: Bool,
+  seized_readings: Map<Size, Int>,
   was_faulty_at_close: Bool?,
 }
 
@@ -44,6 +48,7 @@ pub fn Audit.findings(self) -> Findings {
     spoiled: @spoiled,
     units: @plant.units,
     is_infeed_stopped: @is_infeed_stopped,
+    seized_readings: @seized_readings,
     was_faulty_at_close: @was_faulty_at_close,
   }
 }
@@ -107,7 +112,7 @@ pub Audit is Floor {
 
     is_closing = command is :discard or (command is :resume and machine + 1 == @plant.units.size)
     if is_closing and @was_faulty_at_close is none {
-      @was_faulty_at_close = @plant.units.any(unit => unit.alarm is not none or unit.is_silent)
+      @was_faulty_at_close = @plant.units.any(unit => unit.alarm is not none or unit.is_seized or unit.is_silent)
     }
 
     has_obeyed = @plant.obey(machine, command)
@@ -123,6 +128,7 @@ pub Audit is Floor {
   fn read(edit self, machine: Size, known: Size) -> Reading {
     reading = @plant.read(machine, known)
     if reading.prepared == @plan.settings[machine] { @confirmed.add(machine) }
+    if @plant.units[machine].is_seized { @seized_readings.increment(machine) }
     reading
   }
 

@@ -65,8 +65,10 @@ fn plan_of(sketch: Sketch) -> Plan {
   recipe.check(line, Recipe { product: "tea", settings })
 }
 
+const usual_patience = 100ms
+
 fn run_with_line(plan: Plan) -> Outcome {
-  tasks.cancel_when(() => run(plan, 100ms), () => simulation.run(plan.layout))
+  tasks.cancel_when(() => run(plan, usual_patience), () => simulation.run(plan.layout))
 }
 
 // Leaves time for the slowest line to finish its old items, and to make some new ones.
@@ -292,12 +294,51 @@ test "a stall is blamed on its own machine, and not on those that it holds up" (
   }
 }
 
+// No stall outlasts the patience unreported, and no sound machine is blamed for one.
+fn expect_stalls_noticed(plan: Plan, injected: [Defect]) {
+  with Floor = Audit.new(plan, injected), Controls = Wiring {} {
+    outcome = run_with_line(plan)
+    let_line_run(plan)
+    audit = Floor.findings()
+    expect_accounted_for(plan, outcome, audit)
+    for fault in outcome.faults {
+      expect injected.any(defect => fault.source == :machine(defect.machine))
+    }
+
+    // Four readings don't count: one that may be ahead of the reading upstream, the one that starts
+    // the timing, the one that shows another fault, and the one after the stop.
+    for machine, readings in audit.seized_readings {
+      if poll_interval * (readings - 4) > plan.layout.machines[machine].cycle_ms + usual_patience {
+        expect outcome.faults.any(fault => fault.source == :machine(machine))
+      }
+    }
+  }
+}
+
+test "a stall on any line is noticed, whatever else goes wrong" (
+  sketch: Sketch,
+  pick: Few,
+  spot: Spot,
+  other: Mishap?,
+) {
+  plan = plan_of(sketch)
+  stall = Mishap { pick, kind: :stall, spot: each(spot, :after_boundary(1)) }
+  mishaps: List<Mishap> = if other is some(second) { [stall, second] } else { [stall] }
+  expect_stalls_noticed(plan, defects_of(mishaps, plan))
+}
+
+test "a stall anywhere in a long run is noticed before a later fault stops the line" {
+  stall = Defect { machine: each(0..3), kind: :stall, item: Item(each(1..37)) }
+  later = each(Defect { machine: 3, kind: :stick }, Defect { machine: 3, kind: :stall, item: 22 })
+  expect_stalls_noticed(plan_of(long_line), [stall, later])
+}
+
 test "a cancel at any time stops the line, with nothing to set aside" (sketch: Sketch, when: u8) {
   plan = plan_of(sketch)
   tick = each(2ms, 15ms)  // The longer one reaches the end of a long run.
   with Floor = Audit.new(plan), Controls = Wiring {} {
     outcome = tasks.cancel_when(
-      () => tasks.limit_waits(tick * Int(when), () => run(plan, 100ms)),
+      () => tasks.limit_waits(tick * Int(when), () => run(plan, usual_patience)),
       () => simulation.run(plan.layout),
     )
     expect outcome.ending is :interrupted | :changed_over and outcome.faults.is_empty()
