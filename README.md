@@ -51,7 +51,7 @@ The line file has the old `product`, the number of `old_items` still to be admit
 The recipe has the new `product`, and under `settings` a value for every setting of every machine. Values and limits have up to six decimal places.
 
 ### Options
-`--patience 3s` is how much longer than its rated time a machine may take to prepare, or to move an old item. `--fault MACHINE=KIND` makes a machine misbehave, and can be repeated.
+`--patience 3s` is how much longer than its rated time a machine may take to prepare, or to move an item. `--fault MACHINE=KIND` makes a machine misbehave, and can be repeated.
 
 | Kind | The machine |
 |-|-|
@@ -85,7 +85,8 @@ The proofs end at the commands that the worker sends and the outcome that it ret
 
 ## What's only tested
 - That a sound line does change over, and that no sound machine is blamed.
-- That a stall, or a machine that doesn't get ready, is noticed, and that a called-off line keeps running on its old settings.
+- That a stall is noticed, at any machine and any item, and so is a machine that doesn't get ready.
+- That a line isn't left running with a machine that has already stalled, and that a called-off line keeps running on its old settings.
 - That the simulated line does what the proofs assume, and pauses when it switches, so that each item is made with its own product's settings.
 - That the report prints the outcome's stretches and totals, and warns of items that a faulty infeed didn't count.
 - That a restarted machine's counter stays untrusted if its alarm goes.

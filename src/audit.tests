@@ -112,7 +112,8 @@ pub Audit is Floor {
 
     is_closing = command is :discard or (command is :resume and machine + 1 == @plant.units.size)
     if is_closing and @was_faulty_at_close is none {
-      @was_faulty_at_close = @plant.units.any(unit => unit.alarm is not none or unit.is_seized or unit.is_silent)
+      @was_faulty_at_close =
+        @plant.units.any(unit => unit.alarm is not none or unit.is_seized or unit.is_silent)
     }
 
     has_obeyed = @plant.obey(machine, command)

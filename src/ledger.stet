@@ -223,8 +223,17 @@ pub fn Ledger.has_cleared(self, machine: Size, items: Size) -> Bool {
   @stations[machine].cleared >= items
 }
 
-// Counts the first items, up to the oldest that's still on the line.
-pub fn Ledger.gone(self) -> Size { @stations.last()?.cleared else @places.size }
+// Counts the items that are in the machine, or on the conveyor that leads to it.
+pub fn Ledger.waiting_at(self, machine: Size) -> Size {
+  var count: Size = 0
+  for place in @places[@stations[machine].cleared..] {
+    :on_line(at) = place else continue
+    if at < machine { break }  // No item overtakes, so the rest are upstream too.
+    count += 1
+  }
+
+  count
+}
 
 // Sets aside every item that was sent to the machine and that it hasn't accounted for.
 pub fn Ledger.set_aside(edit self, machine: Size) {

@@ -69,6 +69,10 @@ test "the ledger is never ahead of the items, and catches up with them" (steps: 
       :read(machine) => ledger.record(machine, counters[machine])
     }
 
+    for machine in 0..3 {
+      expect ledger.waiting_at(machine) == ledger.items_at(:on_line(machine)).size
+    }
+
     for at, place in ledger.places {
       match (place, items[at]) {
         (:on_line(believed), :on_line(real) | :rejected(real)) => expect believed <= real

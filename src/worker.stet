@@ -8,13 +8,13 @@ import ./controls {
   has_switched, was_reported, was_told_to_stop,
 }
 import ./faults { Fault, Source, Trouble, is_faulty }
-import ./layout { Item }
 import ./ledger { Ledger, Place, Verdict, is_past }
 import ./reality {
   are_past, has_stayed_put, is_exact, is_never_ahead, is_reported_truly, is_sorted_out,
   is_unaccounted_for, is_well_founded,
 }
 import ./recipe { Plan, Settings, fits }
+import ./watchdog { Watchdog }
 
 // Time limits count these pauses and not the clock, so that a slow link or a busy computer isn't
 // blamed on a machine.
@@ -40,6 +40,7 @@ type Worker {
   ledger: Ledger,
   readings: List<Reading>,
   faults: List<Fault> = [],
+  watchdog: Watchdog = Watchdog.new(),
 }
   claim @readings.size == @plan.settings.size and @ledger.stations.size == @readings.size
   claim spares_sound_machines(@ledger, @faults)
@@ -239,11 +240,13 @@ fn Worker.staging_trouble(self, machine: Size, waited: Duration) -> Trouble? {
 }
 
 fn Worker.discard_everywhere(edit self) {
+  claim if succeeds { not @has_line_fault() }
+
   answers = tasks.map_index(@readings.size, machine => @send(machine, :discard))
   prove every controls.send(machine, _) returned answer { answers.get(machine) == answer }
 
   @note_answers(answers)
-  @poll()
+  @wait_for_movement()
 }
 
 // A machine pauses when it switches, and only goes on once the next one has switched too. So a new
@@ -268,7 +271,7 @@ fn Worker.follow_boundary(edit self) {
   }
 
   @order(@readings.size - 1, :resume)
-  @poll()
+  @wait_for_movement()
 }
 
 fn Worker.admit_new(edit self) {
@@ -277,36 +280,28 @@ fn Worker.admit_new(edit self) {
   io.print_error("Admitting {@plan.product}.")
 }
 
-// Nothing is in the way of the oldest item, so it has to move on in every cycle. If it doesn't,
-// the machine that has it is to blame, and not those that are held up behind it.
 fn Worker.wait_for_old_items(edit self, machine: Size) {
-  var waited = 0ms
   while not @ledger.has_cleared(machine, @plan.layout.old_items) {
     invariant has_only_learned(old @ledger, @ledger)
     invariant has_every_alarm(@faults), has_every_failure(@faults), has_every_item(@ledger)
     invariant keeps_faults(old @faults, @faults), has_sent_no_stop()
 
-    (item, holder) = @oldest_item()
-    if waited > @cycle_of(holder) + @patience {
-      @note(holder, :stalled)
-      fail Halt {}
-    }
-
     @poll()
-    waited = if @oldest_item() == (item, holder) { waited + poll_interval } else { 0ms }
   }
 }
 
-// Returns the oldest item that hasn't left the line, and what it's waiting for.
-fn Worker.oldest_item(self) -> (Item, Source) {
-  gone = @ledger.gone()
-  (gone + 1, if @ledger.places.get(gone) is some(:on_line(at)) { :machine(at) } else { :infeed })
-}
+// A stall may have only just begun. So before the line is left running, whatever is now due to move
+// an item has to move it.
+fn Worker.wait_for_movement(edit self) {
+  claim if succeeds { not @has_line_fault() }
 
-fn Worker.cycle_of(self, source: Source) -> Duration {
-  match source {
-    :infeed => @plan.layout.infeed_ms
-    :machine(machine) => @plan.layout.machines[machine].cycle_ms
+  @poll()
+  var waited = 0ms
+  while @watchdog.has_waited(waited) {
+    invariant not @has_line_fault()
+
+    @poll()
+    waited += poll_interval
   }
 }
 
@@ -371,9 +366,15 @@ fn Worker.stop_line(edit self) {
 
 fn Worker.poll(edit self) {
   claim @has_only_heard_since(old @readings)
+  claim if succeeds { not @has_line_fault() }
 
   _ = tasks.sleep(poll_interval)  // A cancel is noticed below.
   @read_line()
+  @halt_if_needed()
+
+  // This comes after the halt, since a faulty machine's stale counter would look like a stall.
+  @watchdog.observe(@plan.layout, @ledger, @readings, poll_interval)
+  for source in @watchdog.stalled(@plan.layout, @patience) { @note(source, :stalled) }
   @halt_if_needed()
 }
 

@@ -106,6 +106,14 @@ test "any sound line changes over" (sketch: Sketch) {
   }
 }
 
+test "a sound line needs no patience, however its machines hold each other up" (sketch: Sketch) {
+  plan = plan_of(each(sketch, long_line))
+  with Floor = Audit.new(plan), Controls = Wiring {} {
+    outcome = tasks.cancel_when(() => run(plan, 0ms), () => simulation.run(plan.layout))
+    expect outcome.ending is :changed_over and outcome.faults.is_empty()
+  }
+}
+
 test "a machine that doesn't confirm its settings calls the changeover off" (
   sketch: Sketch,
   pick: Few,
@@ -284,12 +292,13 @@ test "a stall is blamed on its own machine, and not on those that it holds up" (
     outcome = run_with_line(plan)
     expect_accounted_for(plan, outcome, Floor.findings())
 
-    // If the old items from that one on are all rejected upstream, none stalls the machine.
-    if Floor.places.first_items(old_items).has(:on_line(machine)) {
+    // If the old items from that one on are all rejected upstream, it strikes at a new item. That
+    // may be after the closing command, which is the only way for the audit to allow a changeover.
+    has_old_item = Floor.places.first_items(old_items).has(:on_line(machine))
+    if has_old_item or outcome.ending is not :changed_over {
       expect outcome.faults == [Fault { source: :machine(machine), trouble: :stalled }]
-      expect outcome.ledger.places.first_items(old_items).has(:set_aside(machine))
-    } else {
-      expect outcome.ending is :changed_over
+      stuck = Floor.places.find(:on_line(machine)) else panic("a stalled machine holds an item")
+      expect outcome.ledger.places[stuck] == :set_aside(machine)
     }
   }
 }
@@ -497,6 +506,26 @@ test "what an infeed admits after it has refused to stop is set aside" {
     counted = outcome.ledger.places.size
     expect Floor.places.size > counted
     expect report.of_outcome(plan, outcome).contains("Set aside any items from {counted + 1} on")
+  }
+}
+
+// It agrees to admit new items, but never does.
+type IdleInfeed {}
+
+IdleInfeed is Controls {
+  fn send_to_infeed(self, command: InfeedCommand) -> Controls.send_to_infeed {
+    if command is :admit_new { :done } else { Controls.send_to_infeed(command) }
+  }
+
+  forward send, read, read_infeed
+}
+
+test "an infeed that stalls on the first new item stops the line" (sketch: Sketch) {
+  plan = plan_of(sketch)
+  with Floor = Audit.new(plan), Controls = Wiring {}, Controls = IdleInfeed {} {
+    outcome = run_with_line(plan)
+    expect outcome.faults == [Fault { source: :infeed, trouble: :stalled }]
+    expect_accounted_for(plan, outcome, Floor.findings())
   }
 }
 
