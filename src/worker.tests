@@ -114,6 +114,25 @@ test "a sound line needs no patience, however its machines hold each other up" (
   }
 }
 
+// Other work keeps taking the computer for this long, so every sleep ends late.
+fn run_on_busy_computer(plan: Plan, patience: Duration, burst: Duration) -> Outcome {
+  tasks.cancel_when(
+    () => tasks.cancel_when(() => run(plan, patience), () => simulation.run(plan.layout)),
+    () => {
+      while tasks.sleep(1ms) is :woke { sim.block_core(burst) }
+    },
+  )
+}
+
+test "a busy computer doesn't make a fast machine late with its settings" {
+  machines: List<Machine> = [Machine { name: "filler", cycle_ms: 1ms, prepare_ms: 5s }]
+  line = Layout { product: "cola", old_items: 3, infeed_ms: 1ms, machines }
+  plan = recipe.check(line, Recipe { product: "tea", settings: Map() })
+  with Floor = Audit.new(plan), Controls = Wiring {} {
+    expect run_on_busy_computer(plan, patience: 3s, burst: 10ms).faults == []
+  }
+}
+
 test "a machine that doesn't confirm its settings calls the changeover off" (
   sketch: Sketch,
   pick: Few,
