@@ -133,6 +133,14 @@ test "a busy computer doesn't make a fast machine late with its settings" {
   }
 }
 
+test "a sound line needs no patience, however busy the computer is" (sketch: Sketch, burst: Speed) {
+  plan = plan_of(sketch)
+  with Floor = Audit.new(plan), Controls = Wiring {} {
+    outcome = run_on_busy_computer(plan, patience: 0ms, burst: 1ms * burst.ms)
+    expect outcome.faults == [] and outcome.ending is :changed_over
+  }
+}
+
 test "a machine that doesn't confirm its settings calls the changeover off" (
   sketch: Sketch,
   pick: Few,
