@@ -84,7 +84,7 @@ These are about the real items, so they assume that the infeed's count, and the 
 The proofs end at the commands that the worker sends and the outcome that it returns. They don't say that a run ends, or that it ends well.
 
 ## What's only tested
-- That a sound line does change over, and that no sound machine is blamed.
+- That a sound line does change over, and that no sound machine is blamed, even on a busy computer.
 - That a stall is noticed, at any machine and any item, and so is a machine that doesn't get ready.
 - That a line isn't left running with a machine that has already stalled, and that a called-off line keeps running on its old settings.
 - That the simulated line does what the proofs assume, and pauses when it switches, so that each item is made with its own product's settings.

@@ -67,9 +67,9 @@ pub Audit is Floor {
     }
   }
 
-  fn cycle(edit self, machine: Size) {
+  fn cycle(edit self, machine: Size, elapsed: Duration) {
     earlier = copy @plant.units[machine]
-    @plant.cycle(machine)
+    @plant.cycle(machine, elapsed)
     unit = copy @plant.units[machine]
     item = earlier.conveyor.first() else return
     if unit.is_seized and unit.alarm is not none {

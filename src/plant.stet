@@ -55,9 +55,9 @@ pub fn Plant.feed(edit self) {
   }
 }
 
-// Runs one cycle of a machine.
-pub fn Plant.cycle(edit self, machine: Size) {
-  @units[machine].prepare(@layout.machines[machine].cycle_ms)
+// Runs one cycle of a machine. On a busy computer, more than its rated time may have elapsed.
+pub fn Plant.cycle(edit self, machine: Size, elapsed: Duration) {
+  @units[machine].prepare(elapsed)
   if @units[machine].motion is not :running or not @has_room(machine + 1) { return }
 
   edit unit = @units[machine]

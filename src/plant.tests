@@ -14,16 +14,16 @@ fn new_plant() -> Plant { Plant.new(json.decode<Layout>(line)) }
 fn Plant.run(edit self, cycles: Int) {
   for _ in 0..cycles {
     @feed()
-    for machine in 0..@units.size { @cycle(machine) }
+    for machine in 0..@units.size { @cycle(machine, 10ms) }
   }
 }
 
 fn with_filler_prepared() -> Plant {
   var plant = new_plant()
   expect plant.obey(0, :stage(tall))
-  plant.cycle(0)
+  plant.cycle(0, 10ms)
   expect plant.read(0, 0).prepared is none and not plant.obey(0, :switch)
-  plant.cycle(0)
+  plant.cycle(0, 10ms)
   expect plant.read(0, 0) == Reading { prepared: tall }
   plant
 }

@@ -26,7 +26,7 @@ test "the simulated line's readings are true, in the sense that the proofs assum
       match step {
         :feed => Floor.feed()
         :cycle(machine) => {
-          Floor.cycle(machine)
+          Floor.cycle(machine, 1ms)
           heard.push((machine, Floor.read(machine, 0)))
         }
       }

@@ -1,4 +1,5 @@
 // Runs the simulated line in real time, and connects the worker's controls to it.
+import clock { Clock }
 import tasks
 import ./controls { Command, Controls, InfeedCommand }
 import ./layout { Layout }
@@ -13,9 +14,18 @@ pub fn run(layout: Layout) {
       while tasks.sleep(layout.infeed_ms) is :woke { Floor.feed() }
     },
     () => tasks.each_index(layout.machines.size, machine => {
-      while tasks.sleep(layout.machines[machine].cycle_ms) is :woke { Floor.cycle(machine) }
+      run_machine(machine, layout.machines[machine].cycle_ms)
     }),
   )
+}
+
+fn run_machine(machine: Size, cycle: Duration) {
+  var started = Clock.monotonic()
+  while tasks.sleep(cycle) is :woke {
+    now = Clock.monotonic()
+    Floor.cycle(machine, elapsed: now - started)
+    started = now
+  }
 }
 
 pub data Wiring {}
