@@ -481,6 +481,18 @@ MuteSwitch is Controls {
   forward send_to_infeed, read, read_infeed
 }
 
+test "settings that arrive after the changeover was called off aren't staged" {
+  plan = plan_of(busy_line)
+  with Floor = Audit.new(plan, [Defect { machine: 0, kind: :refuse }]), Controls = Wiring {} {
+    expect run_with_line(plan).ending is :called_off
+
+    // The link held up an earlier attempt.
+    _ = Controls.send(1, :stage(plan.settings[1]))
+    let_line_run(plan)
+    expect Floor.read(1, 0).prepared is none
+  }
+}
+
 test "a restarted machine's counter isn't trusted again when its alarm goes" {
   plan = plan_of(Sketch { ..busy_line, others: [] })
   var worker = Worker { plan, patience: 1s, ledger: Ledger.new(1), readings: [Reading {}] }
