@@ -181,7 +181,7 @@ fn expect_accounted_for(plan: Plan, outcome: Outcome, audit: Findings) {
   places = outcome.ledger.places
   expect_truthful(places, audit.places)
   match outcome.ending {
-    :changed_over | :called_off => expect_left_running(outcome, audit)
+    :changed_over | :called_off => expect_left_running(plan, outcome, audit)
     :stopped | :interrupted => expect_stopped(outcome, audit)
   }
 
@@ -203,9 +203,18 @@ fn expect_accounted_for(plan: Plan, outcome: Outcome, audit: Findings) {
   )
 }
 
-fn expect_left_running(outcome: Outcome, audit: Findings) {
+fn expect_left_running(plan: Plan, outcome: Outcome, audit: Findings) {
   expect outcome.ledger.tally().set_aside == 0
   expect not audit.is_infeed_stopped and audit.units.all(unit => unit.motion is :running)
+
+  // Each machine is set as the ending says, unless it has restarted since.
+  for machine, unit in audit.units {
+    if outcome.ending is :called_off {
+      expect unit.stage is not :preparing(_, _) | :prepared(_) | :switched(_)
+    } else if unit.alarm is not some(:restarted) {
+      expect unit.stage == :switched(plan.settings[machine])
+    }
+  }
 
   // An item can only have been spoiled after the worker's work was done, and then the ledger
   // doesn't show it as having passed that machine.
@@ -429,20 +438,33 @@ test "whatever happens to the messages, the rules hold and each item is accounte
 
 // A simulation mostly tries one fault in a run. This link mishandles messages all through it, so
 // that retries run out and a stop goes astray too.
-test "over a noisy link, the rules hold and each item is accounted for" (
-  sketch: Sketch,
-  mishap: Mishap?,
-  seed: u32,
-) {
-  plan = plan_of(sketch)
-  injected = defects_of(if mishap is some(only) { [only] } else { [] }, plan)
+fn expect_safe_over_noisy_link(plan: Plan, mishaps: [Mishap], seed: u32) {
   noise = Noise.new(seed, percent: each(5, 20, 50))
+  injected = defects_of(mishaps, plan)
   with Floor = Audit.new(plan, injected), Controls = Wiring {}, Interference = noise {
     outcome = with Controls = NoisyLink {} { run_with_line(plan) }
     noisy_link.deliver_held()
     let_line_run(plan)
     expect_accounted_for(plan, outcome, Floor.findings())
   }
+}
+
+test "over a noisy link, the rules hold and each item is accounted for" (
+  sketch: Sketch,
+  mishap: Mishap?,
+  seed: u32,
+) {
+  mishaps: List<Mishap> = if mishap is some(only) { [only] } else { [] }
+  expect_safe_over_noisy_link(plan_of(sketch), mishaps, seed)
+}
+
+test "over a noisy link, a changeover that's called off leaves nothing staged" (
+  sketch: Sketch,
+  pick: Few,
+  seed: u32,
+) {
+  mishap = Mishap { pick, kind: each(:refuse, :hang, :garble), spot: :from_start(1) }
+  expect_safe_over_noisy_link(plan_of(sketch), [mishap], seed)
 }
 
 test "it takes three unanswered calls to stop a changeover" {
