@@ -18,7 +18,7 @@
 ## Other rules
 - The line starts empty, and the old items are admitted while the new settings are being staged.
 - A machine or the infeed counts as silent when three calls in a row each go unanswered for a second. That stops the line, even during staging.
-- A changeover that's called off discards the staged settings on every machine, and doesn't stop the line.
+- A changeover that's called off discards the staged settings on every machine, and doesn't stop the line. A machine refuses any settings that reach it after that.
 - A stop doesn't undo any switch. The report says what each machine is set for, or "(unknown)" if it went silent.
 - A machine that doesn't confirm a stop counts as faulty, so its items are set aside too.
 - If the infeed goes silent or refuses a command, any items after its last count are to be set aside, and aren't in the totals.

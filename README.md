@@ -86,7 +86,7 @@ The proofs end at the commands that the worker sends and the outcome that it ret
 ## What's only tested
 - That a sound line does change over, and that no sound machine is blamed, even on a busy computer.
 - That a stall is noticed, at any machine and any item, and so is a machine that doesn't get ready.
-- That a line isn't left running with a machine that has already stalled, and that a called-off line keeps running on its old settings.
+- That a line isn't left running with a machine that has already stalled, and that a called-off line keeps running on its old settings, with nothing staged.
 - That the simulated line does what the proofs assume, and pauses when it switches, so that each item is made with its own product's settings.
 - That the report prints the outcome's stretches and totals, and warns of items that a faulty infeed didn't count.
 - That a restarted machine's counter stays untrusted if its alarm goes.

@@ -1,5 +1,5 @@
-// What the worker can ask of the line. Every command is safe to repeat, and a stop is final, so a
-// command that arrives twice or late does no harm.
+// What the worker can ask of the line. Every command is safe to repeat, and a discard and a stop
+// are final, so a command that arrives twice or late does no harm.
 import tasks
 import ./faults { Source }
 import ./ledger { Counters, Verdict }
@@ -7,7 +7,7 @@ import ./recipe { Settings }
 
 pub type Command =
   | stage(Settings)  // prepare these settings, and go on working with the old ones
-  | discard          // drop the staged settings
+  | discard          // drop the staged settings, and refuse any that come later
   | switch           // change to the prepared settings, and pause
   | resume           // go on after a switch
   | stop

@@ -14,6 +14,7 @@ pub type Stage =
   | preparing(Settings, time_left: Duration)
   | prepared(Settings)
   | switched(Settings)
+  | discarded
 
 pub data Unit {
   conveyor: Deque<Item> = Deque(),  // the first is the one that it's working on
@@ -120,6 +121,7 @@ pub fn Plant.obey(edit self, machine: Size, command: Command) -> Bool {
   if unit.motion is :stopped { return command is :stop }
 
   match (command, unit.stage) {
+    (:stage(_), :discarded) => return false
     (:stage(_), _) if unit.has(:refuse) => return false
     (:switch, _) if unit.has(:stick) => return false
     (:stage(settings), :unstaged) => {
@@ -131,7 +133,7 @@ pub fn Plant.obey(edit self, machine: Size, command: Command) -> Bool {
       unit.motion = :paused
     }
     (:switch, _) | (:discard, :switched(_)) => return false
-    (:discard, _) => unit.stage = :unstaged
+    (:discard, _) => unit.stage = :discarded
     (:resume, _) => unit.motion = :running
     (:stop, _) => unit.motion = :stopped
   }

@@ -59,9 +59,10 @@ test "a switch pauses a machine, and a repeated one doesn't" {
   expect plant.read(0, 0).counters.handled == 1
 }
 
-test "discarded settings can't be switched to" {
+test "discarded settings can't be switched to, or staged again" {
   var plant = with_filler_prepared()
   expect plant.obey(0, :discard) and not plant.obey(0, :switch)
+  expect not plant.obey(0, :stage(tall)) and plant.obey(0, :discard)
 }
 
 test "a command that arrives after a stop is refused" {

@@ -157,7 +157,7 @@ test "a machine that doesn't confirm its settings calls the changeover off" (
     expect outcome.ending is :called_off
       and outcome.faults == [Fault { source: :machine(machine), trouble }]
     expect_truthful(outcome.ledger.places, Floor.places)
-    expect Floor.plant.units.all(unit => unit.stage is :unstaged)
+    expect Floor.plant.units.all(unit => unit.stage is :discarded)
 
     // The old items run out, and no new ones follow.
     let_line_run(plan)
@@ -209,9 +209,11 @@ fn expect_left_running(plan: Plan, outcome: Outcome, audit: Findings) {
 
   // Each machine is set as the ending says, unless it has restarted since.
   for machine, unit in audit.units {
-    if outcome.ending is :called_off {
-      expect unit.stage is not :preparing(_, _) | :prepared(_) | :switched(_)
-    } else if unit.alarm is not some(:restarted) {
+    if unit.alarm is some(:restarted) {
+      expect unit.stage is :unstaged
+    } else if outcome.ending is :called_off {
+      expect unit.stage is :discarded
+    } else {
       expect unit.stage == :switched(plan.settings[machine])
     }
   }
