@@ -10,6 +10,12 @@ pub Recipe is Json
 
 // A machine that has no settings may be left out of the recipe.
 fn Recipe.settings_for(self, machine: Machine) -> Settings {
+  claim every name, given in @settings {
+    if name == machine.name { identical(result, given) }
+  }
+
+  claim @settings.has(machine.name) or result.is_empty()
+
   @settings.get(machine.name) else Settings()
 }
 
@@ -37,7 +43,9 @@ pub fn check(layout: Layout, recipe: Recipe) -> Plan {
   // A recipe is accepted exactly when it fits every machine, and names no others.
   claim succeeds
     == ((every machine in layout.machines { fits(recipe.settings_for(machine), machine) })
-      and (every name, _ in recipe.settings { layout.find_machine(name) is not none }))
+      and (every name, _ in recipe.settings {
+        any machine in layout.machines { machine.name == name }
+      }))
 
   // Each machine gets the settings that the recipe has under its name.
   claim if succeeds {

@@ -58,10 +58,12 @@ data Halt {}
 
 // A machine may take `patience` longer than its rated time before that counts as a fault.
 pub fn run(plan: Plan, patience: Duration) -> Outcome {
-  // No machine is given a setting outside its limits.
+  // A machine is only given its own settings from the plan, and none outside its limits.
   claim before Controls.send(machine, command) {
     if command is :stage(settings) {
-      machine < plan.settings.size and fits(settings, plan.layout.machines[machine])
+      machine < plan.settings.size
+        and identical(settings, plan.settings[machine])
+        and fits(settings, plan.layout.machines[machine])
     }
   }
 
@@ -315,6 +317,7 @@ spec fn Worker.may_send(self, machine: Int, command: Command) -> Bool {
 
 fn Worker.send(self, machine: Size, command: Command) -> Answer {
   proved require @may_send(machine, command)
+  claim before Controls.send(asked, sent) { asked == machine and identical(sent, command) }
 
   controls.send(machine, command)
 }
