@@ -67,7 +67,7 @@ The recipe has the new `product`, and under `settings` a value for every setting
 ## What's proved
 The worker keeps a ledger of where each item is. These hold whatever the machines answer, and whichever messages are lost.
 - A recipe is accepted exactly when it gives each machine all its settings and no others, within its limits, and names no other machine. A machine is only ever sent the settings that the recipe has under its name.
-- The infeed isn't told to admit new items until every machine has reported the recipe's settings as prepared.
+- The infeed isn't told to admit new items, and no machine is told to switch, until every machine has at some time reported the recipe's settings as prepared. A run that's called off has only told the machines to stage and to discard, and has told the infeed nothing.
 - A machine isn't told to switch until the ledger shows that every old item has been admitted, and has passed through that machine or been rejected.
 - The ledger only shows an item as passed on or rejected by a machine if that machine's own counter and reject reports said so for that very item, in a reading that didn't report a restart.
 - The infeed isn't told to admit new items, and a machine isn't told to resume, until the next machine has confirmed its switch. A run only ends as changed over once every machine has confirmed its switch.

@@ -176,6 +176,19 @@ fn Worker.change_over(edit self) -> Ending {
   proved require every reading in @readings { reading.prepared is none }
   claim if succeeds { not @has_line_fault() }
 
+  // No machine is told to switch until every machine has confirmed its staged settings.
+  claim before Controls.send(_, command) {
+    if command is :switch {
+      every machine, settings in old @plan.settings { has_reported_ready(machine, settings) }
+    }
+  }
+
+  // A changeover that's called off has left the line on the old product.
+  claim if succeeds and result is :called_off {
+    (every controls.send(_, command) returned _ { command is :stage(_) | :discard })
+      and controls.send_to_infeed never called
+  }
+
   @stage_everywhere()
   if not @wait_for_confirmations() {
     @discard_everywhere()
