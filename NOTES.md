@@ -5,6 +5,8 @@
 - **How much is set aside after a fault?** Here it's every item that was sent to the faulty machine, and that the machine hadn't accounted for in its last trusted reading. For a jam, that includes the items queued in front of it, which may well be sound.
 - **When is a changeover over?** Here it's when the last machine runs on the new settings, and whatever was then free to move an item has moved it. The command reports then, with new items still on the line. The last machines may not have made a new item yet, so a fault at their first one goes unseen. The alternative is to wait until the first new item is finished.
 - **Can a counter be wrong?** Here it's taken as right until its machine reports a restart, and never after that, even if the alarm goes. Items are also taken to keep their order, and to leave the line early only as reported rejects. If one fell off unreported, the worker would see a stall, and the stretch could name the wrong item.
+- **Does a confirmation stay good?** Here it does, unless the machine reports a restart. One whose staged settings changed with no alarm would be switched to them, which no simulated machine does. The alternative is to compare them again at each reading, and stop the line if they differ.
+- **Should a stop wait to find out about stalls?** Here it doesn't, so a machine that stalled less than the patience before another fault isn't named, and its items aren't set aside. The alternative is to set aside the items at every machine that was overdue.
 
 ## Rules that must always hold
 1. No machine is given a setting outside its limits.
@@ -22,8 +24,8 @@
 - A stop doesn't undo any switch. The report says what each machine is set for, or "(unknown)" if it went silent.
 - A machine that doesn't confirm a stop counts as faulty, so its items are set aside too.
 - If the infeed goes silent or refuses a command, any items after its last count are to be set aside, and aren't in the totals.
-- A machine or the infeed has stalled when it has an item to move, isn't paused, has room on the conveyor ahead, and doesn't move it within its cycle plus the patience. That stops the line, for an old item or a new one, and even during staging.
-- Before the line is left running, changed over or called off, whatever is free to move an item has to move it. If the line is stopped instead, a stall that hasn't yet outlasted the patience isn't named, and its items count as on the line.
+- A machine or the infeed has stalled when it has an item to move, isn't paused, has room on the conveyor ahead by the line file's sizes, and doesn't move it within its cycle plus the patience. That stops the line, for an old item or a new one, and even during staging.
+- Before the line is left running, changed over or called off, whatever is free to move an item has to move it.
 - A simulated fault at an item that never reaches its machine strikes at the next item that does. If none comes before the changeover ends, it doesn't strike.
 - Unless the line was stopped, the totals are as of the last reading.
 - After SIGINT, SIGTERM or SIGHUP, the command reports and then ends by that signal.
