@@ -120,6 +120,7 @@ pub proof fn items_are_really_past(ledger: Ledger, real: [Place], items: Size, m
 
   claim are_past(real, items, machine)
 
+  // The ledger is never ahead, so what it shows as past really is.
   true_verdicts_give_true_places(ledger, real)
   prove every at in 0..items { is_past(real[at], machine) } by {
     if ledger.places[at] is :rejected(by) { prove agrees_at(ledger, real, by) }

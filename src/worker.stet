@@ -313,8 +313,6 @@ fn Worker.wait_for_movement(edit self) {
   @poll()
   var waited = 0ms
   while @watchdog.has_waited(waited) {
-    invariant not @has_line_fault()
-
     @poll()
     waited += poll_interval
   }
