@@ -1,11 +1,7 @@
 # Notes
 
 ## Open questions about the spec
-- **How close may new items follow old ones?** The spec doesn't say. Here they never share a conveyor: a machine that has switched waits until the next one has switched too. That leaves a gap of one machine, and a late switch then can't spoil an item.
-- **How much is set aside after a fault?** Here it's every item that was sent to the faulty machine, and that the machine hadn't accounted for in its last trusted reading. For a jam, that includes the items queued in front of it, which may well be sound.
 - **When is a changeover over?** Here it's when the last machine runs on the new settings, and whatever was then free to move an item has moved it. The command reports then, with new items still on the line. The last machines may not have made a new item yet, so a fault at their first one goes unseen. The alternative is to wait until the first new item is finished.
-- **Can a counter be wrong?** Here it's taken as right until its machine reports a restart, and never after that, even if the alarm goes. Items are also taken to keep their order, and to leave the line early only as reported rejects. If one fell off unreported, the worker would see a stall, and the stretch could name the wrong item.
-- **Does a confirmation stay good?** Here it does, unless the machine reports a restart. One whose staged settings changed with no alarm would be switched to them, which no simulated machine does. The alternative is to compare them again at each reading, and stop the line if they differ.
 - **Should a stop wait to find out about stalls?** Here it doesn't, so a machine that stalled less than the patience before another fault isn't named, and its items aren't set aside. The alternative is to set aside the items at every machine that was overdue.
 
 ## Rules that must always hold
@@ -19,6 +15,10 @@
 
 ## Other rules
 - The line starts empty, and the old items are admitted while the new settings are being staged.
+- Old and new items never share a conveyor: a machine that has switched waits until the next one has switched too.
+- All that a faulty machine hadn't accounted for in its last trusted reading is set aside, including the items queued in front of it.
+- A counter is trusted until its machine reports a restart, and never after that, even if the alarm goes.
+- A confirmation stays good until its machine reports a restart.
 - A machine or the infeed counts as silent when three calls in a row each go unanswered for a second. That stops the line, even during staging.
 - A changeover that's called off discards the staged settings on every machine, and doesn't stop the line. A machine refuses any settings that reach it after that.
 - A stop doesn't undo any switch. The report says what each machine is set for, or "(unknown)" if it went silent.

@@ -64,6 +64,10 @@ The recipe has the new `product`, and under `settings` a value for every setting
 | `silence@ITEM` | stops answering, but goes on working |
 | `restart@ITEM` | loses its counter and any new settings, but goes on working |
 
+## Limits
+- A machine's confirmation is trusted until it reports a restart. Staged settings that changed with no alarm would go unnoticed, and the machine would be switched to them.
+- So is its counter. Items are taken to keep their order, and to leave the line early only as reported rejects. If one fell off unreported, the worker would see a stall, and could name the wrong item to set aside.
+
 ## What's proved
 The worker keeps a ledger of where each item is. These hold whatever the machines answer, and whichever messages are lost.
 - A recipe is accepted exactly when it gives each machine all its settings and no others, within its limits, and names no other machine. A machine is only ever sent the settings that the recipe has under its name.
