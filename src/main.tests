@@ -188,6 +188,34 @@ test "Ctrl-C stops the line and still reports" with scenarios {
   })
 }
 
+test "another fault doesn't hide a stall" with scenarios {
+  with_tool(() => {
+    expect report_after("rinser=stall@31 --fault labeler=stick").starts_with("""
+      Stopped during the change from cola to lemonade.
+      labeler refused a command.
+      rinser was overdue when the line stopped.
+      Set aside items 31-34, last seen going into rinser.
+
+      """)
+  })
+}
+
+test "Ctrl-C doesn't hide a stall" with scenarios {
+  sim.set_max_delay(0ms)
+  with_tool(() => {
+    process = start_command("line lemonade --fault filler=stall@10")
+    wait(2.5s)
+    process.signal(:int)
+    expect process.wait_for_exit(10ms) == 130
+    expect process.stdout().starts_with("""
+      Interrupted during the change from cola to lemonade.
+      filler was overdue when the line stopped.
+      Set aside items 10-15, last seen going into filler.
+
+      """)
+  })
+}
+
 test "a report that can't be written has its own exit code" with scenarios {
   with_tool(() => {
     process = start_command("line lemonade")
