@@ -19,6 +19,7 @@ pub shared type Audit {
   is_infeed_stopped: Bool = false,
   confirmed: Set<Size> = Set(),
   switched: Set<Size> = Set(),
+  stopped_while_running: Set<Size> = Set(),  // and not while paused
 
   // How many times each machine has been read since it seized up.
   seized_readings: Map<Size, Int> = Map(),
@@ -38,6 +39,7 @@ pub data Findings {
   spoiled: List<Spoilage>,
   units: List<Unit>,
   is_infeed_stopped: Bool,
+  stopped_while_running: Set<Size>,
   seized_readings: Map<Size, Int>,
   was_faulty_at_close: Bool?,
 }
@@ -48,6 +50,7 @@ pub fn Audit.findings(self) -> Findings {
     spoiled: @spoiled,
     units: @plant.units,
     is_infeed_stopped: @is_infeed_stopped,
+    stopped_while_running: @stopped_while_running,
     seized_readings: @seized_readings,
     was_faulty_at_close: @was_faulty_at_close,
   }
@@ -114,6 +117,10 @@ pub Audit is Floor {
     if is_closing and @was_faulty_at_close is none {
       @was_faulty_at_close =
         @plant.units.any(unit => unit.alarm is not none or unit.is_seized or unit.is_silent)
+    }
+
+    if command is :stop and @plant.units[machine].motion is :running {
+      @stopped_while_running.add(machine)
     }
 
     has_obeyed = @plant.obey(machine, command)

@@ -1,3 +1,4 @@
+import clock { Clock }
 import sim
 import ./audit { Audit, Findings }
 import ./controls { Alarm, Controls, InfeedCommand }
@@ -115,12 +116,14 @@ test "a sound line needs no patience, however its machines hold each other up" (
 }
 
 // Other work keeps taking the computer for this long, so every sleep ends late.
+fn keep_computer_busy(burst: Duration) {
+  while tasks.sleep(1ms) is :woke { sim.block_core(burst) }
+}
+
 fn run_on_busy_computer(plan: Plan, patience: Duration, burst: Duration) -> Outcome {
   tasks.cancel_when(
     () => tasks.cancel_when(() => run(plan, patience), () => simulation.run(plan.layout)),
-    () => {
-      while tasks.sleep(1ms) is :woke { sim.block_core(burst) }
-    },
+    () => keep_computer_busy(burst),
   )
 }
 
@@ -341,7 +344,24 @@ test "a stall is blamed on its own machine, and not on those that it holds up" (
   }
 }
 
-// No stall outlasts the patience unreported, and no sound machine is blamed for one.
+// No stall goes unreported that has outlasted its machine's cycle, plus the patience if the line
+// was left running. Every counted item that's really at that machine is set aside.
+fn expect_no_hidden_stall(plan: Plan, outcome: Outcome, audit: Findings, reads_per_poll: Int = 1) {
+  patience = if outcome.ending is :stopped | :interrupted { 0ms } else { usual_patience }
+  for machine, readings in audit.seized_readings {
+    // Four readings don't count: one that may be ahead of the reading upstream, the one that starts
+    // the timing, one that a cancel may have brought forward, and the one after the stop.
+    seen_for = poll_interval * (readings / reads_per_poll - 4)
+    if seen_for <= plan.layout.machines[machine].cycle_ms + patience { continue }
+
+    expect outcome.faults.any(fault => fault.source == :machine(machine))
+    for at, place in outcome.ledger.places {
+      if audit.places[at] == :on_line(machine) { expect place is :set_aside(_) }
+    }
+  }
+}
+
+// No stall is hidden, and no sound machine is blamed for one.
 fn expect_stalls_noticed(plan: Plan, injected: [Defect]) {
   with Floor = Audit.new(plan, injected), Controls = Wiring {} {
     outcome = run_with_line(plan)
@@ -352,13 +372,7 @@ fn expect_stalls_noticed(plan: Plan, injected: [Defect]) {
       expect injected.any(defect => fault.source == :machine(defect.machine))
     }
 
-    // Four readings don't count: one that may be ahead of the reading upstream, the one that starts
-    // the timing, the one that shows another fault, and the one after the stop.
-    for machine, readings in audit.seized_readings {
-      if poll_interval * (readings - 4) > plan.layout.machines[machine].cycle_ms + usual_patience {
-        expect outcome.faults.any(fault => fault.source == :machine(machine))
-      }
-    }
+    expect_no_hidden_stall(plan, outcome, audit)
   }
 }
 
@@ -380,19 +394,158 @@ test "a stall anywhere in a long run is noticed before a later fault stops the l
   expect_stalls_noticed(plan_of(long_line), [stall, later])
 }
 
+fn run_until_canceled(plan: Plan, time: Duration) -> Outcome {
+  tasks.cancel_when(
+    () => tasks.limit_waits(time, () => run(plan, usual_patience)),
+    () => simulation.run(plan.layout),
+  )
+}
+
+test "a cancel doesn't hide a stall on any line" (sketch: Sketch, pick: Few, spot: Spot, when: u8) {
+  plan = plan_of(sketch)
+  stall = Mishap { pick, kind: :stall, spot: each(spot, :from_start(1)) }
+  injected = defects_of([stall], plan)
+  with Floor = Audit.new(plan, injected), Controls = Wiring {} {
+    outcome = run_until_canceled(plan, each(1ms, 8ms) * Int(when))
+    expect_accounted_for(plan, outcome, Floor.findings())
+    expect_no_hidden_stall(plan, outcome, Floor.findings())
+    expect outcome.faults.all(fault => fault.source == :machine(injected[0].machine))
+  }
+}
+
 test "a cancel at any time stops the line, with nothing to set aside" (sketch: Sketch, when: u8) {
   plan = plan_of(sketch)
   tick = each(2ms, 15ms)  // The longer one reaches the end of a long run.
   with Floor = Audit.new(plan), Controls = Wiring {} {
-    outcome = tasks.cancel_when(
-      () => tasks.limit_waits(tick * Int(when), () => run(plan, usual_patience)),
-      () => simulation.run(plan.layout),
-    )
+    outcome = run_until_canceled(plan, tick * Int(when))
     expect outcome.ending is :interrupted | :changed_over and outcome.faults.is_empty()
 
     let_line_run(plan)
     expect_accounted_for(plan, outcome, Floor.findings())
     expect outcome.ledger.tally().set_aside == 0
+  }
+}
+
+test "a cancel finds no sound machine overdue, however busy the computer is" (
+  sketch: Sketch,
+  burst: Speed,
+  when: u8,
+) {
+  plan = plan_of(each(sketch, long_line))
+  time = each(1ms, 15ms) * Int(when)
+  with Floor = Audit.new(plan), Controls = Wiring {} {
+    outcome = tasks.cancel_when(
+      () => run_until_canceled(plan, time),
+      () => keep_computer_busy(1ms * burst.ms),
+    )
+    expect outcome.faults == [] and outcome.ledger.tally().set_aside == 0
+  }
+}
+
+type Upset = cancel | jam | restart | silence
+
+// From the given time on, the machine's readings show the upset.
+data UpsetMachine { machine: Size, upset: Upset, from: MonotonicTime }
+
+UpsetMachine is Controls {
+  fn read(self, machine: Size, known: Size) -> Controls.read {
+    reading = Floor.read(machine, known)
+    if machine != @machine or Clock.monotonic() < @from { return :ok(reading) }
+    match @upset {
+      :cancel => :ok(reading)
+      :jam => :ok(Reading { ..reading, alarm: :jammed })
+      :restart => :ok(Reading { alarm: :restarted })
+      :silence => :malformed
+    }
+  }
+
+  forward send, send_to_infeed, read_infeed
+}
+
+// The whole line freezes after `running`, and the upset comes `frozen` later.
+fn run_with_freeze(
+  plan: Plan,
+  running: Duration,
+  frozen: Duration,
+  upset: Upset,
+  machine: Size,
+) -> Outcome {
+  until_cancel = if upset is :cancel { running + frozen } else { 1h }
+  from = Clock.monotonic() + running + frozen
+  (outcome, _) = with Controls = Wiring {}, Controls = UpsetMachine { machine, upset, from } {
+    tasks.all(
+      () => tasks.limit_waits(until_cancel, () => run(plan, patience: 1h)),
+      () => tasks.limit_waits(running, () => simulation.run(plan.layout)),
+    )
+  }
+
+  outcome
+}
+
+fn reported_overdue(plan: Plan, outcome: Outcome) -> List<Text> {
+  var names = List<Text>()
+  for line in report.of_outcome(plan, outcome).lines() {
+    if line.strip_suffix(" was overdue when the line stopped.") is some(name) { names.push(name) }
+  }
+
+  names
+}
+
+fn expect_overdue_if_free(plan: Plan, running: Duration, upset: Upset, machine: Size) {
+  with Floor = Audit.new(plan) {
+    outcome = run_with_freeze(plan, running, frozen: 100ms, upset, machine)
+
+    // A changeover that ended before the freeze has stopped nothing.
+    audit = Floor.findings()
+    var expected = List<Text>()
+    for at, unit in audit.units {
+      is_held_up = audit.units.get(at + 1) is some(next)
+        and next.conveyor.size == plan.layout.machines[at + 1].conveyor
+      is_upset = at == machine and upset is not :cancel
+      if audit.stopped_while_running.has(at)
+          and not (unit.conveyor.is_empty() or is_held_up or is_upset) {
+        expected.push("m{at}")
+        expect outcome.ledger.items_at(:set_aside(at)) == unit.conveyor.map(item => item)
+      }
+    }
+
+    expect reported_overdue(plan, outcome) == expected
+  }
+}
+
+test "on any frozen line, just the machines that were free to move an item are overdue" (
+  sketch: Sketch,
+  when: u8,
+  upset: Upset,
+  pick: Few,
+) {
+  plan = plan_of(sketch)
+  expect_overdue_if_free(plan, running: 5ms * Int(when), upset, pick % plan.settings.size)
+}
+
+test "wherever a long run freezes, just the machines that were free to move an item are overdue" {
+  expect_overdue_if_free(
+    plan_of(long_line),
+    running: 70ms * each(0..17),
+    each(Upset.all),
+    each(0..4),
+  )
+}
+
+test "a machine is overdue once the readings before the stop have timed it beyond its cycle" {
+  // The readings come at 10ms, 20ms and so on, and the cycle is 45ms. A cancel brings the next
+  // reading forward, while a fault waits for it.
+  slow = Part { speed: :slow, prepare: :slow, extra_room: 0, rejects: [] }
+  plan = plan_of(Sketch { old_items: :few(1), infeed: :slow, first: slow, others: [slow] })
+  upset = each(Upset.all)
+  turning_point = if upset is :cancel { 60ms } else { 50ms }
+  is_later = each(false, true)
+  with Floor = Audit.new(plan) {
+    Floor.feed()
+    frozen = if is_later { turning_point + 1ms } else { turning_point - 1ms }
+    outcome = run_with_freeze(plan, running: 0ms, frozen, upset, machine: 1)
+    expected: List<Text> = if is_later { ["m0"] } else { [] }
+    expect reported_overdue(plan, outcome) == expected
   }
 }
 
@@ -448,6 +601,7 @@ fn expect_safe_over_noisy_link(plan: Plan, mishaps: [Mishap], seed: u32) {
     noisy_link.deliver_held()
     let_line_run(plan)
     expect_accounted_for(plan, outcome, Floor.findings())
+    expect_no_hidden_stall(plan, outcome, Floor.findings(), reads_per_poll: 3)
   }
 }
 
