@@ -2,7 +2,6 @@
 
 ## Open questions about the spec
 - **When is a changeover over?** Here it's when the last machine runs on the new settings, and whatever was then free to move an item has moved it. The command reports then, with new items still on the line. The last machines may not have made a new item yet, so a fault at their first one goes unseen. The alternative is to wait until the first new item is finished.
-- **Should a stop wait to find out about stalls?** Here it doesn't, so a machine that stalled less than the patience before another fault isn't named, and its items aren't set aside. The alternative is to set aside the items at every machine that was overdue.
 
 ## Rules that must always hold
 1. No machine is given a setting outside its limits.
@@ -12,6 +11,8 @@
 5. Items admitted always equal those finished, rejected, set aside or still on the line.
 6. After a fault, every item that may have been spoiled is in a stretch to set aside.
 7. A fault, other than trouble with staging, sends a stop to the infeed and to every machine.
+8. After any stop, every item at an overdue machine is set aside.
+9. A machine that keeps to its rated cycle is never called overdue, even on a busy computer.
 
 ## Other rules
 - The line starts empty, and the old items are admitted while the new settings are being staged.
@@ -25,6 +26,9 @@
 - A machine that doesn't confirm a stop counts as faulty, so its items are set aside too.
 - If the infeed goes silent or refuses a command, any items after its last count are to be set aside, and aren't in the totals.
 - A machine or the infeed has stalled when it has an item to move, isn't paused, has room on the conveyor ahead by the line file's sizes, and doesn't move it within its cycle plus the patience. That stops the line, for an old item or a new one, and even during staging.
+- A machine is overdue if, by the readings taken before a stop, it would have stalled with no patience at all, and its reading after the stop shows that it still hasn't moved that item. The reading that shows another fault counts, but a pause between readings that a signal cuts short adds no time.
+- Whenever the line is stopped, by a fault or a signal, an overdue machine counts as faulty. The report names such machines after the other faults, in the line's order, but never the infeed or a machine that already counts as faulty. Trouble with staging doesn't make a machine faulty.
+- Being overdue never stops the line, delays a stop, or changes its headline or exit code.
 - Before the line is left running, changed over or called off, whatever is free to move an item has to move it.
 - A simulated fault at an item that never reaches its machine strikes at the next item that does. If none comes before the changeover ends, it doesn't strike.
 - Unless the line was stopped, the totals are as of the last reading.

@@ -36,6 +36,8 @@ Items are numbered from 1 in the order that they're admitted, old ones first. If
 
 Ctrl-C stops the line and prints the report.
 
+Any stop may come before a stall has outlasted the patience. So a machine that has been free to move an item for longer than its rated cycle, and still hasn't, counts as faulty too. The report says "filler was overdue when the line stopped", and sets its items aside.
+
 ### The files
 The line file has the old `product`, the number of `old_items` still to be admitted, the time between admissions (`infeed_ms`), and the `machines` in order. Each machine has these:
 
@@ -65,6 +67,7 @@ The recipe has the new `product`, and under `settings` a value for every setting
 | `restart@ITEM` | loses its counter and any new settings, but goes on working |
 
 ## Limits
+- A stall that began within about a cycle of the last reading before a stop can't be told from normal work, so its machine isn't named and its items aren't set aside. Nor is one that began after that reading, which is about three seconds old if the stop is for a silent machine.
 - A machine's confirmation is trusted until it reports a restart. Staged settings that changed with no alarm would go unnoticed, and the machine would be switched to them.
 - So is its counter. Items are taken to keep their order, and to leave the line early only as reported rejects. If one fell off unreported, the worker would see a stall, and could name the wrong item to set aside.
 
@@ -78,7 +81,7 @@ The worker keeps a ledger of where each item is. These hold whatever the machine
 - The total of admitted items is the highest count that the infeed has given. It equals the items finished, rejected, set aside or still on the line.
 - A machine or the infeed counts as faulty if an alarm of its reaches the worker, if the worker gives up on a call to it, or if it refuses any command but the staging of settings.
 - If anything counts as faulty, the run ends as stopped or interrupted. In such a run a stop was sent to the infeed and to every machine. Each either confirmed it and was read afterward, or counts as faulty.
-- Every item that the ledger then has at a faulty machine is set aside, and no other item ever is.
+- Every item that the ledger then has at a faulty machine is set aside, and no other item ever is. That includes any machine that was found overdue. Finding them is only tested.
 
 These are about the real items, so they assume that the infeed's count, and the counters and reject reports of any reading without a restart, are true of items that keep their order.
 - When a machine is told to switch, every old item has really passed through it or been rejected.
@@ -88,8 +91,9 @@ These are about the real items, so they assume that the infeed's count, and the 
 The proofs end at the commands that the worker sends and the outcome that it returns. They don't say that a run ends, or that it ends well.
 
 ## What's only tested
-- That a sound line does change over, and that no sound machine is blamed, even on a busy computer.
+- That a sound line does change over, and that no sound machine is blamed or called overdue, even on a busy computer.
 - That a stall is noticed, at any machine and any item, and so is a machine that doesn't get ready.
+- That a stop finds just the machines that are overdue, and none that's empty, paused or held up.
 - That a line isn't left running with a machine that has already stalled, and that a called-off line keeps running on its old settings, with nothing staged.
 - That the simulated line does what the proofs assume, and pauses when it switches, so that each item is made with its own product's settings.
 - That the report prints the outcome's stretches and totals, and warns of items that a faulty infeed didn't count.

@@ -2,7 +2,8 @@
 
 pub type Source = infeed | machine(Size)
 
-// Trouble with staging leaves the old settings in use, so it needn't stop the line.
+// Trouble with staging leaves the old settings in use, so it needn't stop the line. A machine is
+// only found overdue once the line has stopped.
 pub table Trouble  | stops_line: Bool | words: Str {
   refused_settings | false            | "refused the new settings"
   unprepared       | false            | "didn't confirm the new settings in time"
@@ -12,6 +13,7 @@ pub table Trouble  | stops_line: Bool | words: Str {
   jammed           | true             | "jammed"
   stalled          | true             | "stopped moving items"
   restarted        | true             | "restarted, and lost its counter and any new settings"
+  overdue          | true             | "was overdue when the line stopped"
 }
 
 pub data Fault { source: Source, trouble: Trouble }

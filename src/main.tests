@@ -216,6 +216,125 @@ test "Ctrl-C doesn't hide a stall" with scenarios {
   })
 }
 
+// Runs the command on a line whose machines have no settings.
+fn run_on(machines: [Str], old_items: Int, infeed_ms: Int, options: Str) -> CommandResult {
+  sim.set_max_delay(0ms)
+  write_file("plain", `{"product": "lemonade", "settings": {}}`)
+  write_file(
+    "short",
+    """
+      \{"product": "cola", "old_items": {old_items}, "infeed_ms": {infeed_ms},
+        "machines": [{machines.join(", ")}]}
+      """,
+  )
+  run_command("short plain {options}")
+}
+
+const fast_rinser = `{"name": "rinser", "cycle_ms": 20, "conveyor": 3}`
+const fast_filler = `{"name": "filler", "cycle_ms": 20, "conveyor": 3}`
+const slow_labeler = `{"name": "labeler", "cycle_ms": 500, "conveyor": 3}`
+
+test "a jam doesn't hide a stall" with scenarios {
+  with_tool(() => {
+    run = run_on(
+      [fast_filler, slow_labeler],
+      old_items: 10,
+      infeed_ms: 10,
+      "--fault filler=stall@3 --fault labeler=jam@2",
+    )
+    expect run.exit_code == 3
+    expect run.stdout == """
+      Stopped during the change from cola to lemonade.
+      labeler jammed.
+      filler was overdue when the line stopped.
+      Set aside items 3-5, last seen going into filler.
+      Set aside item 2, last seen going into labeler.
+
+      machine  set for  rejected items
+      filler   cola     none
+      labeler  cola     none
+
+      5 admitted = 1 finished + 0 rejected + 4 set aside + 0 on the line
+
+      """
+  })
+}
+
+test "a switched machine can be overdue, but an empty one isn't" with scenarios {
+  with_tool(() => {
+    run = run_on(
+      [fast_rinser, fast_filler, slow_labeler],
+      old_items: 2,
+      infeed_ms: 10,
+      "--fault rinser=stall@3 --fault labeler=stick",
+    )
+    expect run.exit_code == 3
+    expect run.stdout == """
+      Stopped during the change from cola to lemonade.
+      labeler refused a command.
+      rinser was overdue when the line stopped.
+      Set aside items 3-5, last seen going into rinser.
+
+      machine  set for   rejected items
+      rinser   lemonade  none
+      filler   lemonade  none
+      labeler  cola      none
+
+      5 admitted = 2 finished + 0 rejected + 3 set aside + 0 on the line
+
+      """
+  })
+}
+
+test "a machine that's held up isn't overdue" with scenarios {
+  with_tool(() => {
+    run = run_on([fast_filler, slow_labeler], old_items: 10, infeed_ms: 10, "--fault labeler=jam@2")
+    expect run.exit_code == 3
+    expect run.stdout == """
+      Stopped during the change from cola to lemonade.
+      labeler jammed.
+      Set aside items 2-4, last seen going into labeler.
+
+      machine  set for  rejected items
+      filler   cola     none
+      labeler  cola     none
+
+      7 admitted = 1 finished + 0 rejected + 3 set aside + 3 on the line
+
+      """
+  })
+}
+
+test "a machine that's paused isn't overdue" with scenarios {
+  with_tool(() => {
+    run = run_on([fast_filler, slow_labeler], old_items: 2, infeed_ms: 10, "--fault labeler=stick")
+    expect run.exit_code == 3
+    expect run.stdout == """
+      Stopped during the change from cola to lemonade.
+      labeler refused a command.
+      No items need to be set aside.
+
+      machine  set for   rejected items
+      filler   lemonade  none
+      labeler  cola      none
+
+      5 admitted = 2 finished + 0 rejected + 0 set aside + 3 on the line
+
+      """
+  })
+}
+
+test "trouble with staging doesn't keep a machine from being overdue" with scenarios {
+  with_tool(() => {
+    expect report_after("rinser=garble --fault rinser=stall@4 --fault labeler=jam@3").contains("""
+      rinser confirmed other settings than it was sent.
+      labeler jammed.
+      rinser was overdue when the line stopped.
+      Set aside items 4-6, last seen going into rinser.
+      """)
+  })
+}
+
 test "a report that can't be written has its own exit code" with scenarios {
   with_tool(() => {
     process = start_command("line lemonade")

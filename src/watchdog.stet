@@ -21,25 +21,35 @@ pub fn Watchdog.observe(
   interval: Duration,
 ) {
   var waits = Map<Source, Wait>()
-  if should_admit(line, ledger, readings) {
-    waits[:infeed] = @next_wait(:infeed, ledger.places.size, interval)
+  admitted = ledger.places.size
+  if @next_wait(:infeed, admitted, interval, should_admit(line, ledger, readings)) is some(wait) {
+    waits[:infeed] = wait
   }
 
   for machine, station in ledger.stations {
-    if should_move(line, ledger, readings, machine) {
-      waits[:machine(machine)] = @next_wait(:machine(machine), station.handled, interval)
+    is_due = should_move(line, ledger, readings, machine)
+    if @next_wait(:machine(machine), station.handled, interval, is_due) is some(wait) {
+      waits[:machine(machine)] = wait
     }
   }
 
   @waits = waits
 }
 
-fn Watchdog.next_wait(self, source: Source, counter: Size, interval: Duration) -> Wait {
+// Whatever was due to move an item stays so until it has moved it, however the line looks. A
+// machine looks paused, for one, when the next has restarted and lost its switch.
+fn Watchdog.next_wait(
+  self,
+  source: Source,
+  counter: Size,
+  interval: Duration,
+  is_due: Bool,
+) -> Wait? {
   if @waits.get(source) is some(wait) and wait.counter == counter {
-    Wait { counter, length: wait.length + interval }
-  } else {
-    Wait { counter }
+    return Wait { counter, length: wait.length + interval }
   }
+
+  if is_due { Wait { counter } } else { none }
 }
 
 // The infeed pauses after the last old item, until the first machine has switched.
@@ -63,6 +73,14 @@ pub fn Watchdog.stalled(self, line: Layout, patience: Duration) -> List<Source> 
   @waits.filter_map((source, wait) => {
     if wait.length > cycle_of(line, source) + patience { source } else { none }
   })
+}
+
+// Says whether the machine would have stalled with no patience at all, and still hasn't moved that
+// item by a later reading.
+pub fn Watchdog.is_overdue(self, line: Layout, machine: Size, later: Reading) -> Bool {
+  @waits.get(:machine(machine)) is some(wait)
+    and wait.length > line.machines[machine].cycle_ms
+    and later.counters.handled == wait.counter
 }
 
 fn cycle_of(line: Layout, source: Source) -> Duration {

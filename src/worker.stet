@@ -343,11 +343,16 @@ fn Worker.order(edit self, machine: Size, command: Command) {
 }
 
 // Stops everything at once. A machine that doesn't confirm that may still be moving items, so it
-// counts as faulty too.
+// counts as faulty too. So does one that's overdue, since it may have stalled.
 fn Worker.stop_line(edit self) {
   claim is_line_stopped(@faults, @readings.size)
   claim is_sorted_out(@ledger, @faults, @readings)
   claim was_read_after_stop(@faults, @readings)
+
+  // No item is left on the line at an overdue machine.
+  claim every machine in 0..@readings.size {
+    if @is_overdue(machine) { not @ledger.places.has(:on_line(machine)) }
+  }
 
   io.print_error("Stopping the line.")
   (at_infeed, answers) = tasks.all(
@@ -364,6 +369,7 @@ fn Worker.stop_line(edit self) {
   @note_answer(:infeed, at_infeed)
   @note_answers(answers)
   @read_line()
+  @note_overdue()
 
   for at, fault in @faults {
     invariant has_only_learned(old @ledger, @ledger)
@@ -378,16 +384,37 @@ fn Worker.stop_line(edit self) {
   }
 }
 
+fn Worker.note_overdue(edit self) {
+  claim every machine in 0..@readings.size {
+    if @is_overdue(machine) { is_faulty(@faults, :machine(machine)) }
+  }
+
+  for machine in 0..@readings.size {
+    invariant every done in 0..machine {
+      if @is_overdue(done) { is_faulty(@faults, :machine(done)) }
+    }
+
+    if @is_overdue(machine) and not @has_line_fault_at(machine) {
+      @note(:machine(machine), :overdue)
+    }
+  }
+}
+
+fn Worker.is_overdue(self, machine: Size) -> Bool {
+  @watchdog.is_overdue(@plan.layout, machine, @readings[machine])
+}
+
 fn Worker.poll(edit self) {
   claim @has_only_heard_since(old @readings)
   claim if succeeds { not @has_line_fault() }
 
-  _ = tasks.sleep(poll_interval)  // A cancel is noticed below.
+  // A cancel may cut the pause short, and then it mustn't count against any machine.
+  paused = if tasks.sleep(poll_interval) is :woke { poll_interval } else { 0ms }
   @read_line()
+  @watchdog.observe(@plan.layout, @ledger, @readings, paused)
   @halt_if_needed()
 
   // This comes after the halt, since a faulty machine's stale counter would look like a stall.
-  @watchdog.observe(@plan.layout, @ledger, @readings, poll_interval)
   for source in @watchdog.stalled(@plan.layout, @patience) { @note(source, :stalled) }
   @halt_if_needed()
 }
@@ -512,3 +539,7 @@ fn Worker.halt_if_needed(self) {
 }
 
 fn Worker.has_line_fault(self) -> Bool { @faults.any(fault => fault.trouble.stops_line) }
+
+fn Worker.has_line_fault_at(self, machine: Size) -> Bool {
+  @faults.any(fault => fault.source == :machine(machine) and fault.trouble.stops_line)
+}

@@ -533,6 +533,8 @@ test "wherever a long run freezes, just the machines that were free to move an i
 }
 
 test "a machine is overdue once the readings before the stop have timed it beyond its cycle" {
+  sim.set_max_delay(0ms)
+
   // The readings come at 10ms, 20ms and so on, and the cycle is 45ms. A cancel brings the next
   // reading forward, while a fault waits for it.
   slow = Part { speed: :slow, prepare: :slow, extra_room: 0, rejects: [] }
@@ -546,6 +548,27 @@ test "a machine is overdue once the readings before the stop have timed it beyon
     outcome = run_with_freeze(plan, running: 0ms, frozen, upset, machine: 1)
     expected: List<Text> = if is_later { ["m0"] } else { [] }
     expect reported_overdue(plan, outcome) == expected
+  }
+}
+
+// Each machine runs one more cycle just as its stop arrives.
+type LastCycle {}
+
+LastCycle is Controls {
+  fn send(self, machine: Size, command: Command) -> Controls.send {
+    if command is :stop { Floor.cycle(machine, 1ms) }
+    Controls.send(machine, command)
+  }
+
+  forward send_to_infeed, read, read_infeed
+}
+
+test "a late machine that has moved its item by the stop isn't overdue" {
+  plan = plan_of(Sketch { ..busy_line, others: [] })
+  with Floor = Audit.new(plan), Controls = Wiring {}, Controls = LastCycle {} {
+    for _ in 0..2 { Floor.feed() }
+    outcome = tasks.limit_waits(1s, () => run(plan, patience: 1h))
+    expect outcome.faults == [] and outcome.ledger.places == [:finished, :on_line(0)]
   }
 }
 
