@@ -335,6 +335,19 @@ test "trouble with staging doesn't keep a machine from being overdue" with scena
   })
 }
 
+test "a fault at the last machine's first new item stops the line" with scenarios {
+  (kind, words) = each(
+    ("restart", "restarted, and lost its counter and any new settings"),
+    ("jam", "jammed"),
+    ("stall", "stopped moving items"),
+    ("silence", "didn't answer"),
+  )
+  with_tool(() => {
+    report = report_after("labeler={kind}@31").replace("Set aside items", "Set aside item")
+    expect report.contains("\nlabeler {words}.\nSet aside item 31")
+  })
+}
+
 test "a report that can't be written has its own exit code" with scenarios {
   with_tool(() => {
     process = start_command("line lemonade")
