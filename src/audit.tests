@@ -24,8 +24,8 @@ pub shared type Audit {
   // How many times each machine has been read since it seized up.
   seized_readings: Map<Size, Int> = Map(),
 
-  // Whether a machine had an alarm, had seized up or was silent when the worker gave its closing
-  // command, which is a discard or the last machine's resume. It's none until then.
+  // Whether a machine had an alarm, had seized up or was silent at the close of the run, which is
+  // the first discard, or when the first new item is finished. It's none until then.
   was_faulty_at_close: Bool? = none,
 }
 
@@ -58,6 +58,12 @@ pub fn Audit.findings(self) -> Findings {
 
 fn Audit.is_new(self, item: Item) -> Bool { item > @plan.layout.old_items }
 
+fn Audit.close(edit self) {
+  if @was_faulty_at_close is not none { return }
+  @was_faulty_at_close =
+    @plant.units.any(unit => unit.alarm is not none or unit.is_seized or unit.is_silent)
+}
+
 pub Audit is Floor {
   fn feed(edit self) {
     @plant.feed()
@@ -89,6 +95,8 @@ pub Audit is Floor {
       :on_line(machine + 1)
     }
 
+    if @is_new(item) and @places[item - 1] is :finished { @close() }
+
     // No new item is sent to a machine that hasn't switched.
     if @is_new(item) and @places[item - 1] is :on_line(next) { expect @switched.has(next) }
 
@@ -113,12 +121,7 @@ pub Audit is Floor {
 
     if command is :stage(settings) { expect settings == @plan.settings[machine] }
 
-    is_closing = command is :discard or (command is :resume and machine + 1 == @plant.units.size)
-    if is_closing and @was_faulty_at_close is none {
-      @was_faulty_at_close =
-        @plant.units.any(unit => unit.alarm is not none or unit.is_seized or unit.is_silent)
-    }
-
+    if command is :discard { @close() }
     if command is :stop and @plant.units[machine].motion is :running {
       @stopped_while_running.add(machine)
     }

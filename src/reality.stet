@@ -58,6 +58,11 @@ pub spec fn are_past(places: [Place], items: Size, machine: Int) -> Bool {
   items <= places.size and every at in 0..items { is_past(places[at], machine) }
 }
 
+// An item that came after the old ones has left the last machine without being rejected.
+pub spec fn has_finished_new_item(places: [Place], old_items: Size) -> Bool {
+  any at in old_items..places.size { places[at] is :finished }
+}
+
 // No item is left on the line at a faulty machine. Nor has one moved on from a sound machine, by
 // that machine's reading.
 pub spec fn is_sorted_out(ledger: Ledger, faults: [Fault], readings: [Reading]) -> Bool {

@@ -10,8 +10,8 @@ import ./controls {
 import ./faults { Fault, Source, Trouble, is_faulty }
 import ./ledger { Ledger, Place, Verdict, is_past }
 import ./reality {
-  are_past, has_stayed_put, is_exact, is_never_ahead, is_reported_truly, is_sorted_out,
-  is_unaccounted_for, is_well_founded,
+  are_past, has_finished_new_item, has_stayed_put, is_exact, is_never_ahead, is_reported_truly,
+  is_sorted_out, is_unaccounted_for, is_well_founded,
 }
 import ./recipe { Plan, Settings, fits }
 import ./watchdog { Watchdog }
@@ -86,6 +86,20 @@ pub fn run(plan: Plan, patience: Duration) -> Outcome {
   // A changeover is only reported once every machine has confirmed its switch.
   claim if result.ending is :changed_over {
     every machine in 0..plan.settings.size { has_switched(machine) }
+  }
+
+  // Nor is it reported until a new item has been finished, which it really has if the reports are
+  // true.
+  claim if result.ending is :changed_over {
+    has_finished_new_item(result.ledger.places, plan.layout.old_items)
+  }
+
+  claim if result.ending is :changed_over {
+    every real: List<Place> {
+      if is_reported_truly(real) {
+        is_well_founded(result.ledger, real) and has_finished_new_item(real, plan.layout.old_items)
+      }
+    }
   }
 
   // The rule about switching is on `Worker.send`, so every command has to go through that.

@@ -107,6 +107,24 @@ test "any sound line changes over" (sketch: Sketch) {
   }
 }
 
+test "a changeover waits for a finished new item, however many are rejected first" (
+  sketch: Sketch,
+  rejecters: List<Few>,
+) {
+  var parts = [sketch.first] + sketch.others
+  for at, pick in each(rejecters.first_items(20), List.filled(20, Few(parts.size - 1))) {
+    parts[pick % parts.size].rejects.push(:after_boundary(at + 1))
+  }
+
+  plan = plan_of(Sketch { ..sketch, first: parts[0], others: parts[1..] })
+  with Floor = Audit.new(plan), Controls = Wiring {} {
+    outcome = run_with_line(plan)
+    expect outcome.ending is :changed_over
+    expect Floor.places[plan.layout.old_items..].has(:finished)
+    expect_accounted_for(plan, outcome, Floor.findings())
+  }
+}
+
 test "a sound line needs no patience, however its machines hold each other up" (sketch: Sketch) {
   plan = plan_of(each(sketch, long_line))
   with Floor = Audit.new(plan), Controls = Wiring {} {
@@ -315,8 +333,8 @@ test "each item is accounted for after a fault at any machine and any item of a 
     expect_accounted_for(plan, outcome, Floor.findings())
     expect outcome.faults.all(fault => fault.source == :machine(defect.machine))
 
-    // Item 23 is the last old one that reaches every machine.
-    if defect.item is some(item) and item <= 23 { expect outcome.ending is :stopped }
+    // Item 25 is the first new one, and reaches every machine.
+    if defect.item is some(item) and item <= 25 { expect outcome.ending is :stopped }
   }
 }
 
@@ -334,7 +352,7 @@ test "a stall is blamed on its own machine, and not on those that it holds up" (
     expect_accounted_for(plan, outcome, Floor.findings())
 
     // If the old items from that one on are all rejected upstream, it strikes at a new item. That
-    // may be after the closing command, which is the only way for the audit to allow a changeover.
+    // may be after another was finished, which is the only way for the audit to allow a changeover.
     has_old_item = Floor.places.first_items(old_items).has(:on_line(machine))
     if has_old_item or outcome.ending is not :changed_over {
       expect outcome.faults == [Fault { source: :machine(machine), trouble: :stalled }]
