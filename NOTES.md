@@ -1,7 +1,7 @@
 # Notes
 
 ## Open questions about the spec
-- **When is a changeover over?** Here it's when the last machine runs on the new settings, and whatever was then free to move an item has moved it. The command reports then, with new items still on the line. The last machines may not have made a new item yet, so a fault at their first one goes unseen. The alternative is to wait until the first new item is finished.
+None.
 
 ## Rules that must always hold
 1. No machine is given a setting outside its limits.
@@ -13,6 +13,7 @@
 7. A fault, other than trouble with staging, sends a stop to the infeed and to every machine.
 8. After any stop, every item at an overdue machine is set aside.
 9. A machine that keeps to its rated cycle is never called overdue, even on a busy computer.
+10. The command never says "Changed over" unless a new item has really been finished.
 
 ## Other rules
 - The line starts empty, and the old items are admitted while the new settings are being staged.
@@ -29,7 +30,8 @@
 - A machine is overdue if, by the readings taken before a stop, it would have stalled with no patience at all, and its reading after the stop shows that it still hasn't moved that item. The reading that shows another fault counts, but a pause between readings that a signal cuts short adds no time.
 - Whenever the line is stopped, by a fault or a signal, an overdue machine counts as faulty. The report names such machines after the other faults, in the line's order, but never the infeed or a machine that already counts as faulty. Trouble with staging doesn't make a machine faulty.
 - Being overdue never stops the line, delays a stop, or changes its headline or exit code.
-- Before the line is left running, changed over or called off, whatever is free to move an item has to move it.
+- A changeover is over only once every machine has switched and a new item has left the last machine without being rejected, however many are rejected first. Until the report, faults and signals stop the line. A called-off run waits for no new item.
+- Before the line is left running, after that new item or the calling off, whatever is then free to move an item has to move it.
 - A simulated fault at an item that never reaches its machine strikes at the next item that does. If none comes before the changeover ends, it doesn't strike.
 - Unless the line was stopped, the totals are as of the last reading.
 - After SIGINT, SIGTERM or SIGHUP, the command reports and then ends by that signal.

@@ -1,6 +1,6 @@
 # recipe-switch
 
-Changes a simulated production line over to a new product while the last old items are still on it. It checks a recipe against each machine's limits, stages it everywhere, and waits until every machine has confirmed it. It then follows the item counters and reject reports, and switches each machine once its last old item has gone. It reports the changeover, or which items to set aside after a fault.
+Changes a simulated production line over to a new product while the last old items are still on it. It checks a recipe against each machine's limits, stages it everywhere, and waits until every machine has confirmed it. It then follows the item counters and reject reports, and switches each machine once its last old item has gone. It reports the changeover once a new item has been finished, or else which items to set aside after a fault.
 
 The infeed and the machines run in real time, each at its own pace, and the worker talks to all of them at once.
 
@@ -28,7 +28,7 @@ Items are numbered from 1 in the order that they're admitted, old ones first. If
 
 | Exit code | Meaning |
 |-|-|
-| 0 | The line changed over |
+| 0 | The line changed over, and has finished a new item |
 | 1 | It was called off, as the recipe doesn't fit or a machine didn't confirm it. The line keeps its old settings |
 | 2 | A file or an option is wrong |
 | 3 | The line was stopped after a fault |
@@ -77,7 +77,7 @@ The worker keeps a ledger of where each item is. These hold whatever the machine
 - The infeed isn't told to admit new items, and no machine is told to switch, until every machine has at some time reported the recipe's settings as prepared. A run that's called off has only told the machines to stage and to discard, and has told the infeed nothing.
 - A machine isn't told to switch until the ledger shows that every old item has been admitted, and has passed through that machine or been rejected.
 - The ledger only shows an item as passed on or rejected by a machine if that machine's own counter and reject reports said so for that very item, in a reading that didn't report a restart.
-- The infeed isn't told to admit new items, and a machine isn't told to resume, until the next machine has confirmed its switch. A run only ends as changed over once every machine has confirmed its switch.
+- The infeed isn't told to admit new items, and a machine isn't told to resume, until the next machine has confirmed its switch. A run only ends as changed over once every machine has confirmed its switch, and the ledger shows a new item as finished.
 - The total of admitted items is the highest count that the infeed has given. It equals the items finished, rejected, set aside or still on the line.
 - A machine or the infeed counts as faulty if an alarm of its reaches the worker, if the worker gives up on a call to it, or if it refuses any command but the staging of settings.
 - If anything counts as faulty, the run ends as stopped or interrupted. In such a run a stop was sent to the infeed and to every machine. Each either confirmed it and was read afterward, or counts as faulty.
@@ -85,16 +85,17 @@ The worker keeps a ledger of where each item is. These hold whatever the machine
 
 These are about the real items, so they assume that the infeed's count, and the counters and reject reports of any reading without a restart, are true of items that keep their order.
 - When a machine is told to switch, every old item has really passed through it or been rejected.
+- When a run ends as changed over, a new item has really left the last machine without being rejected.
 - The outcome never has an item further on than it really is, or rejected by a machine that didn't reject it.
 - After a stop, every counted item that may have been spoiled is set aside. That's each one that has reached a faulty machine, and that the machine hasn't reported as done in such a reading. Every counted item that isn't set aside is just where the outcome says. These two also assume that no sound machine moves an item after it has confirmed its stop.
 
 The proofs end at the commands that the worker sends and the outcome that it returns. They don't say that a run ends, or that it ends well.
 
 ## What's only tested
-- That a sound line does change over, and that no sound machine is blamed or called overdue, even on a busy computer.
+- That a sound line does change over, even if its first new items are rejected, and that no sound machine is blamed or called overdue, even on a busy computer.
 - That a stall is noticed, at any machine and any item, and so is a machine that doesn't get ready.
 - That a stop finds just the machines that are overdue, and none that's empty, paused or held up.
-- That a line isn't left running with a machine that has already stalled, and that a called-off line keeps running on its old settings, with nothing staged.
+- That a line isn't left running with a machine that had stalled by the time that a new item was finished or the run was called off, and that a called-off line keeps running on its old settings, with nothing staged.
 - That the simulated line does what the proofs assume, and pauses when it switches, so that each item is made with its own product's settings.
 - That the report prints the outcome's stretches and totals, and warns of items that a faulty infeed didn't count.
 - That a restarted machine's counter stays untrusted if its alarm goes.

@@ -223,6 +223,11 @@ pub fn Ledger.has_cleared(self, machine: Size, items: Size) -> Bool {
   @stations[machine].cleared >= items
 }
 
+// Says whether any item after the first `items` has been finished.
+pub fn Ledger.has_finished_after(self, items: Size) -> Bool {
+  items < @places.size and @places[items..].has(:finished)
+}
+
 // Counts the items that are in the machine, or on the conveyor that leads to it.
 pub fn Ledger.waiting_at(self, machine: Size) -> Size {
   var count: Size = 0

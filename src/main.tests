@@ -19,10 +19,10 @@ test "the example changes over" with scenarios {
         machine  set for   rejected items
         rinser   lemonade  none
         filler   lemonade  7, 29
-        capper   lemonade  30
+        capper   lemonade  30, 32
         labeler  lemonade  18
 
-        46 admitted = 26 finished + 4 rejected + 0 set aside + 16 on the line
+        47 admitted = 27 finished + 5 rejected + 0 set aside + 15 on the line
 
         """,
       stderr: """
@@ -345,6 +345,108 @@ test "a fault at the last machine's first new item stops the line" with scenario
   with_tool(() => {
     report = report_after("labeler={kind}@31").replace("Set aside items", "Set aside item")
     expect report.contains("\nlabeler {words}.\nSet aside item 31")
+  })
+}
+
+const steady_filler = `{"name": "filler", "cycle_ms": 220}`
+const steady_labeler = `{"name": "labeler", "cycle_ms": 270}`
+
+test "a changeover waits for a new item, and then for the line to move" with scenarios {
+  with_tool(() => {
+    run = run_on([steady_filler, steady_labeler], old_items: 1, infeed_ms: 1000, "")
+    expect run.exit_code == 0
+    expect run.stdout == """
+      Changed over from cola to lemonade.
+
+      machine  set for   rejected items
+      filler   lemonade  none
+      labeler  lemonade  none
+
+      3 admitted = 2 finished + 0 rejected + 0 set aside + 1 on the line
+
+      """
+  })
+}
+
+test "an item that a restarted machine passed on isn't a finished one" with scenarios {
+  with_tool(() => {
+    run = run_on(
+      [steady_filler, steady_labeler],
+      old_items: 1,
+      infeed_ms: 1000,
+      "--fault labeler=restart@2",
+    )
+    expect run.exit_code == 3
+    expect run.stdout == """
+      Stopped during the change from cola to lemonade.
+      labeler restarted, and lost its counter and any new settings.
+      Set aside item 2, last seen going into labeler.
+
+      machine  set for   rejected items
+      filler   lemonade  none
+      labeler  cola      none
+
+      2 admitted = 1 finished + 0 rejected + 1 set aside + 0 on the line
+
+      """
+  })
+}
+
+test "a changeover waits on when the first new items are rejected" with scenarios {
+  filler = `{"name": "filler", "cycle_ms": 220, "rejects": [2]}`
+  labeler = `{"name": "labeler", "cycle_ms": 270, "rejects": [3]}`
+  with_tool(() => {
+    run = run_on([filler, labeler], old_items: 1, infeed_ms: 1000, "--fault labeler=jam@4")
+    expect run.exit_code == 3
+    expect run.stdout == """
+      Stopped during the change from cola to lemonade.
+      labeler jammed.
+      Set aside item 4, last seen going into labeler.
+
+      machine  set for   rejected items
+      filler   lemonade  2
+      labeler  lemonade  3
+
+      4 admitted = 1 finished + 2 rejected + 1 set aside + 0 on the line
+
+      """
+  })
+}
+
+test "a changeover with no old items waits for a new one too" with scenarios {
+  with_tool(() => {
+    run = run_on(
+      [steady_filler, steady_labeler],
+      old_items: 0,
+      infeed_ms: 1000,
+      "--fault labeler=jam@1",
+    )
+    expect run.exit_code == 3
+    expect run.stdout == """
+      Stopped during the change from cola to lemonade.
+      labeler jammed.
+      Set aside item 1, last seen going into labeler.
+
+      machine  set for   rejected items
+      filler   lemonade  none
+      labeler  lemonade  none
+
+      1 admitted = 0 finished + 0 rejected + 1 set aside + 0 on the line
+
+      """
+  })
+}
+
+test "Ctrl-C stops the line while it waits for a new item" with scenarios {
+  with_tool(() => {
+    slow = line.replace(`"infeed_ms": 40`, `"infeed_ms": 5000`)
+    write_file("slow", slow.replace(`"old_items": 30`, `"old_items": 0`))
+    process = start_command("slow lemonade")
+    wait(3s)
+    process.signal(:int)
+    expect process.wait_for_exit(1s) == 130
+    expect process.stderr().ends_with("Switched labeler.\nStopping the line.\n")
+    expect process.stdout().starts_with("Interrupted during the change")
   })
 }
 

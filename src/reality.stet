@@ -132,6 +132,18 @@ pub proof fn items_are_really_past(ledger: Ledger, real: [Place], items: Size, m
   }
 }
 
+pub proof fn new_item_is_really_finished(ledger: Ledger, real: [Place], old_items: Size) {
+  about is_well_founded(ledger, real), has_finished_new_item(real, old_items)
+
+  require is_well_founded(ledger, real), has_finished_new_item(ledger.places, old_items)
+  require every place in real { is_within(place, ledger.stations.size) }
+
+  claim has_finished_new_item(real, old_items)
+
+  true_verdicts_give_true_places(ledger, real)
+  prove agrees_at(ledger, real, ledger.stations.size - 1)
+}
+
 pub proof fn stopped_line_is_exact(
   ledger: Ledger,
   faults: [Fault],

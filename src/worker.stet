@@ -8,7 +8,7 @@ import ./controls {
   has_switched, was_reported, was_told_to_stop,
 }
 import ./faults { Fault, Source, Trouble, is_faulty }
-import ./ledger { Ledger, Place, Verdict, is_past }
+import ./ledger { Ledger, Place, Verdict, is_past, is_within }
 import ./reality {
   are_past, has_finished_new_item, has_stayed_put, is_exact, is_never_ahead, is_reported_truly,
   is_sorted_out, is_unaccounted_for, is_well_founded,
@@ -51,6 +51,7 @@ type Worker {
   claim every method { keeps_faults(old @faults, @faults) }
   claim every method { has_every_alarm(@faults) and has_every_failure(@faults) }
   claim every method { has_every_item(@ledger) }
+  claim every method { keeps_finished_items(old @ledger, @ledger) }
   claim every method except [order, stop_line] { has_sent_no_stop() }
 
 // The line has to be stopped, because of a fault or a cancel.
@@ -89,14 +90,15 @@ pub fn run(plan: Plan, patience: Duration) -> Outcome {
   }
 
   // Nor is it reported until a new item has been finished, which it really has if the reports are
-  // true.
+  // true and the line has no machines beyond the plan's.
   claim if result.ending is :changed_over {
     has_finished_new_item(result.ledger.places, plan.layout.old_items)
   }
 
   claim if result.ending is :changed_over {
     every real: List<Place> {
-      if is_reported_truly(real) {
+      if is_reported_truly(real)
+          and (every place in real { is_within(place, plan.settings.size) }) {
         is_well_founded(result.ledger, real) and has_finished_new_item(real, plan.layout.old_items)
       }
     }
@@ -190,6 +192,10 @@ fn Worker.change_over(edit self) -> Ending {
   proved require every reading in @readings { reading.prepared is none }
   claim if succeeds { not @has_line_fault() }
 
+  claim if succeeds and result is :changed_over {
+    has_finished_new_item(@ledger.places, @plan.layout.old_items)
+  }
+
   // No machine is told to switch until every machine has confirmed its staged settings.
   claim before Controls.send(_, command) {
     if command is :switch {
@@ -210,6 +216,8 @@ fn Worker.change_over(edit self) -> Ending {
   }
 
   @follow_boundary()
+  @wait_for_new_item()
+  @wait_for_movement()
   :changed_over
 }
 
@@ -300,7 +308,6 @@ fn Worker.follow_boundary(edit self) {
   }
 
   @order(@readings.size - 1, :resume)
-  @wait_for_movement()
 }
 
 fn Worker.admit_new(edit self) {
@@ -317,6 +324,11 @@ fn Worker.wait_for_old_items(edit self, machine: Size) {
 
     @poll()
   }
+}
+
+// Until a new item has been finished, some machine has yet to show that it can make one.
+fn Worker.wait_for_new_item(edit self) {
+  while not @ledger.has_finished_after(@plan.layout.old_items) { @poll() }
 }
 
 // A stall may have only just begun. So before the line is left running, whatever is now due to move

@@ -25,6 +25,13 @@ spec fn has_only_learned(earlier: Ledger, later: Ledger) -> Bool {
     }
 }
 
+// Whatever was finished still is.
+spec fn keeps_finished_items(earlier: Ledger, later: Ledger) -> Bool {
+  every at, place in earlier.places {
+    if place is :finished { later.places.get(at) == :finished }
+  }
+}
+
 // The infeed has never counted more items than the ledger has.
 spec fn has_every_item(ledger: Ledger) -> Bool {
   every Controls.read_infeed returned answer {

@@ -14,5 +14,5 @@ echo "{\"product\":\"tea\",\"settings\":{$(for_machines '"mN":{"x":N}')}}" > tea
 "$PROGRAM" line.json tea.json > out 2> err
 [ "$(grep -Ec '^m([0-9]+) +tea +\1$' out)" = 1000 ]
 
-# Every old item is gone, and the totals add up.
-tail -n 1 out | awk '{ exit !($4 >= 2000 && $7 == 1000 && $10 == 0 && $1 == $4 + $7 + $14) }'
+# Every old item is gone, a new one is finished, and the totals add up.
+tail -n 1 out | awk '{ exit !($4 > 2000 && $7 == 1000 && $10 == 0 && $1 == $4 + $7 + $14) }'
