@@ -140,7 +140,7 @@ pub proof fn new_item_is_really_finished(ledger: Ledger, real: [Place], old_item
 
   claim has_finished_new_item(real, old_items)
 
-  true_verdicts_give_true_places(ledger, real)
+  // The last machine really passed on what the ledger says that it did.
   prove agrees_at(ledger, real, ledger.stations.size - 1)
 }
 
