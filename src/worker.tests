@@ -666,8 +666,16 @@ test "over a noisy link, a changeover that's called off leaves nothing staged" (
 
 test "it takes three unanswered calls to stop a changeover" {
   plan = plan_of(busy_line)
+
+  // Each kind also gets its own search, which is short enough for every call to be hit.
+  kinds: List<sim.FaultKind> = each(
+    [:lost_request, :lost_reply, :late_request],
+    [:lost_request],
+    [:lost_reply],
+    [:late_request],
+  )
   with Floor = Audit.new(plan), Controls = Wiring {}, Controls = Link {} {
-    outcome = simulate(only: [:lost_request, :lost_reply, :late_request], () => run_with_line(plan))
+    outcome = simulate(only: kinds, () => run_with_line(plan))
     unanswered = Controls.send.calls.count(call => call.result is some(:timed_out))
       + Controls.send_to_infeed.calls.count(call => call.result is some(:timed_out))
       + Controls.read.calls.count(call => call.result is some(:timed_out))
