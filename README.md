@@ -69,7 +69,7 @@ The recipe has the new `product`, and under `settings` a value for every setting
 ## Limits
 - A stall that began within about a cycle of the last reading before a stop can't be told from normal work, so its machine isn't named and its items aren't set aside. Nor is one that began after that reading, which is about three seconds old if the stop is for a silent machine.
 - A machine's confirmation is trusted until it reports a restart. Staged settings that changed with no alarm would go unnoticed, and the machine would be switched to them.
-- So is its counter. Items are taken to keep their order, and to leave the line early only as reported rejects. If one fell off unreported, the worker would see a stall, and could name the wrong item to set aside.
+- A counter is also trusted until its machine reports a restart. Items are taken to keep their order, and to leave the line early only as reported rejects. If one fell off unreported, the worker would see a stall, and could name the wrong item to set aside.
 
 ## What's proved
 The worker keeps a ledger of where each item is. These hold whatever the machines answer, and whichever messages are lost.
