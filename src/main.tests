@@ -121,6 +121,9 @@ test "a restart sets aside the items that got the old settings" with scenarios {
       Stopped during the change from cola to lemonade.
       filler restarted, and lost its counter and any new settings.
       Set aside items 33-38, last seen going into filler.
+      Leave items 39-41 on the line, going into rinser.
+      Leave items 31-32 on the line, going into capper.
+      Leave items 22-28 on the line, going into labeler.
 
       machine  set for   rejected items
       rinser   lemonade  none
@@ -294,6 +297,7 @@ test "a machine that's held up isn't overdue" with scenarios {
       Stopped during the change from cola to lemonade.
       labeler jammed.
       Set aside items 2-4, last seen going into labeler.
+      Leave items 5-7 on the line, going into filler.
 
       machine  set for  rejected items
       filler   cola     none
@@ -313,6 +317,7 @@ test "a machine that's paused isn't overdue" with scenarios {
       Stopped during the change from cola to lemonade.
       labeler refused a command.
       No items need to be set aside.
+      Leave items 3-5 on the line, going into filler.
 
       machine  set for   rejected items
       filler   lemonade  none

@@ -15,7 +15,11 @@ pub fn of_outcome(plan: Plan, outcome: Outcome) -> Text {
     report.add("{name(plan, fault.source)} {fault.trouble.words}.\n")
   }
 
-  if outcome.ending is :stopped | :interrupted { report.add(stretches(plan, outcome)) }
+  if outcome.ending is :stopped | :interrupted {
+    report.add(stretches(plan, outcome))
+    report.add(items_to_leave(plan, outcome))
+  }
+
   "{report}\n{machine_table(plan, outcome)}\n{totals(outcome)}\n"
 }
 
@@ -40,8 +44,7 @@ fn stretches(plan: Plan, outcome: Outcome) -> Text {
   for at, machine in plan.layout.machines {
     items = outcome.ledger.items_at(:set_aside(at))
     if items.is_empty() { continue }
-    noun = if items.size == 1 { "item" } else { "items" }
-    lines.add("Set aside {noun} {ranges(items)}, last seen going into {machine.name}.\n")
+    lines.add("Set aside {listed(items)}, last seen going into {machine.name}.\n")
   }
 
   // An infeed that doesn't answer or obey may still be admitting items.
@@ -52,6 +55,17 @@ fn stretches(plan: Plan, outcome: Outcome) -> Text {
   }
 
   if lines.is_empty() { "No items need to be set aside.\n" } else { lines }
+}
+
+fn items_to_leave(plan: Plan, outcome: Outcome) -> Text {
+  var lines = ""
+  for at, machine in plan.layout.machines {
+    items = outcome.ledger.items_at(:on_line(at))
+    if items.is_empty() { continue }
+    lines.add("Leave {listed(items)} on the line, going into {machine.name}.\n")
+  }
+
+  lines
 }
 
 fn is_silent(outcome: Outcome, source: Source) -> Bool {
@@ -77,6 +91,10 @@ fn totals(outcome: Outcome) -> Text {
   tally = outcome.ledger.tally()
   "{tally.admitted} admitted = {tally.finished} finished + {tally.rejected} rejected"
     + " + {tally.set_aside} set aside + {tally.on_line} on the line"
+}
+
+fn listed(items: [Item]) -> Text {
+  if items.size == 1 { "item {items[0]}" } else { "items {ranges(items)}" }
 }
 
 // Writes rising numbers as in "3, 5-8".

@@ -212,13 +212,21 @@ fn expect_accounted_for(plan: Plan, outcome: Outcome, audit: Findings) {
     if place is :set_aside(_) { set_aside.push(at + 1) }
   }
 
-  expect reported_stretches(plan, outcome).sorted() == set_aside
+  text = report.of_outcome(plan, outcome)
+  expect reported_items(text, "Set aside item", ".").sorted() == set_aside
+
+  // After a stop, it says which items are left at each machine.
+  for at, machine in plan.layout.machines {
+    left = reported_items(text, "Leave item", " going into {machine.name}.")
+    is_stopped = outcome.ending is :stopped | :interrupted
+    expect left == if is_stopped { outcome.ledger.items_at(:on_line(at)) } else { [] }
+  }
 
   // Its totals count the ledger's items by their places.
   finished = places.count(place => place is :finished)
   rejected = places.count(place => place is :rejected(_))
   on_line = places.size - finished - rejected - set_aside.size
-  expect report.of_outcome(plan, outcome).ends_with(
+  expect text.ends_with(
     "\n{places.size} admitted = {finished} finished + {rejected} rejected"
       + " + {set_aside.size} set aside + {on_line} on the line\n"
   )
@@ -277,10 +285,10 @@ fn expect_stopped(outcome: Outcome, audit: Findings) {
 }
 
 // Reads the numbers back from lines such as "Set aside items 3, 5-8, last seen going into m1."
-fn reported_stretches(plan: Plan, outcome: Outcome) -> List<Int> {
+fn reported_items(text: Str, prefix: Str, suffix: Str) -> List<Int> {
   var items = List<Int>()
-  for line in report.of_outcome(plan, outcome).lines() {
-    if not line.starts_with("Set aside item") { continue }
+  for line in text.lines() {
+    if not line.starts_with(prefix) or not line.ends_with(suffix) { continue }
     for word in line.replace(",", "").words() {
       (low, high) = word.cut('-')
       if low.to_int() is some(first) and (high else low).to_int() is some(last) {
