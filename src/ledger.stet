@@ -11,6 +11,7 @@ pub type Place =
   | finished
   | rejected(Size)
   | set_aside(Size)  // last known to be on the line at that machine
+  | removed(Size)    // set aside there at an earlier stop, and off the line for good
 
 pub data Counters {
   handled: Size = 0,         // how many items the machine has passed on or rejected
@@ -50,30 +51,34 @@ pub type Ledger {
 
 pub data Tally { admitted: Size, finished: Size, rejected: Size, set_aside: Size, on_line: Size }
 
-// The item has passed through the machine or been rejected.
+// The item has passed through the machine, or been rejected or removed.
 pub spec fn is_past(place: Place, machine: Int) -> Bool {
   match place {
     :on_line(at) | :set_aside(at) => at > machine
-    :finished | :rejected(_) => true
+    :finished | :rejected(_) | :removed(_) => true
   }
 }
 
 pub spec fn was_handled_by(place: Place, machine: Int) -> Bool {
   match place {
-    :on_line(at) | :set_aside(at) => at > machine
+    :on_line(at) | :set_aside(at) | :removed(at) => at > machine
     :rejected(at) => at >= machine
     :finished => true
   }
 }
 
-// The item hasn't been rejected before it could reach the machine.
+// The item hasn't been rejected or removed before it could pass through the machine.
 pub spec fn is_bound_for(place: Place, machine: Int) -> Bool {
-  not (place is :rejected(at) and at < machine)
+  match place {
+    :rejected(at) => at >= machine
+    :removed(at) => at > machine
+    :on_line(_) | :set_aside(_) | :finished => true
+  }
 }
 
 pub spec fn is_within(place: Place, machines: Int) -> Bool {
   match place {
-    :on_line(at) | :rejected(at) | :set_aside(at) => at < machines
+    :on_line(at) | :rejected(at) | :set_aside(at) | :removed(at) => at < machines
     :finished => true
   }
 }
@@ -132,6 +137,37 @@ pub fn Ledger.new(machines: Size) -> Ledger {
   claim every verdict: Verdict { not result.rests_on(verdict) }
 
   Ledger { places: [], stations: List.filled(machines, Station {}) }
+}
+
+// Takes up the count from the places that a stop left the items in, once those that were set aside
+// have been removed. Returns none if no line of this length could have its items there.
+pub fn Ledger.resume(machines: Size, left: [Place]) -> Ledger? {
+  require machines >= 1
+
+  places = left.map(place => if place is :set_aside(at) { Place.removed(at) } else { place })
+  if places.any(place => place.machine() is some(at) and at >= machines) { return none }
+
+  var stations = List<Station>()
+  for machine in 0..machines {
+    cleared = places.find_where(place => place is :on_line(at) and at <= machine) else places.size
+    has_overtaken = places[cleared..].any(place => place.is_done_at(machine))
+    if has_overtaken { return none }
+    stations.push(Station { handled: places.count(place => place.is_done_at(machine)), cleared })
+  }
+
+  Ledger { places, stations }
+}
+
+fn Place.machine(self) -> Size? {
+  match self {
+    :on_line(at) | :rejected(at) | :set_aside(at) | :removed(at) => at
+    :finished => none
+  }
+}
+
+fn Place.is_done_at(self, machine: Size) -> Bool {
+  at = @machine() else return true
+  at > machine or self == :rejected(machine)
 }
 
 // Takes in the infeed's counter.
@@ -196,7 +232,7 @@ pub fn Ledger.record(edit self, machine: Size, counters: Counters) {
         @places[station.cleared] = if is_rejected { :rejected(machine) } else { onward }
       }
       :on_line(at) | :set_aside(at) => if at <= machine { return }
-      :finished | :rejected(_) => {}
+      :finished | :rejected(_) | :removed(_) => {}
     }
 
     station.cleared += 1
@@ -213,7 +249,7 @@ spec fn Ledger.is_counted(self, at: Int, machine: Size, counters: Counters, plac
     and place == if counters.rejects.has(turn) { :rejected(machine) } else { onward }
 }
 
-// Says whether the first `items` items have all passed through the machine or been rejected.
+// Says whether the first `items` items have all passed through the machine or left the line.
 pub fn Ledger.has_cleared(self, machine: Size, items: Size) -> Bool {
   require machine < @stations.size
   claim if result {
@@ -275,7 +311,7 @@ pub fn Ledger.tally(self) -> Tally {
     admitted: @places.size,
     finished: @places.count(place => place is :finished),
     rejected: @places.count(place => place is :rejected(_)),
-    set_aside: @places.count(place => place is :set_aside(_)),
+    set_aside: @places.count(place => place is :set_aside(_) | :removed(_)),
     on_line: @places.count(place => place is :on_line(_)),
   }
 }

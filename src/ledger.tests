@@ -48,8 +48,36 @@ test "only the items at the faulty machine are set aside" {
   expect ledger.tally() == Tally { admitted: 6, finished: 1, rejected: 1, set_aside: 3, on_line: 1 }
 }
 
+fn resumed(machines: Size, left: [Place]) -> Ledger {
+  Ledger.resume(machines, left) else panic("a line can be left like that")
+}
+
+test "after a resumption, no machine waits for an item that was set aside" {
+  var ledger = resumed(2, [:finished, :set_aside(1), :removed(0), :on_line(0)])
+  expect ledger.places == [:finished, :removed(1), :removed(0), :on_line(0)]
+  expect ledger.has_cleared(1, 3) and ledger.waiting_at(1) == 0
+
+  // Item 4 is the first machine's third, and the second machine's second.
+  ledger.record(0, Counters { handled: 3 })
+  ledger.record(1, Counters { handled: 2, rejects: [2] })
+  expect ledger.places == [:finished, :removed(1), :removed(0), :rejected(1)]
+  expect ledger.tally() == Tally { admitted: 4, finished: 1, rejected: 1, set_aside: 2, on_line: 0 }
+}
+
+test "a ledger can't be resumed with an item that has overtaken, or is beyond the line" {
+  expect Ledger.resume(2, [:on_line(0), each(:on_line(1), :rejected(0), :finished)]) is none
+  expect Ledger.resume(2, [each(:on_line(2), :rejected(2), :set_aside(2), :removed(2))]) is none
+}
+
 type Position = Int where 0 <= it < 3
-type Step = admit | pass(Position) | reject(Position) | count_admitted | read(Position)
+
+type Step =
+  | admit
+  | pass(Position)
+  | reject(Position)
+  | count_admitted
+  | read(Position)
+  | stop(faulty: Position)
 
 // The model moves real items along a line of three machines, and keeps their counters.
 test "the ledger is never ahead of the items, and catches up with them" (steps: List<Step>) {
@@ -67,6 +95,15 @@ test "the ledger is never ahead of the items, and catches up with them" (steps: 
       }
       :count_admitted => ledger.admit(items.size)
       :read(machine) => ledger.record(machine, counters[machine])
+      :stop(faulty) => {
+        ledger.admit(items.size)
+        for machine in 0..3 { ledger.record(machine, counters[machine]) }
+        ledger.set_aside(faulty)
+        ledger = resumed(3, ledger.places)
+        for edit place in items {
+          if place == :on_line(faulty) { place = :removed(faulty) }
+        }
+      }
     }
 
     for machine in 0..3 {
