@@ -4,7 +4,8 @@ import ./controls { Alarm, Command, InfeedCommand, Reading }
 import ./defects { Defect, Kind }
 import ./layout { Item, Layout }
 import ./ledger { Counters }
-import ./recipe { Settings }
+import ./recipe { Plan, Settings }
+import ./start { Start }
 
 pub type Motion = running | paused | stopped
 
@@ -40,6 +41,26 @@ pub fn Plant.new(take layout: Layout, defects: [Defect] = []) -> Plant {
   var units = List.filled(layout.machines.size, Unit {})
   for defect in defects { units[defect.machine].defects.push(defect) }
   Plant { layout, units }
+}
+
+// The line as a run finds it. A machine that's set for the new product is paused, as it is after a
+// switch, and the others have nothing staged.
+pub fn Plant.at(start: Start, plan: Plan, defects: [Defect] = []) -> Plant {
+  var plant = Plant.new(plan.layout, defects)
+  for machine, edit unit in plant.units {
+    unit.counters.handled = start.ledger.stations[machine].handled
+    if start.switched[machine] {
+      unit.stage = :switched(plan.settings[machine])
+      unit.motion = :paused
+    }
+  }
+
+  plant.admitted = start.ledger.places.size
+  for at, place in start.ledger.places {
+    if place is :on_line(machine) { plant.units[machine].conveyor.push_back(at + 1) }
+  }
+
+  plant
 }
 
 // Runs one cycle of the infeed.

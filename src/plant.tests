@@ -1,4 +1,6 @@
 import json
+import ./recipe { Recipe }
+import ./start { Stop }
 
 const line = """
   \{"product": "cola", "old_items": 5, "infeed_ms": 10, "machines": [
@@ -72,6 +74,22 @@ test "a command that arrives after a stop is refused" {
   expect not plant.obey(0, each(:switch, :resume)) and not plant.obey_at_infeed(:admit_new)
   plant.run(3)
   expect plant.read_infeed() == 1 and plant.read(0, 0) == Reading { prepared: tall }
+}
+
+test "on a resumed line, old items move at once, and new ones wait" {
+  plan = recipe.check(json.decode<Layout>(line), Recipe { product: "tea", settings: Map() })
+  stop = Stop {
+    places: [:finished, :rejected(0), :removed(1), :on_line(1), :on_line(1), :on_line(0)],
+    switched: [true, false],
+  }
+
+  var plant = Plant.at(Start.after(stop, plan) else panic("a line can stop like that"), plan)
+  expect plant.units.map(unit => unit.conveyor.map(item => item)) == [[6], [4, 5]]
+
+  plant.run(20)
+  expect plant.read_infeed() == 6 and plant.units[0].conveyor.first() == 6
+  expect plant.read(0, 5).is_switched
+  expect plant.read(1, 1) == Reading { counters: Counters { handled: 3 } }
 }
 
 fn with_defect(kind: Kind, item: Item) -> Plant {

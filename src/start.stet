@@ -1,0 +1,38 @@
+// How the line stands when a run begins: empty, or as an earlier run's stop left it.
+import ./ledger { Ledger, Place }
+import ./recipe { Plan }
+
+// The line as the report of a stop describes it.
+pub data Stop {
+  places: List<Place>,   // for each item that's been admitted, in order
+  switched: List<Bool>,  // for each machine, whether it's known to be set for the new product
+}
+
+pub type Start {
+  pub readonly ledger: Ledger,
+  pub readonly switched: List<Bool>,
+  pub readonly is_resumed: Bool,
+}
+
+pub fn Start.fresh(plan: Plan) -> Start {
+  machines = plan.settings.size
+  Start { ledger: Ledger.new(machines), switched: List.filled(machines, false), is_resumed: false }
+}
+
+// Returns none if no run of this plan could have stopped like that.
+pub fn Start.after(stop: Stop, plan: Plan) -> Start? {
+  if stop.switched.size != plan.settings.size { return none }
+  ledger = try Ledger.resume(plan.settings.size, stop.places)
+
+  old_items = plan.layout.old_items
+  for machine, is_switched in stop.switched {
+    if is_switched and not ledger.has_cleared(machine, old_items) { return none }
+  }
+
+  for at, place in ledger.places {
+    is_new = at >= old_items
+    if is_new and place is :on_line(machine) and not stop.switched[machine] { return none }
+  }
+
+  Start { ledger, switched: stop.switched, is_resumed: true }
+}
