@@ -7,30 +7,43 @@ import ./ledger { Place }
 import ./plant { Plant, Unit }
 import ./recipe { Plan }
 import ./simulation { Floor }
+import ./start { Start }
 
 // The item was caught in a jam at the machine, or made there with the wrong settings.
 pub data Spoilage { item: Item, machine: Size }
 
 pub shared type Audit {
   plan: Plan,
+  start: Start,
   pub plant: Plant,
-  pub places: List<Place> = [],
+  pub places: List<Place>,
   spoiled: List<Spoilage> = [],
   is_infeed_stopped: Bool = false,
-  confirmed: Set<Size> = Set(),
-  switched: Set<Size> = Set(),
+  confirmed: Set<Size>,
+  switched: Set<Size>,
   stopped_while_running: Set<Size> = Set(),  // and not while paused
 
   // How many times each machine has been read since it seized up.
   seized_readings: Map<Size, Int> = Map(),
 
   // Whether a machine had an alarm, had seized up or was silent at the close of the run, which is
-  // the first discard, or when the first new item is finished. It's none until then.
+  // the first discard, or when the first of the run's own new items is finished. It's none until
+  // then.
   was_faulty_at_close: Bool? = none,
 }
 
 pub fn Audit.new(plan: Plan, defects: [Defect] = []) -> Audit {
-  Audit { plan, plant: Plant.new(plan.layout, defects) }
+  Audit.at(Start.fresh(plan), plan, defects)
+}
+
+pub fn Audit.at(start: Start, plan: Plan, defects: [Defect] = []) -> Audit {
+  var switched = Set<Size>()
+  for machine, is_switched in start.switched {
+    if is_switched { switched.add(machine) }
+  }
+
+  plant = Plant.at(start, plan, defects)
+  Audit { plan, start, plant, places: start.ledger.places, confirmed: switched, switched }
 }
 
 // What really became of the line.
@@ -87,6 +100,10 @@ pub Audit is Floor {
 
     if unit.conveyor.first() == item { return }
 
+    // Nothing comes back that has left the line, and no new item moves before the confirmations.
+    expect @places[item - 1] == :on_line(machine)
+    if @is_new(item) { expect @confirmed.size == @plant.units.size }
+
     @places[item - 1] = if unit.counters.rejects.has(unit.counters.handled) {
       :rejected(machine)
     } else if machine + 1 == @plant.units.size {
@@ -95,7 +112,8 @@ pub Audit is Floor {
       :on_line(machine + 1)
     }
 
-    if @is_new(item) and @places[item - 1] is :finished { @close() }
+    is_from_this_run = item > @start.ledger.places.size
+    if @is_new(item) and is_from_this_run and @places[item - 1] is :finished { @close() }
 
     // No new item is sent to a machine that hasn't switched.
     if @is_new(item) and @places[item - 1] is :on_line(next) { expect @switched.has(next) }
@@ -120,6 +138,7 @@ pub Audit is Floor {
     }
 
     if command is :stage(settings) { expect settings == @plan.settings[machine] }
+    if @start.switched[machine] { expect command is :resume | :stop }
 
     if command is :discard { @close() }
     if command is :stop and @plant.units[machine].motion is :running {

@@ -13,6 +13,7 @@ import ./plant { Plant }
 import ./recipe { Plan, Recipe }
 import ./report
 import ./simulation { Floor, Wiring }
+import ./start { Start }
 import ./worker { Ending }
 
 // Changes a simulated production line over to a new product.
@@ -49,13 +50,13 @@ fn read_plan(options: Options) -> Plan {
 const time_to_stop = 30s
 
 // A signal cancels only the worker. The line runs on until the worker has stopped it.
-fn change_over(plan: Plan, patience: Duration, injected: [Defect]) -> u8 {
-  (outcome, received) = with Floor = Plant.new(plan.layout, injected), Controls = Wiring {} {
+fn change_over(plan: Plan, start: Start, patience: Duration, injected: [Defect]) -> u8 {
+  (outcome, received) = with Floor = Plant.at(start, plan, injected), Controls = Wiring {} {
     tasks.cancel_when(
       () => sockets.until_signal(
         [:int, :term, :hup],
         time_to_stop,
-        () => worker.run(plan, patience),
+        () => worker.run(plan, start, patience),
       ),
       () => simulation.run(plan.layout),
     )
@@ -96,5 +97,5 @@ fn main() -> u8 {
     )
   }
 
-  change_over(plan, options.patience, injected)
+  change_over(plan, Start.fresh(plan), options.patience, injected)
 }

@@ -20,6 +20,7 @@ pub fn of_outcome(plan: Plan, outcome: Outcome) -> Text {
     report.add(items_to_leave(plan, outcome))
   }
 
+  report.add(set_aside_earlier(outcome))
   "{report}\n{machine_table(plan, outcome)}\n{totals(outcome)}\n"
 }
 
@@ -49,7 +50,7 @@ fn stretches(plan: Plan, outcome: Outcome) -> Text {
 
   // An infeed that doesn't answer or obey may still be admitting items.
   has_refused = outcome.faults.has(Fault { source: :infeed, trouble: :refused_command })
-  if has_refused or is_silent(outcome, :infeed) {
+  if has_refused or outcome.is_silent(:infeed) {
     uncounted = outcome.ledger.places.size + 1
     lines.add("Set aside any items from {uncounted} on, which the infeed didn't report.\n")
   }
@@ -68,8 +69,17 @@ fn items_to_leave(plan: Plan, outcome: Outcome) -> Text {
   lines
 }
 
-fn is_silent(outcome: Outcome, source: Source) -> Bool {
-  outcome.faults.has(Fault { source, trouble: :silent })
+fn set_aside_earlier(outcome: Outcome) -> Text {
+  var items = List<Item>()
+  for at, place in outcome.ledger.places {
+    if place is :removed(_) { items.push(at + 1) }
+  }
+
+  match items {
+    [] => ""
+    [item] => "Item {item} was set aside earlier.\n"
+    else => "Items {ranges(items)} were set aside earlier.\n"
+  }
 }
 
 fn machine_table(plan: Plan, outcome: Outcome) -> Text {
@@ -83,7 +93,7 @@ fn machine_table(plan: Plan, outcome: Outcome) -> Text {
 }
 
 fn set_for(plan: Plan, outcome: Outcome, machine: Size) -> Text {
-  if is_silent(outcome, :machine(machine)) { return "(unknown)" }
+  if outcome.is_silent(:machine(machine)) { return "(unknown)" }
   if outcome.readings[machine].is_switched { plan.product } else { plan.layout.product }
 }
 

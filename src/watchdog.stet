@@ -8,9 +8,12 @@ import ./ledger { Ledger }
 // The counter has stood still for this long, though nothing was in the way.
 data Wait { counter: Size, length: Duration = 0ms }
 
-pub type Watchdog { waits: Map<Source, Wait> = Map() }
+pub type Watchdog { waits: Map<Source, Wait> = Map(), are_new_items_held: Bool = true }
 
 pub fn Watchdog.new() -> Watchdog { Watchdog {} }
+
+// Until this is called, the new items on a resumed line are waiting for the confirmations.
+pub fn Watchdog.expect_new_items(edit self) { @are_new_items_held = false }
 
 // Takes in the state of the line, at least `interval` after the last time.
 pub fn Watchdog.observe(
@@ -22,12 +25,12 @@ pub fn Watchdog.observe(
 ) {
   var waits = Map<Source, Wait>()
   admitted = ledger.places.size
-  if @next_wait(:infeed, admitted, interval, should_admit(line, ledger, readings)) is some(wait) {
+  if @next_wait(:infeed, admitted, interval, @should_admit(line, ledger, readings)) is some(wait) {
     waits[:infeed] = wait
   }
 
   for machine, station in ledger.stations {
-    is_due = should_move(line, ledger, readings, machine)
+    is_due = @should_move(line, ledger, readings, machine)
     if @next_wait(:machine(machine), station.handled, interval, is_due) is some(wait) {
       waits[:machine(machine)] = wait
     }
@@ -53,13 +56,21 @@ fn Watchdog.next_wait(
 }
 
 // The infeed pauses after the last old item, until the first machine has switched.
-fn should_admit(line: Layout, ledger: Ledger, readings: [Reading]) -> Bool {
-  (ledger.places.size < line.old_items or readings[0].is_switched) and has_room(line, ledger, 0)
+fn Watchdog.should_admit(self, line: Layout, ledger: Ledger, readings: [Reading]) -> Bool {
+  admits_new_items = readings[0].is_switched and not @are_new_items_held
+  (ledger.places.size < line.old_items or admits_new_items) and has_room(line, ledger, 0)
 }
 
 // A machine pauses when it switches, until the next one has switched too.
-fn should_move(line: Layout, ledger: Ledger, readings: [Reading], machine: Size) -> Bool {
+fn Watchdog.should_move(
+  self,
+  line: Layout,
+  ledger: Ledger,
+  readings: [Reading],
+  machine: Size,
+) -> Bool {
   if ledger.waiting_at(machine) == 0 { return false }
+  if readings[machine].is_switched and @are_new_items_held { return false }
   next = readings.get(machine + 1) else return true
   (next.is_switched or not readings[machine].is_switched) and has_room(line, ledger, machine + 1)
 }

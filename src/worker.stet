@@ -14,6 +14,7 @@ import ./reality {
   is_sorted_out, is_unaccounted_for, is_well_founded,
 }
 import ./recipe { Plan, Settings, fits }
+import ./start { Start, Stop }
 import ./watchdog { Watchdog }
 
 // Time limits count these pauses and not the clock, so that a slow link or a busy computer isn't
@@ -34,8 +35,23 @@ pub data Outcome {
   readings: List<Reading>,  // the latest from each machine
 }
 
+// Returns none if the line was left running. A machine that went silent may not have switched.
+pub fn Outcome.stop(self) -> Stop? {
+  if @ending is :changed_over | :called_off { return none }
+  switched = List.filled_by(@readings.size, machine => {
+    @readings[machine].is_switched and not @is_silent(:machine(machine))
+  })
+
+  Stop { places: @ledger.places, switched }
+}
+
+pub fn Outcome.is_silent(self, source: Source) -> Bool {
+  @faults.has(Fault { source, trouble: :silent })
+}
+
 type Worker {
   plan: read Plan,
+  start: read Start,
   patience: Duration,
   ledger: Ledger,
   readings: List<Reading>,
@@ -58,7 +74,9 @@ type Worker {
 data Halt {}
 
 // A machine may take `patience` longer than its rated time before that counts as a fault.
-pub fn run(plan: Plan, patience: Duration) -> Outcome {
+pub fn run(plan: Plan, start: Start, patience: Duration) -> Outcome {
+  require start.switched.size == plan.settings.size
+
   // A machine is only given its own settings from the plan, and none outside its limits.
   claim before Controls.send(machine, command) {
     if command is :stage(settings) {
@@ -176,11 +194,10 @@ pub fn run(plan: Plan, patience: Duration) -> Outcome {
     }
   }
 
-  count = plan.layout.machines.size
-  readings = List.filled(count, Reading {})
-  var worker = Worker { plan, patience, ledger: Ledger.new(count), readings }
+  readings = List.filled(plan.layout.machines.size, Reading {})
+  var worker = Worker { plan, start, patience, ledger: start.ledger, readings }
   ending = worker.change_over() catch Halt(_) {
-    reason: Ending = if worker.has_line_fault() { :stopped } else { :interrupted }
+    reason: Ending = if worker.has_cause_to_stop() { :stopped } else { :interrupted }
     worker.stop_line()
     reason
   }
@@ -209,22 +226,26 @@ fn Worker.change_over(edit self) -> Ending {
       and controls.send_to_infeed never called
   }
 
-  @stage_everywhere()
+  @stage_settings()
   if not @wait_for_confirmations() {
+    if @start.is_resumed { fail Halt {} }
     @discard_everywhere()
     return :called_off
   }
 
+  @watchdog.expect_new_items()
   @follow_boundary()
   @wait_for_new_item()
   @wait_for_movement()
   :changed_over
 }
 
-fn Worker.stage_everywhere(edit self) {
-  io.print_error("Staging {@plan.product} on {@readings.size.with_noun("machine", "machines")}.")
-  answers =
-    tasks.map_index(@readings.size, machine => { @send(machine, :stage(@plan.settings[machine])) })
+fn Worker.stage_settings(edit self) {
+  count = @start.switched.count(is_switched => not is_switched)
+  io.print_error("Staging {@plan.product} on {count.with_noun("machine", "machines")}.")
+  answers = tasks.map_index(@readings.size, machine => {
+    if @start.switched[machine] { :done } else { @send(machine, :stage(@plan.settings[machine])) }
+  })
 
   prove every controls.send(machine, command) returned answer {
     answers.get(machine) == answer and command is :stage(_)
@@ -234,7 +255,8 @@ fn Worker.stage_everywhere(edit self) {
   @halt_if_needed()
 }
 
-// Returns false if a machine won't confirm its settings.
+// Returns false if a machine won't confirm its settings. One that had switched before this run
+// confirms them with its first reading.
 fn Worker.wait_for_confirmations(edit self) -> Bool {
   proved require every reading in @readings { reading.prepared is none }
   claim if succeeds and result {
@@ -301,8 +323,10 @@ fn Worker.follow_boundary(edit self) {
     invariant keeps_faults(old @faults, @faults), has_sent_no_stop()
 
     @wait_for_old_items(machine)
-    @order(machine, :switch)
-    io.print_error("Switched {@plan.layout.machines[machine].name}.")
+    if not @start.switched[machine] {
+      @order(machine, :switch)
+      io.print_error("Switched {@plan.layout.machines[machine].name}.")
+    }
 
     if machine == 0 { @admit_new() } else { @order(machine - 1, :resume) }
   }
@@ -326,9 +350,11 @@ fn Worker.wait_for_old_items(edit self, machine: Size) {
   }
 }
 
-// Until a new item has been finished, some machine has yet to show that it can make one.
+// Until a new item that this run admitted has been finished, some machine has yet to show that it
+// can make one.
 fn Worker.wait_for_new_item(edit self) {
-  while not @ledger.has_finished_after(@plan.layout.old_items) { @poll() }
+  earlier_items = max(@plan.layout.old_items, @start.ledger.places.size)
+  while not @ledger.has_finished_after(earlier_items) { @poll() }
 }
 
 // A stall may have only just begun. So before the line is left running, whatever is now due to move
@@ -562,6 +588,11 @@ fn Worker.note(edit self, source: Source, trouble: Trouble) {
 
 fn Worker.halt_if_needed(self) {
   if @has_line_fault() or tasks.is_canceled() { fail Halt {} }
+}
+
+// A resumed run can't be called off, so trouble with staging stops its line too.
+fn Worker.has_cause_to_stop(self) -> Bool {
+  @has_line_fault() or (@start.is_resumed and not @faults.is_empty())
 }
 
 fn Worker.has_line_fault(self) -> Bool { @faults.any(fault => fault.trouble.stops_line) }

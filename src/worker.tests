@@ -68,8 +68,10 @@ fn plan_of(sketch: Sketch) -> Plan {
 
 const usual_patience = 100ms
 
-fn run_with_line(plan: Plan) -> Outcome {
-  tasks.cancel_when(() => run(plan, usual_patience), () => simulation.run(plan.layout))
+fn run_with_line(plan: Plan) -> Outcome { run_from(Start.fresh(plan), plan) }
+
+fn run_from(start: Start, plan: Plan, patience: Duration = usual_patience) -> Outcome {
+  tasks.cancel_when(() => run(plan, start, patience), () => simulation.run(plan.layout))
 }
 
 // Leaves time for the slowest line to finish its old items, and to make some new ones.
@@ -128,7 +130,8 @@ test "a changeover waits for a finished new item, however many are rejected firs
 test "a sound line needs no patience, however its machines hold each other up" (sketch: Sketch) {
   plan = plan_of(each(sketch, long_line))
   with Floor = Audit.new(plan), Controls = Wiring {} {
-    outcome = tasks.cancel_when(() => run(plan, 0ms), () => simulation.run(plan.layout))
+    outcome =
+      tasks.cancel_when(() => run(plan, Start.fresh(plan), 0ms), () => simulation.run(plan.layout))
     expect outcome.ending is :changed_over and outcome.faults.is_empty()
   }
 }
@@ -140,7 +143,10 @@ fn keep_computer_busy(burst: Duration) {
 
 fn run_on_busy_computer(plan: Plan, patience: Duration, burst: Duration) -> Outcome {
   tasks.cancel_when(
-    () => tasks.cancel_when(() => run(plan, patience), () => simulation.run(plan.layout)),
+    () => tasks.cancel_when(
+      () => run(plan, Start.fresh(plan), patience),
+      () => simulation.run(plan.layout),
+    ),
     () => keep_computer_busy(burst),
   )
 }
@@ -207,13 +213,15 @@ fn expect_accounted_for(plan: Plan, outcome: Outcome, audit: Findings) {
   }
 
   // The report names just the items that the ledger has set aside.
-  var set_aside = List<Int>()
+  var set_aside = List<Int>(), removed = List<Int>()
   for at, place in places {
     if place is :set_aside(_) { set_aside.push(at + 1) }
+    if audit.places[at] is :removed(_) { removed.push(at + 1) }
   }
 
   text = report.of_outcome(plan, outcome)
   expect reported_items(text, "Set aside item", ".").sorted() == set_aside
+  expect reported_items(text, "Item", " set aside earlier.") == removed
 
   // After a stop, it says which items are left at each machine.
   for at, machine in plan.layout.machines {
@@ -225,15 +233,15 @@ fn expect_accounted_for(plan: Plan, outcome: Outcome, audit: Findings) {
   // Its totals count the ledger's items by their places.
   finished = places.count(place => place is :finished)
   rejected = places.count(place => place is :rejected(_))
-  on_line = places.size - finished - rejected - set_aside.size
+  on_line = places.size - finished - rejected - set_aside.size - removed.size
   expect text.ends_with(
     "\n{places.size} admitted = {finished} finished + {rejected} rejected"
-      + " + {set_aside.size} set aside + {on_line} on the line\n"
+      + " + {set_aside.size + removed.size} set aside + {on_line} on the line\n"
   )
 }
 
 fn expect_left_running(plan: Plan, outcome: Outcome, audit: Findings) {
-  expect outcome.ledger.tally().set_aside == 0
+  expect outcome.ledger.tally().set_aside == audit.places.count(place => place is :removed(_))
   expect not audit.is_infeed_stopped and audit.units.all(unit => unit.motion is :running)
 
   // Each machine is set as the ending says, unless it has restarted since.
@@ -422,7 +430,7 @@ test "a stall anywhere in a long run is noticed before a later fault stops the l
 
 fn run_until_canceled(plan: Plan, time: Duration) -> Outcome {
   tasks.cancel_when(
-    () => tasks.limit_waits(time, () => run(plan, usual_patience)),
+    () => tasks.limit_waits(time, () => run(plan, Start.fresh(plan), usual_patience)),
     () => simulation.run(plan.layout),
   )
 }
@@ -500,7 +508,7 @@ fn run_with_freeze(
   from = Clock.monotonic() + running + frozen
   (outcome, _) = with Controls = Wiring {}, Controls = UpsetMachine { machine, upset, from } {
     tasks.all(
-      () => tasks.limit_waits(until_cancel, () => run(plan, patience: 1h)),
+      () => tasks.limit_waits(until_cancel, () => run(plan, Start.fresh(plan), patience: 1h)),
       () => tasks.limit_waits(running, () => simulation.run(plan.layout)),
     )
   }
@@ -593,7 +601,7 @@ test "a late machine that has moved its item by the stop isn't overdue" {
   plan = plan_of(Sketch { ..busy_line, others: [] })
   with Floor = Audit.new(plan), Controls = Wiring {}, Controls = LastCycle {} {
     for _ in 0..2 { Floor.feed() }
-    outcome = tasks.limit_waits(1s, () => run(plan, patience: 1h))
+    outcome = tasks.limit_waits(1s, () => run(plan, Start.fresh(plan), patience: 1h))
     expect outcome.faults == [] and outcome.ledger.places == [:finished, :on_line(0)]
   }
 }
@@ -730,7 +738,8 @@ test "settings that arrive after the changeover was called off aren't staged" {
 
 test "a restarted machine's counter isn't trusted again when its alarm goes" {
   plan = plan_of(Sketch { ..busy_line, others: [] })
-  var worker = Worker { plan, patience: 1s, ledger: Ledger.new(1), readings: [Reading {}] }
+  start = Start.fresh(plan)
+  var worker = Worker { plan, start, patience: 1s, ledger: Ledger.new(1), readings: [Reading {}] }
   worker.ledger.admit(2)
   worker.take_in(0, Reading { counters: Counters { handled: 1 }, alarm: :restarted })
 
@@ -815,6 +824,141 @@ test "an infeed that refuses new items, or that has stalled, stops the line" {
 
     outcome = run_with_line(plan)
     expect outcome.ending is :stopped and outcome.faults == [Fault { source: :infeed, trouble }]
+    expect_accounted_for(plan, outcome, Floor.findings())
+  }
+}
+
+// Resumes the line where it really is, once the items that the report names have been taken away.
+fn start_after(plan: Plan, outcome: Outcome, audit: Findings) -> Start? {
+  start = Start.after(try outcome.stop(), plan) else panic("every stop can be resumed")
+  text = report.of_outcome(plan, outcome)
+  taken_away = reported_items(text, "Set aside item", ".")
+  expect start.ledger.places.size == outcome.ledger.places.size
+  for at, place in start.ledger.places {
+    expect if taken_away.has(at + 1) { place is :removed(_) } else { place == audit.places[at] }
+  }
+
+  for at, machine in plan.layout.machines {
+    row = text.lines().last_where(line => line.starts_with("{machine.name} ")) else panic("no row")
+    expect start.switched[at] == row.contains(" tea ")
+  }
+
+  start
+}
+
+// What brings one of a changeover's runs to a stop, unless it ends first.
+type Setback = fault(Mishap) | faults(Mishap, Mishap) | cancel(u8) | noise(seed: u32)
+
+// Returns none if the line was left running.
+fn run_to_stop(start: Start, plan: Plan, setback: Setback) -> Start? {
+  injected = match setback {
+    :fault(only) => defects_of([only], plan)
+    :faults(first, second) => defects_of([first, second], plan)
+    :cancel(_) | :noise(_) => []
+  }
+
+  with Floor = Audit.at(start, plan, injected), Controls = Wiring {} {
+    outcome = match setback {
+      :fault(_) | :faults(_, _) => run_from(start, plan)
+      :cancel(when) => tasks.cancel_when(
+        () => tasks.limit_waits(3ms * Int(when), () => run(plan, start, usual_patience)),
+        () => simulation.run(plan.layout),
+      )
+      :noise(seed) => with Interference = Noise.new(seed, percent: 20) {
+        heard = with Controls = NoisyLink {} { run_from(start, plan) }
+        noisy_link.deliver_held()
+        heard
+      }
+    }
+
+    let_line_run(plan)
+    expect_accounted_for(plan, outcome, Floor.findings())
+    expect not (start.is_resumed and outcome.ending is :called_off)
+    for fault in outcome.faults {
+      expect injected.any(defect => fault.source == :machine(defect.machine))
+        or (setback is :noise(_) and fault.trouble is :silent)
+    }
+
+    start_after(plan, outcome, Floor.findings())
+  }
+}
+
+// With no patience, any machine that was blamed for waiting would stop the line.
+fn expect_changes_over(start: Start, plan: Plan) {
+  with Floor = Audit.at(start, plan), Controls = Wiring {} {
+    outcome = run_from(start, plan, patience: 0ms)
+    expect outcome.ending is :changed_over and outcome.faults == []
+    expect Floor.places[max(plan.layout.old_items, start.ledger.places.size)..].has(:finished)
+    expect_accounted_for(plan, outcome, Floor.findings())
+  }
+}
+
+test "across any stops, each item is accounted for and only meets its own settings" (
+  sketch: Sketch,
+  first: Setback,
+  later: List<Setback>,
+) {
+  set_time_limit(120s)
+  plan = plan_of(each(sketch, long_line))
+  var start = Start.fresh(plan)
+  for setback in [first] + later.first_items(4) {
+    start = run_to_stop(start, plan, setback) else return
+  }
+
+  expect_changes_over(start, plan)
+}
+
+test "a long run can be resumed after a fault at any machine and any item" {
+  set_time_limit(120s)
+  plan = plan_of(long_line)
+  kind = each(Kind.jam, :stall, :silence, :restart)
+  mishap = Mishap { pick: each(0..4), kind, spot: :from_start(each(1..37)) }
+  start = run_to_stop(Start.fresh(plan), plan, :fault(mishap)) else return
+  expect_changes_over(start, plan)
+}
+
+const roomy_part = Part { speed: :medium, prepare: :slow, extra_room: 4, rejects: [] }
+
+const roomy_line = Sketch {
+  ..long_line,
+  others: [roomy_part, roomy_part, Part { ..roomy_part, speed: :slow }],
+}
+
+// The second machine has restarted, so there are new items on both sides of it, and then old ones.
+fn half_switched(plan: Plan) -> Start {
+  restart = Mishap { pick: 1, kind: :restart, spot: :after_boundary(2) }
+  start = run_to_stop(Start.fresh(plan), plan, :fault(restart)) else panic("a restart stops it")
+  expect start.switched == [true, false, true, false]
+  expect [0, 2, 3].all(machine => start.ledger.waiting_at(machine) > 0)
+  start
+}
+
+test "in a resumed run, trouble with staging stops the line and sets nothing aside" {
+  (kind, trouble) = each(
+    (Kind.refuse, Trouble.refused_settings),
+    (Kind.hang, Trouble.unprepared),
+    (Kind.garble, Trouble.wrong_settings),
+  )
+  plan = plan_of(roomy_line)
+  start = half_switched(plan)
+  machine = each(1, 3)
+  with Floor = Audit.at(start, plan, [Defect { machine, kind }]), Controls = Wiring {} {
+    outcome = run_from(start, plan)
+    expect outcome.ending is :stopped
+      and outcome.faults == [Fault { source: :machine(machine), trouble }]
+    expect not outcome.ledger.places.any(place => place is :set_aside(_))
+    expect outcome.ledger.places[24..] == start.ledger.places[24..]
+    expect_accounted_for(plan, outcome, Floor.findings())
+  }
+}
+
+test "a stall in a resumed run is noticed, also at a machine that had already switched" {
+  plan = plan_of(roomy_line)
+  start = half_switched(plan)
+  stall = Defect { machine: each(0..4), kind: :stall, item: 1 }
+  with Floor = Audit.at(start, plan, [stall]), Controls = Wiring {} {
+    outcome = run_from(start, plan)
+    expect outcome.faults == [Fault { source: :machine(stall.machine), trouble: :stalled }]
     expect_accounted_for(plan, outcome, Floor.findings())
   }
 }
