@@ -1,4 +1,4 @@
-// recipe-switch LINE RECIPE [--patience DURATION] [--fault FAULT]...
+// recipe-switch LINE RECIPE [--patience DURATION] [--fault FAULT]... [--save FILE]
 //
 // Changes a simulated production line over to a new product.
 import cli
@@ -12,9 +12,10 @@ import ./layout { Layout }
 import ./plant { Plant }
 import ./recipe { Plan, Recipe }
 import ./report
+import ./saved
 import ./simulation { Floor, Wiring }
 import ./start { Start }
-import ./worker { Ending }
+import ./worker { Ending, Outcome }
 
 // Changes a simulated production line over to a new product.
 data Options {
@@ -22,6 +23,7 @@ data Options {
   recipe: cli.File,               // the new product's settings, as JSON
   patience: Patience = 3s,        // how much longer than its rated time a machine may take
   faults: List<defects.Request>,  // simulate a fault, as in capper=hang or filler=jam@12
+  save: cli.File?,                // if the line stops, save the stop in this new file
 }
 
 type Patience = Duration where it >= 0ms, "can't be negative"
@@ -31,6 +33,7 @@ Options is cli.Cli {
   recipe as "RECIPE"
   patience as "--patience DURATION"
   faults as "--fault FAULT"
+  save as "--save FILE"
 }
 
 table Exit     | code: u8 {
@@ -38,7 +41,7 @@ table Exit     | code: u8 {
   called_off   | 1
   bad_input    | 2
   stopped      | 3
-  report_lost  | 4
+  output_lost  | 4
 }
 
 fn read_plan(options: Options) -> Plan {
@@ -50,21 +53,44 @@ fn read_plan(options: Options) -> Plan {
 const time_to_stop = 30s
 
 // A signal cancels only the worker. The line runs on until the worker has stopped it.
-fn change_over(plan: Plan, start: Start, patience: Duration, injected: [Defect]) -> u8 {
-  (outcome, received) = with Floor = Plant.at(start, plan, injected), Controls = Wiring {} {
+fn change_over(
+  plan: Plan,
+  start: Start,
+  patience: Duration,
+  injected: [Defect],
+  save_to: Path?,
+) -> u8 {
+  plant = Plant.at(start, plan, injected)
+  ((outcome, is_lost), received) = with Floor = take plant, Controls = Wiring {} {
     tasks.cancel_when(
       () => sockets.until_signal(
         [:int, :term, :hup],
         time_to_stop,
-        () => worker.run(plan, start, patience),
+        () => work(plan, start, patience, save_to),
       ),
       () => simulation.run(plan.layout),
     )
   }
 
-  exit_code = finish(exit_after(outcome.ending), report.of_outcome(plan, outcome))
+  text = report.of_outcome(plan, outcome)
+  if is_lost { return finish(:output_lost, text) }
+
+  exit_code = finish(exit_after(outcome.ending), text)
   if received is some(signal) { Signals.exit_with_signal(signal) }
   exit_code
+}
+
+// Also returns whether a stop was to be saved, and couldn't be.
+fn work(plan: Plan, start: Start, patience: Duration, save_to: Path?) -> (Outcome, Bool) {
+  outcome = worker.run(plan, start, patience)
+  if save_to is some(file) and outcome.stop() is some(stop) {
+    tasks.uncanceled(time_to_stop, () => saved.write(file, plan, stop)) catch e {
+      io.print_error("recipe-switch: the stop couldn't be saved: {e}")
+      return (outcome, true)
+    }
+  }
+
+  (outcome, false)
 }
 
 table exit_after(ending: Ending) -> Exit {
@@ -75,14 +101,23 @@ table exit_after(ending: Ending) -> Exit {
 
 fn finish(exit: Exit, text: Str) -> u8 {
   io.write_stdout(text) catch e {
-    return io.report(Exit.report_lost.code, "recipe-switch: the report was lost: {e}")
+    return io.report(Exit.output_lost.code, "recipe-switch: the report was lost: {e}")
   }
 
   exit.code
 }
 
+// A name that can't be looked up can't be written either, which only matters if the line stops.
+fn is_taken(file: Path) -> Bool {
+  io.exists(file) catch _ { false }
+}
+
 fn main() -> u8 {
   options = cli.read<Options>("recipe-switch") catch e { return cli.report(e) }
+  if options.save is some(file) and is_taken(file.path()) {
+    return io.report(Exit.bad_input.code, "recipe-switch: --save: {file.path()} already exists")
+  }
+
   plan = read_plan(options) catch e {
     return match e {
       settings.Invalid(invalid) => io.report(Exit.bad_input.code, "recipe-switch: {invalid}")
@@ -97,5 +132,5 @@ fn main() -> u8 {
     )
   }
 
-  change_over(plan, Start.fresh(plan), options.patience, injected)
+  change_over(plan, Start.fresh(plan), options.patience, injected, options.save?.path())
 }

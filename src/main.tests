@@ -1,6 +1,6 @@
 // These tests run the real main on a simulated computer.
 import sim
-import server/scenarios { CommandResult, run_command, start_command, wait, write_file }
+import server/scenarios { CommandResult, read_file, run_command, start_command, wait, write_file }
 
 const line: Str = embed "../examples/line.json"
 const lemonade: Str = embed "../examples/lemonade.json"
@@ -461,5 +461,57 @@ test "a report that can't be written has its own exit code" with scenarios {
     process.close_output()
     expect process.wait_for_exit(1m) == 4
     expect process.stderr().contains("the report was lost")
+  })
+}
+
+test "only a stop is saved, and saving doesn't change the report" with scenarios {
+  sim.set_max_delay(0ms)
+  (arguments, is_stop) = each(
+    ("lemonade", false),
+    ("lemonade --fault capper=refuse", false),
+    ("magnum", false),
+    ("lemonade --fault capper=jam@12", true),
+  )
+  with_tool(() => {
+    write_file("magnum", lemonade.replace("750", "1500"))
+    expect run_command("line {arguments} --save run.saved") == run_command("line {arguments}")
+    expect (read_file("run.saved") is not none) == is_stop
+  })
+}
+
+test "a file that exists isn't saved to" with scenarios {
+  with_tool(() => {
+    write_file("run.saved", "mine")
+    run = run_command("line lemonade --save run.saved --fault capper=jam@12")
+    expect run.exit_code == 2 and run.stdout == "" and run.stderr.contains("run.saved")
+    expect read_file("run.saved") == "mine"
+  })
+}
+
+test "a stop that can't be saved is still reported" with scenarios {
+  with_tool(() => {
+    run = run_command("line lemonade --save nowhere/run.saved --fault capper=jam@12")
+    expect run.exit_code == 4 and run.stderr.contains("nowhere/run.saved")
+    expect run.stdout.starts_with("Stopped during the change")
+  })
+}
+
+test "a file that has appeared is kept, and the lost stop outranks a signal" with scenarios {
+  with_tool(() => {
+    process = start_command("line lemonade --save run.saved")
+    wait(1s)
+    write_file("run.saved", "mine")
+    process.signal(:term)
+    expect process.wait_for_exit(1s) == 4 and process.stderr().contains("run.saved")
+    expect process.stdout().starts_with("Interrupted during the change")
+    expect read_file("run.saved") == "mine"
+  })
+}
+
+test "a stop is saved even if its report is lost" with scenarios {
+  with_tool(() => {
+    process = start_command("line lemonade --save run.saved --fault capper=jam@12")
+    process.close_output()
+    expect process.wait_for_exit(1m) == 4 and read_file("run.saved") is not none
   })
 }
