@@ -1,13 +1,14 @@
-// recipe-switch LINE RECIPE [--patience DURATION] [--fault FAULT]... [--save FILE]
+// recipe-switch LINE RECIPE [--patience DURATION] [--fault FAULT]... [--save FILE | --resume FILE]
 //
 // Changes a simulated production line over to a new product.
 import cli
 import io
+import queue { Queue }
 import settings
 import sockets
 import tasks
 import ./controls { Controls }
-import ./defects { Defect }
+import ./defects
 import ./layout { Layout }
 import ./plant { Plant }
 import ./recipe { Plan, Recipe }
@@ -24,7 +25,8 @@ data Options {
   patience: Patience = 3s,        // how much longer than its rated time a machine may take
   faults: List<defects.Request>,  // simulate a fault, as in capper=hang or filler=jam@12
   save: cli.File?,                // if the line stops, save the stop in this new file
-}
+  resume: cli.File?,              // go on from the stop in this file, and save any new one there
+} where save is none or resume is none, "--save can't be used with --resume"
 
 type Patience = Duration where it >= 0ms, "can't be negative"
 
@@ -34,6 +36,7 @@ Options is cli.Cli {
   patience as "--patience DURATION"
   faults as "--fault FAULT"
   save as "--save FILE"
+  resume as "--resume FILE"
 }
 
 table Exit     | code: u8 {
@@ -52,23 +55,36 @@ fn read_plan(options: Options) -> Plan {
 // This is longer than it takes to give up on a silent machine and then stop the line.
 const time_to_stop = 30s
 
-// A signal cancels only the worker. The line runs on until the worker has stopped it.
-fn change_over(
+// A signal cancels only the worker. The line runs on until the worker has stopped it. Signals are
+// already caught during `before_moving`, so that one can't lose the stop that's being resumed.
+fn change_over<E>(
   plan: Plan,
   start: Start,
-  patience: Duration,
-  injected: [Defect],
+  options: Options,
   save_to: Path?,
+  before_moving: fn() fails E,
 ) -> u8 {
+  injected = defects.locate(options.faults, plan.layout) catch e {
+    return io.report(
+      Exit.bad_input.code,
+      "recipe-switch: --fault: the line has no machine {e.name}",
+    )
+  }
+
   plant = Plant.at(start, plan, injected)
   ((outcome, is_lost), received) = with Floor = take plant, Controls = Wiring {} {
-    tasks.cancel_when(
-      () => sockets.until_signal(
-        [:int, :term, :hup],
-        time_to_stop,
-        () => work(plan, start, patience, save_to),
-      ),
-      () => simulation.run(plan.layout),
+    Queue.new<Bool>(1).with_handle(
+      go_ahead => tasks.cancel_when(
+        () => sockets.until_signal([:int, :term, :hup], time_to_stop, () => {
+          tasks.uncanceled(time_to_stop, before_moving)
+          queue.close(go_ahead)
+          work(plan, start, options.patience, save_to)
+        }),
+        () => {
+          _ = queue.pop(go_ahead)
+          simulation.run(plan.layout)
+        },
+      )
     )
   }
 
@@ -112,8 +128,7 @@ fn is_taken(file: Path) -> Bool {
   io.exists(file) catch _ { false }
 }
 
-fn main() -> u8 {
-  options = cli.read<Options>("recipe-switch") catch e { return cli.report(e) }
+fn begin(options: Options) -> u8 {
   if options.save is some(file) and is_taken(file.path()) {
     return io.report(Exit.bad_input.code, "recipe-switch: --save: {file.path()} already exists")
   }
@@ -125,12 +140,20 @@ fn main() -> u8 {
     }
   }
 
-  injected = defects.locate(options.faults, plan.layout) catch e {
-    return io.report(
-      Exit.bad_input.code,
-      "recipe-switch: --fault: the line has no machine {e.name}",
-    )
-  }
+  change_over(plan, Start.fresh(plan), options, options.save?.path(), () => {})
+}
 
-  change_over(plan, Start.fresh(plan), options.patience, injected, options.save?.path())
+fn resume(options: Options, file: Path) -> u8 {
+  // The saved run's recipe did fit its line.
+  plan = read_plan(options) catch recipe.Misfit(_) { fail saved.Refusal.other_plan }
+  (start, snapshot) = saved.read(file, plan)
+  change_over(plan, start, options, file, () => saved.use_up(file, snapshot))
+}
+
+fn main() -> u8 {
+  options = cli.read<Options>("recipe-switch") catch e { return cli.report(e) }
+  file = options.resume?.path() else return begin(options)
+  resume(options, file) catch e {
+    io.report(Exit.bad_input.code, "recipe-switch: can't resume {file}: {e}")
+  }
 }

@@ -1,15 +1,31 @@
 // The file that a stop is saved in. It has a line of JSON, and then a line with its checksum.
 import crc
+import file_changes { Snapshot }
 import io
 import json { Json }
 import ./layout { Layout, Name }
 import ./recipe { Plan, Settings }
-import ./start { Stop }
+import ./start { Start, Stop }
 
 // A stop, and the plan that its run followed.
 data Saved { line: Layout, product: Name, settings: List<Settings>, stop: Stop }
 
 Saved is Json { is_saved = true }
+
+// Why a saved stop can't be resumed.
+pub type Refusal = missing | damaged | other_plan | unreadable(io.Error) | unremovable(io.Error)
+
+pub Refusal is Shown {
+  fn text(self) -> LogLine {
+    match self {
+      :missing => "there's no such file"
+      :damaged => "it's damaged"
+      :other_plan => "it was saved with another line file or recipe"
+      :unreadable(error) => "it can't be read: {error}"
+      :unremovable(error) => "it can't be removed: {error}"
+    }
+  }
+}
 
 fn checksum(body: [u8]) -> Text { "{crc.crc64(0, body)}\n" }
 
@@ -19,5 +35,35 @@ fn encode(plan: Plan, stop: Stop) -> Text {
   "{body}\n{checksum(body)}"
 }
 
+fn decode(contents: [u8], plan: Plan) -> Start {
+  (body, rest) = contents.cut('\n')
+  if rest != checksum(body).bytes { fail Refusal.damaged }
+  saved = json.decode_saved<Saved>(body) catch _ { fail Refusal.damaged }
+  if saved.line != plan.layout or saved.product != plan.product or saved.settings != plan.settings {
+    fail Refusal.other_plan
+  }
+
+  Start.after(saved.stop, plan) else fail Refusal.damaged
+}
+
 // Fails if the file exists, since that may be another run's stop.
 pub fn write(file: Path, plan: Plan, stop: Stop) { io.save_new(file, encode(plan, stop)) }
+
+// Leaves the file as it is. The snapshot is for `use_up`.
+pub fn read(file: Path, plan: Plan) -> (Start, Snapshot) {
+  snapshot = file_changes.snapshot(file) catch e { fail Refusal.unreadable(e) }
+  start = decode(snapshot.bytes else fail Refusal.missing, plan)
+  (start, snapshot)
+}
+
+// Removes the file that was read. If several runs try that at once, only one succeeds.
+pub fn use_up(file: Path, snapshot: Snapshot) {
+  snapshot.remove_if_unchanged(file) catch e {
+    // If only the sync failed, the file has gone, though the run is refused.
+    if e.reason is :other and snapshot.bytes is some(contents) {
+      io.save_new(file, contents) catch _ {}
+    }
+
+    fail Refusal.unremovable(e)
+  }
+}
