@@ -1,6 +1,9 @@
 // These tests run the real main on a simulated computer.
 import sim
-import server/scenarios { CommandResult, read_file, run_command, start_command, wait, write_file }
+import server/scenarios {
+  CommandResult, check_concurrent, read_file, run_command, set_disk_fault, start_command, wait,
+  write_file,
+}
 
 const line: Str = embed "../examples/line.json"
 const lemonade: Str = embed "../examples/lemonade.json"
@@ -652,6 +655,99 @@ test "a half-switched line is resumed three times" with scenarios {
       labeler  lemonade  none
 
       18 admitted = 9 finished + 0 rejected + 4 set aside + 5 on the line
+
+      """
+  })
+}
+
+fn save_a_jam() {
+  expect run_command("line lemonade --save run.saved --fault capper=jam@12").exit_code == 3
+}
+
+test "a resumption that's refused leaves the file as it was" with scenarios {
+  with_tool(() => {
+    save_a_jam()
+    write_file("magnum", lemonade.replace("750", "1500"))
+    expect_refused("line magnum", "another line file or recipe")
+    expect_refused("line missing", "no such file")
+
+    before = read_file("run.saved")
+    for option in ["--save other.saved", "--fault corker=hang"] {
+      run = run_command("line lemonade --resume run.saved {option}")
+      expect run.exit_code == 2 and run.stdout == "" and read_file("run.saved") == before
+    }
+
+    write_file("run.saved", "")
+    expect_refused("line lemonade", "damaged")
+  })
+}
+
+test "of two runs that resume a stop at once, only one gets it" with scenarios {
+  with_tool(() => {
+    _ = run_on([fast_filler], old_items: 1, infeed_ms: 10, "--save run.saved --fault filler=jam@1")
+    check_concurrent("short plain --resume run.saved", "short plain --resume run.saved")
+  })
+}
+
+test "a resumed run that's killed leaves no file" with scenarios {
+  with_tool(() => {
+    save_a_jam()
+    process = start_command("line lemonade --resume run.saved")
+    wait(500ms)
+    process.signal(:kill)
+    expect process.wait_for_exit(1s) == 137 and read_file("run.saved") is none
+  })
+}
+
+test "Ctrl-C saves the stop, in a first run and in a resumed one" with scenarios {
+  with_tool(() => {
+    for option in ["--save", "--resume"] {
+      process = start_command("line lemonade {option} run.saved")
+      wait(500ms)
+      process.signal(:int)
+      expect process.wait_for_exit(1s) == 130
+      expect process.stdout().contains("No items need to be set aside.\nLeave item")
+    }
+
+    run = run_command("line lemonade --resume run.saved")
+    expect run.exit_code == 0 and run.stdout.starts_with("Changed over from cola to lemonade.\n\n")
+  })
+}
+
+test "a signal that comes while the file is being removed doesn't lose the stop" with scenarios {
+  with_tool(() => {
+    first = run_command("line lemonade --save run.saved --fault capper=jam@12")
+    (_, some(totals)) = first.stdout.cut_text("rejected items") else panic("a report has a table")
+    set_disk_fault(:slow(500ms))
+    process = start_command("line lemonade --resume run.saved")
+    while read_file("run.saved") is not none { wait(10ms) }
+    expect process.stderr() == ""
+
+    process.signal(:term)
+    expect process.wait_for_exit(1m) == 143
+    expect process.stdout().starts_with("Interrupted during the change")
+
+    // Nothing has moved.
+    expect process.stdout().ends_with(totals)
+    expect run_command("line lemonade --resume run.saved").exit_code == 0
+  })
+}
+
+test "a machine that was unknown is staged and switched again" with scenarios {
+  with_tool(() => {
+    options = "--save run.saved --fault labeler=silence@2"
+    first = run_on([steady_filler, steady_labeler], old_items: 1, infeed_ms: 5000, options)
+    expect first.stdout.contains("filler   lemonade   none\nlabeler  (unknown)  none\n")
+
+    second = run_command("short plain --resume run.saved --fault filler=refuse")
+    expect second.stdout.starts_with(
+      "Changed over from cola to lemonade.\nItem 2 was set aside earlier.\n\n"
+    )
+    expect second.stderr == """
+      Staging lemonade on 1 machine.
+      Every machine has confirmed its settings.
+      Admitting lemonade.
+      Switched labeler.
 
       """
   })
