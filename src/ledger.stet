@@ -132,6 +132,23 @@ pub spec fn Ledger.stays_caught_up(self, later: Ledger, machines: Size) -> Bool 
   }
 }
 
+// The items that a stop set aside have been removed, and every other is where it was left.
+pub spec fn is_left_by(places: [Place], left: [Place]) -> Bool {
+  places.size == left.size and every at, place in left {
+    places[at] == if place is :set_aside(machine) { :removed(machine) } else { place }
+  }
+}
+
+// Each item that's removed in either list is removed at the same machine in the other.
+pub spec fn has_same_removals(a: [Place], b: [Place]) -> Bool {
+  (every at, place in a {
+    if place is :removed(_) { b.get(at) == place }
+  })
+    and (every at, place in b {
+      if place is :removed(_) { a.get(at) == place }
+    })
+}
+
 pub fn Ledger.new(machines: Size) -> Ledger {
   require machines >= 1
   claim every verdict: Verdict { not result.rests_on(verdict) }
@@ -143,16 +160,37 @@ pub fn Ledger.new(machines: Size) -> Ledger {
 // have been removed. Returns none if no line of this length could have its items there.
 pub fn Ledger.resume(machines: Size, left: [Place]) -> Ledger? {
   require machines >= 1
+  claim if result is some(ledger) {
+    ledger.stations.size == machines and is_left_by(ledger.places, left)
+  }
+
+  // Whatever a ledger has shown can be resumed.
+  claim every stopped: Ledger {
+    if stopped.places == left and stopped.stations.size == machines { result is not none }
+  }
 
   places = left.map(place => if place is :set_aside(at) { Place.removed(at) } else { place })
   if places.any(place => place.machine() is some(at) and at >= machines) { return none }
 
   var stations = List<Station>()
   for machine in 0..machines {
+    invariant every done, station in stations {
+      station.handled == turn_of(places, station.cleared - 1, done)
+    }
+
     cleared = places.find_where(place => place is :on_line(at) and at <= machine) else places.size
     has_overtaken = places[cleared..].any(place => place.is_done_at(machine))
+    prove every stopped: Ledger {
+      if stopped.places == left and stopped.stations.size == machines { not has_overtaken }
+    } by {
+      prove stopped.stations[machine].cleared <= cleared
+    }
+
     if has_overtaken { return none }
-    stations.push(Station { handled: places.count(place => place.is_done_at(machine)), cleared })
+    stations.push(Station {
+      handled: places[..cleared].count(place => place.is_done_at(machine)),
+      cleared,
+    })
   }
 
   Ledger { places, stations }

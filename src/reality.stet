@@ -5,7 +5,8 @@ part proofs/reality
 import ./controls { Reading, has_counted, was_reported }
 import ./faults { Fault, is_faulty }
 import ./ledger {
-  Ledger, Place, Verdict, is_bound_for, is_past, is_within, turn_of, verdict_on, was_handled_by,
+  Ledger, Place, Verdict, has_same_removals, is_bound_for, is_past, is_within, turn_of, verdict_on,
+  was_handled_by,
 }
 
 // Whichever item had that turn at the machine has really been handled there, as the verdict says.
@@ -28,12 +29,15 @@ pub spec fn is_reported_truly(real: [Place]) -> Bool {
     }
 }
 
-// The ledger's items have really been admitted, and the verdicts that it rests on are true.
+// The ledger's items have really been admitted, those that it shows as removed are the ones that
+// were, and the verdicts that it rests on are true.
 pub spec fn is_well_founded(ledger: Ledger, real: [Place]) -> Bool {
   opaque
-  ledger.places.size <= real.size and every verdict: Verdict {
-    if ledger.rests_on(verdict) { is_true(verdict, real) }
-  }
+  ledger.places.size <= real.size
+    and has_same_removals(ledger.places, real)
+    and every verdict: Verdict {
+      if ledger.rests_on(verdict) { is_true(verdict, real) }
+    }
 }
 
 // What the ledger says that a machine did with an item, it really did.
@@ -53,14 +57,14 @@ spec fn agrees_at(ledger: Ledger, real: [Place], machine: Int) -> Bool {
 }
 
 // The first `items` items have all been admitted, and have passed through the machine or been
-// rejected.
+// rejected or removed.
 pub spec fn are_past(places: [Place], items: Size, machine: Int) -> Bool {
   items <= places.size and every at in 0..items { is_past(places[at], machine) }
 }
 
-// An item that came after the old ones has left the last machine without being rejected.
-pub spec fn has_finished_new_item(places: [Place], old_items: Size) -> Bool {
-  any at in old_items..places.size { places[at] is :finished }
+// An item that came after the earlier ones has left the last machine without being rejected.
+pub spec fn has_finished_new_item(places: [Place], earlier_items: Size) -> Bool {
+  any at in earlier_items..places.size { places[at] is :finished }
 }
 
 // No item is left on the line at a faulty machine. Nor has one moved on from a sound machine, by
@@ -76,7 +80,7 @@ pub spec fn is_sorted_out(ledger: Ledger, faults: [Fault], readings: [Reading]) 
 }
 
 // What's assumed after a stop: the items are on this line or have left it, nobody has set any aside
-// yet, and no sound machine has handled an item since its reading.
+// for this stop yet, and no sound machine has handled an item since its reading.
 pub spec fn has_stayed_put(faults: [Fault], readings: [Reading], real: [Place]) -> Bool {
   (every place in real {
     is_within(place, readings.size) and place is not :set_aside(_)
@@ -93,12 +97,15 @@ spec fn has_gone_no_further(machine: Size, counter: Size, real: [Place]) -> Bool
   }
 }
 
-// The item has reached the machine, which hasn't reported it as done in a trusted reading. If that
-// machine is faulty, the item may have been spoiled.
-pub spec fn is_unaccounted_for(real: [Place], at: Int, machine: Size) -> Bool {
+// The item has reached the machine, which hasn't reported it as done in a trusted reading, in this
+// run or before its start. If that machine is faulty, the item may have been spoiled.
+pub spec fn is_unaccounted_for(start: Ledger, real: [Place], at: Int, machine: Size) -> Bool {
+  verdict = verdict_on(real, at, machine)
   real.get(at) is some(place)
     and (place == :on_line(machine)
-      or (was_handled_by(place, machine) and not was_reported(verdict_on(real, at, machine))))
+      or (was_handled_by(place, machine)
+        and not was_reported(verdict)
+        and not start.rests_on(verdict)))
 }
 
 // Each item is set aside, or is really where the ledger says.
@@ -132,13 +139,13 @@ pub proof fn items_are_really_past(ledger: Ledger, real: [Place], items: Size, m
   }
 }
 
-pub proof fn new_item_is_really_finished(ledger: Ledger, real: [Place], old_items: Size) {
-  about is_well_founded(ledger, real), has_finished_new_item(real, old_items)
+pub proof fn new_item_is_really_finished(ledger: Ledger, real: [Place], earlier_items: Size) {
+  about is_well_founded(ledger, real), has_finished_new_item(real, earlier_items)
 
-  require is_well_founded(ledger, real), has_finished_new_item(ledger.places, old_items)
+  require is_well_founded(ledger, real), has_finished_new_item(ledger.places, earlier_items)
   require every place in real { is_within(place, ledger.stations.size) }
 
-  claim has_finished_new_item(real, old_items)
+  claim has_finished_new_item(real, earlier_items)
 
   // The last machine really passed on what the ledger says that it did.
   prove agrees_at(ledger, real, ledger.stations.size - 1)

@@ -1,5 +1,6 @@
 // How the line stands when a run begins: empty, or as an earlier run's stop left it.
-import ./ledger { Ledger, Place }
+import ./ledger { Ledger, Place, Verdict, is_left_by }
+import ./reality { are_past }
 import ./recipe { Plan }
 
 // The line as the report of a stop describes it.
@@ -13,14 +14,39 @@ pub type Start {
   pub readonly switched: List<Bool>,
   pub readonly is_resumed: Bool,
 }
+  claim @switched.size == @ledger.stations.size
+  claim every place in @ledger.places { place is not :set_aside(_) }
 
 pub fn Start.fresh(plan: Plan) -> Start {
+  claim result.ledger.places.is_empty() and not result.switched.has(true) and not result.is_resumed
+  claim every verdict: Verdict { not result.ledger.rests_on(verdict) }
+
   machines = plan.settings.size
   Start { ledger: Ledger.new(machines), switched: List.filled(machines, false), is_resumed: false }
 }
 
 // Returns none if no run of this plan could have stopped like that.
 pub fn Start.after(stop: Stop, plan: Plan) -> Start? {
+  claim if result is some(start) {
+    start.is_resumed
+      and start.switched == stop.switched
+      and start.switched.size == plan.settings.size
+      and is_left_by(start.ledger.places, stop.places)
+  }
+
+  // Each item on the line is at a machine that's set for its own product, and no old item has yet
+  // to reach one that's set for the new product.
+  claim if result is some(start) {
+    (every at, place in start.ledger.places {
+      if place is :on_line(machine) { start.switched[machine] == (at >= plan.layout.old_items) }
+    })
+      and every machine, is_switched in start.switched {
+        if is_switched {
+          are_past(start.ledger.places, plan.layout.old_items, machine)
+        }
+      }
+  }
+
   if stop.switched.size != plan.settings.size { return none }
   ledger = try Ledger.resume(plan.settings.size, stop.places)
 

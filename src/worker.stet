@@ -8,7 +8,7 @@ import ./controls {
   has_switched, was_reported, was_told_to_stop,
 }
 import ./faults { Fault, Source, Trouble, is_faulty }
-import ./ledger { Ledger, Place, Verdict, is_past, is_within }
+import ./ledger { Ledger, Place, Verdict, has_same_removals, is_past, is_within }
 import ./reality {
   are_past, has_finished_new_item, has_stayed_put, is_exact, is_never_ahead, is_reported_truly,
   is_sorted_out, is_unaccounted_for, is_well_founded,
@@ -37,6 +37,9 @@ pub data Outcome {
 
 // Returns none if the line was left running. A machine that went silent may not have switched.
 pub fn Outcome.stop(self) -> Stop? {
+  claim (result is not none) == (@ending is :stopped | :interrupted)
+  claim if result is some(stop) { stop.places == @ledger.places }
+
   if @ending is :changed_over | :called_off { return none }
   switched = List.filled_by(@readings.size, machine => {
     @readings[machine].is_switched and not @is_silent(:machine(machine))
@@ -59,7 +62,9 @@ type Worker {
   watchdog: Watchdog = Watchdog.new(),
 }
   claim @readings.size == @plan.settings.size and @ledger.stations.size == @readings.size
+  claim @start.switched.size == @readings.size
   claim spares_sound_machines(@ledger, @faults)
+  claim carries_on(@start.ledger, @ledger)
 
   // These carry the claims of `run` through each step. `take_in` is handed its reading, and `order`
   // its command, so their callers answer for those.
@@ -93,31 +98,45 @@ pub fn run(plan: Plan, start: Start, patience: Duration) -> Outcome {
     }
   }
 
-  // No new item is sent to a machine that hasn't confirmed its switch.
+  // No new item is sent to a machine that isn't known to be set for it.
   claim before Controls.send_to_infeed(command) {
-    if command is :admit_new { has_switched(0) }
+    if command is :admit_new { is_set_for_new(start, 0) }
   }
 
   claim before Controls.send(machine, command) {
-    if command is :resume and machine + 1 < plan.settings.size { has_switched(machine + 1) }
+    if command is :resume and machine + 1 < plan.settings.size {
+      is_set_for_new(start, machine + 1)
+    }
   }
 
-  // A changeover is only reported once every machine has confirmed its switch.
-  claim if result.ending is :changed_over {
-    every machine in 0..plan.settings.size { has_switched(machine) }
+  // A machine that starts out set for the new product isn't staged or switched again.
+  claim before Controls.send(machine, command) {
+    if command is :stage(_) | :switch { start.switched.get(machine) == false }
   }
 
-  // Nor is it reported until a new item has been finished, which it really has if the reports are
-  // true and the line has no machines beyond the plan's.
+  // A resumed run is never called off.
+  claim if start.is_resumed { result.ending is not :called_off }
+
+  // Each item is counted once, and one that was set aside earlier stays so.
+  claim carries_on(start.ledger, result.ledger)
+
+  // A changeover is only reported once every machine is set for the new product.
   claim if result.ending is :changed_over {
-    has_finished_new_item(result.ledger.places, plan.layout.old_items)
+    every machine in 0..plan.settings.size { is_set_for_new(start, machine) }
+  }
+
+  // Nor is it reported until a new item from this run has been finished, which it really has if the
+  // reports are true and the line has no machines beyond the plan's.
+  claim if result.ending is :changed_over {
+    has_finished_new_item(result.ledger.places, earlier_items(plan, start))
   }
 
   claim if result.ending is :changed_over {
     every real: List<Place> {
-      if is_reported_truly(real)
+      if is_told_truly(start, real)
           and (every place in real { is_within(place, plan.settings.size) }) {
-        is_well_founded(result.ledger, real) and has_finished_new_item(real, plan.layout.old_items)
+        is_well_founded(result.ledger, real)
+          and has_finished_new_item(real, earlier_items(plan, start))
       }
     }
   }
@@ -125,19 +144,19 @@ pub fn run(plan: Plan, start: Start, patience: Duration) -> Outcome {
   // The rule about switching is on `Worker.send`, so every command has to go through that.
   claim never uses Controls.send except [Worker.send]
 
-  // That rule is about the ledger, which only holds what the line has reported.
+  // That rule is about the ledger, which only adds what the line has reported to its start.
   claim before Worker.send(worker, _, command) {
-    if command is :switch { is_as_reported(worker.ledger) }
+    if command is :switch { has_only_learned(start.ledger, worker.ledger) }
   }
 
-  claim is_as_reported(result.ledger)
+  claim has_only_learned(start.ledger, result.ledger)
 
   // So if those reports are true, no old item is really at a machine that's told to switch, or
   // still on its way there.
   claim before Worker.send(worker, machine, command) {
     if command is :switch {
       every real: List<Place> {
-        if is_reported_truly(real) {
+        if is_told_truly(start, real) {
           is_well_founded(worker.ledger, real) and are_past(real, plan.layout.old_items, machine)
         }
       }
@@ -146,14 +165,16 @@ pub fn run(plan: Plan, start: Start, patience: Duration) -> Outcome {
 
   // Nor does the outcome show an item as further on than it really is, or as wrongly rejected.
   claim every real: List<Place> {
-    if is_reported_truly(real) {
+    if is_told_truly(start, real) {
       is_well_founded(result.ledger, real) and is_never_ahead(result.ledger, real)
     }
   }
 
-  // The total of admitted items is the highest count that the infeed has given.
+  // The total of admitted items is the highest count that the infeed has given, or else the
+  // start's.
   claim has_every_item(result.ledger)
-  claim result.ledger.tally().admitted == 0 or has_counted(result.ledger.tally().admitted)
+  claim result.ledger.tally().admitted == start.ledger.places.size
+    or has_counted(result.ledger.tally().admitted)
 
   // No alarm, silence or refusal is overlooked.
   claim has_every_alarm(result.faults), has_every_failure(result.faults)
@@ -179,13 +200,13 @@ pub fn run(plan: Plan, start: Start, patience: Duration) -> Outcome {
   // spoiled is set aside, and any other that isn't set aside is just where the outcome says.
   claim if result.ending is :stopped | :interrupted {
     every real: List<Place> {
-      if is_reported_truly(real) and has_stayed_put(result.faults, result.readings, real) {
+      if is_told_truly(start, real) and has_stayed_put(result.faults, result.readings, real) {
         is_well_founded(result.ledger, real)
           and is_exact(result.ledger, real)
           and every at, place in result.ledger.places {
             every machine in 0..plan.settings.size {
               if is_faulty(result.faults, :machine(machine))
-                  and is_unaccounted_for(real, at, machine) {
+                  and is_unaccounted_for(start.ledger, real, at, machine) {
                 place is :set_aside(_)
               }
             }
@@ -210,12 +231,13 @@ fn Worker.change_over(edit self) -> Ending {
   claim if succeeds { not @has_line_fault() }
 
   claim if succeeds and result is :changed_over {
-    has_finished_new_item(@ledger.places, @plan.layout.old_items)
+    has_finished_new_item(@ledger.places, earlier_items(@plan, @start))
   }
 
-  // No machine is told to switch until every machine has confirmed its staged settings.
+  // No machine is told to switch, or to go on with new items, until every machine has confirmed
+  // its staged settings.
   claim before Controls.send(_, command) {
-    if command is :switch {
+    if command is :switch | :resume {
       every machine, settings in old @plan.settings { has_reported_ready(machine, settings) }
     }
   }
@@ -312,7 +334,7 @@ fn Worker.discard_everywhere(edit self) {
 // item can't reach a machine that's on the old settings, however late the worker is.
 fn Worker.follow_boundary(edit self) {
   claim if succeeds {
-    every machine in 0..@readings.size { has_switched(machine) }
+    every machine in 0..@readings.size { is_set_for_new(@start, machine) }
   }
 
   claim if succeeds { not @has_line_fault() }
@@ -328,6 +350,7 @@ fn Worker.follow_boundary(edit self) {
       io.print_error("Switched {@plan.layout.machines[machine].name}.")
     }
 
+    prove is_set_for_new(@start, machine)
     if machine == 0 { @admit_new() } else { @order(machine - 1, :resume) }
   }
 
@@ -341,6 +364,8 @@ fn Worker.admit_new(edit self) {
 }
 
 fn Worker.wait_for_old_items(edit self, machine: Size) {
+  claim if succeeds { @may_send(machine, :switch) }
+
   while not @ledger.has_cleared(machine, @plan.layout.old_items) {
     invariant has_only_learned(old @ledger, @ledger)
     invariant has_every_alarm(@faults), has_every_failure(@faults), has_every_item(@ledger)
@@ -353,8 +378,8 @@ fn Worker.wait_for_old_items(edit self, machine: Size) {
 // Until a new item that this run admitted has been finished, some machine has yet to show that it
 // can make one.
 fn Worker.wait_for_new_item(edit self) {
-  earlier_items = max(@plan.layout.old_items, @start.ledger.places.size)
-  while not @ledger.has_finished_after(earlier_items) { @poll() }
+  earlier = max(@plan.layout.old_items, @start.ledger.places.size)
+  while not @ledger.has_finished_after(earlier) { @poll() }
 }
 
 // A stall may have only just begun. So before the line is left running, whatever is now due to move
@@ -370,7 +395,7 @@ fn Worker.wait_for_movement(edit self) {
   }
 }
 
-// A machine switches only after every old item upstream has passed through it or been rejected.
+// A machine switches only after every old item upstream has passed through it or left the line.
 spec fn Worker.may_send(self, machine: Int, command: Command) -> Bool {
   old_items = @plan.layout.old_items
   command is not :switch

@@ -8,12 +8,29 @@ spec fn has_reported_ready(machine: Int, settings: Settings) -> Bool {
   }
 }
 
-// The infeed has counted the ledger's items, and each machine has reported what the ledger says
-// that it did with them.
-spec fn is_as_reported(ledger: Ledger) -> Bool {
-  (ledger.places.is_empty() or has_counted(ledger.places.size)) and every verdict: Verdict {
-    if ledger.rests_on(verdict) { was_reported(verdict) }
-  }
+// The machine was set for the new product at the start, or has confirmed its switch since.
+spec fn is_set_for_new(start: Start, machine: Int) -> Bool {
+  start.switched.get(machine) == true or has_switched(machine)
+}
+
+// How many items are old, or were admitted before the start.
+spec fn earlier_items(plan: Plan, start: Start) -> Size {
+  max(plan.layout.old_items, start.ledger.places.size)
+}
+
+// What's assumed of the line: the run's start is true of it, and so are its reports.
+spec fn is_told_truly(start: Start, real: [Place]) -> Bool {
+  is_well_founded(start.ledger, real) and is_reported_truly(real)
+}
+
+// No item has been lost, none that had left the line has come back or left it again, and no other
+// counts as removed.
+spec fn carries_on(earlier: Ledger, later: Ledger) -> Bool {
+  earlier.places.size <= later.places.size
+    and has_same_removals(earlier.places, later.places)
+    and every at, place in earlier.places {
+      if place is :finished | :rejected(_) { later.places[at] == place }
+    }
 }
 
 // All that the later ledger adds to the earlier one has been reported by the line.

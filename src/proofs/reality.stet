@@ -3,6 +3,7 @@ part of reality
 // If the machines upstream are rightly credited, an item that has left them has the right turn.
 proof fn turns_agree(ledger: Ledger, real: [Place], at: Int, machine: Size) {
   require 0 <= at < ledger.places.size <= real.size, machine <= ledger.stations.size
+  require has_same_removals(ledger.places, real)
   require every upstream in 0..machine { agrees_at(ledger, real, upstream) }
   require machine == 0 or was_handled_by(ledger.places[at], machine - 1)
   claim turn_of(real, at, machine) == turn_of(ledger.places, at, machine)
@@ -45,6 +46,7 @@ proof fn waiting_item_is_there(
   counter: Size,
 ) {
   require is_never_ahead(ledger, real), ledger.places.get(at) == :on_line(machine)
+  require has_same_removals(ledger.places, real)
   require ledger.has_caught_up(machine, counter), has_gone_no_further(machine, counter, real)
   claim real.get(at) == :on_line(machine) or real.get(at) == :set_aside(machine)
 
