@@ -144,6 +144,9 @@ fn begin(options: Options) -> u8 {
 }
 
 fn resume(options: Options, file: Path) -> u8 {
+  // The worker isn't started until the saved stop has been removed.
+  claim before worker.run(_, _, _) { saved.use_up returned _ }
+
   // The saved run's recipe did fit its line.
   plan = read_plan(options) catch recipe.Misfit(_) { fail saved.Refusal.other_plan }
   (start, snapshot) = saved.read(file, plan)

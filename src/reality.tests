@@ -3,6 +3,7 @@ import ./audit { Audit }
 import ./layout { Layout }
 import ./recipe { Recipe }
 import ./simulation { Floor }
+import ./start { Start, Stop }
 
 const line = """
   \{"product": "cola", "old_items": 9, "infeed_ms": 1, "machines": [
@@ -20,7 +21,13 @@ test "the simulated line's readings are true, in the sense that the proofs assum
   steps: List<Step>,
 ) {
   plan = recipe.check(json.decode<Layout>(line), Recipe { product: "tea", settings: Map() })
-  with Floor = Audit.new(plan) {
+  stop = Stop {
+    places: [:rejected(1), :rejected(0), :on_line(2), :set_aside(1), :on_line(0)],
+    switched: [false, false, false],
+  }
+
+  start = each(Start.fresh(plan), Start.after(stop, plan) else panic("a line can stop like that"))
+  with Floor = Audit.at(start, plan) {
     var heard = List<(Size, Reading)>()
     for step in [Step.feed, :feed, :feed] + steps {
       match step {
@@ -34,10 +41,12 @@ test "the simulated line's readings are true, in the sense that the proofs assum
 
     real = Floor.places
     prove every (machine, reading) in heard {
-      every turn in 1..=reading.counters.handled {
+      every turn in start.ledger.stations[machine].handled + 1..=reading.counters.handled {
         is_true(Verdict { machine, turn, is_rejected: reading.counters.rejects.has(turn) }, real)
       }
     }
+
+    prove is_never_ahead(start.ledger, real) and has_same_removals(start.ledger.places, real)
 
     readings = List.filled_by(3, machine => Floor.read(machine, 0))
     prove has_stayed_put([], readings, real)

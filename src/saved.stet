@@ -46,6 +46,11 @@ fn decode(contents: [u8], plan: Plan) -> Start {
   Start.after(saved.stop, plan) else fail Refusal.damaged
 }
 
+// A stop is resumed from its file just as it was saved.
+pub proof fn reads_back(plan: Plan, stop: Stop) {
+  claim if Start.after(stop, plan) is some(start) { decode(encode(plan, stop), plan) == start }
+}
+
 // Fails if the file exists, since that may be another run's stop.
 pub fn write(file: Path, plan: Plan, stop: Stop) { io.save_new(file, encode(plan, stop)) }
 
@@ -58,6 +63,8 @@ pub fn read(file: Path, plan: Plan) -> (Start, Snapshot) {
 
 // Removes the file that was read. If several runs try that at once, only one succeeds.
 pub fn use_up(file: Path, snapshot: Snapshot) {
+  claim if succeeds { Snapshot.remove_if_unchanged returned _ }
+
   snapshot.remove_if_unchanged(file) catch e {
     // If only the sync failed, the file has gone, though the run is refused.
     if e.reason is :other and snapshot.bytes is some(contents) {

@@ -414,6 +414,7 @@ fn Worker.order(edit self, machine: Size, command: Command) {
   proved require @may_send(machine, command)
   claim if succeeds and command is :switch { has_switched(machine) }
   claim command is :stop or has_sent_no_stop()
+  claim if succeeds { not @has_line_fault() }
 
   @note_answer(:machine(machine), @send(machine, command))
   @halt_if_needed()
