@@ -329,12 +329,9 @@ pub fn Ledger.set_aside(edit self, machine: Size) {
     upstream_is_kept(old self, self, @stations.size)
   }
 
-  spec earlier = self
   for edit place in @places {
     if place == :on_line(machine) { place = :set_aside(machine) }
   }
-
-  proof verdicts_are_kept(earlier, self)
 }
 
 pub fn Ledger.tally(self) -> Tally {

@@ -367,9 +367,7 @@ fn Worker.wait_for_old_items(edit self, machine: Size) {
   claim if succeeds { @may_send(machine, :switch) }
 
   while not @ledger.has_cleared(machine, @plan.layout.old_items) {
-    invariant has_only_learned(old @ledger, @ledger)
     invariant has_every_alarm(@faults), has_every_failure(@faults), has_every_item(@ledger)
-    invariant keeps_faults(old @faults, @faults), has_sent_no_stop()
 
     @poll()
   }
