@@ -16,3 +16,15 @@ echo "{\"product\":\"tea\",\"settings\":{$(for_machines '"mN":{"x":N}')}}" > tea
 
 # Every old item is gone, a new one is finished, and the totals add up.
 tail -n 1 out | awk '{ exit !($4 > 2000 && $7 == 1000 && $10 == 0 && $1 == $4 + $7 + $14) }'
+
+# The same holds across a stop of the half-switched line.
+code=0
+"$PROGRAM" line.json tea.json --save stop --fault m500=restart@3001 > out 2> err || code=$?
+[ "$code" = 3 ]
+set_aside=$(tail -n 1 out | awk '{ print $10 }')
+
+"$PROGRAM" line.json tea.json --resume stop > out 2> err
+[ "$(grep -Ec '^m([0-9]+) +tea +\1$' out)" = 1000 ]
+tail -n 1 out | awk -v aside="$set_aside" '{
+  exit !($4 > 2000 && $7 == 1000 && $10 == aside && aside > 0 && $1 == $4 + $7 + $10 + $14)
+}'

@@ -32,13 +32,22 @@ expect_text out "capper didn't confirm the new settings in time."
 expect_exit 3 "$examples/line.json" "$examples/lemonade.json" --fault capper=jam@12
 grep -Eq '^Set aside items? 12\b.*going into capper' out
 
-expect_exit 3 "$examples/line.json" "$examples/lemonade.json" --fault labeler=silence@5
+expect_exit 3 "$examples/line.json" "$examples/lemonade.json" --fault labeler=silence@5 --save stop
 expect_text out "labeler didn't answer."
 
-# A signal stops the line, and the report still comes.
+# Removing a link would leave the stop to serve again.
+ln -s stop link
+expect_exit 2 "$examples/line.json" "$examples/lemonade.json" --resume link
+expect_text err "can't resume link: it can't be removed"
+
+expect_exit 0 "$examples/line.json" "$examples/lemonade.json" --resume stop
+expect_text out 'set aside earlier.'
+[ ! -e stop ]
+
+# A signal stops the line, and the stop is still reported and saved.
 sed 's/"old_items": 30/"old_items": 3000/' "$examples/line.json" > long.json
 rm err
-"$PROGRAM" long.json "$examples/lemonade.json" > out 2> err &
+"$PROGRAM" long.json "$examples/lemonade.json" --save stop > out 2> err &
 worker=$!
 until grep -qs Staging err; do kill -0 $worker; sleep 0.1; done
 kill -TERM $worker
@@ -46,3 +55,4 @@ code=0
 wait $worker || code=$?
 [ "$code" = 143 ]
 expect_text out 'Interrupted during the change from cola to lemonade.'
+[ -s stop ]
