@@ -1,6 +1,6 @@
 # recipe-switch
 
-Changes a simulated production line over to a new product while the last old items are still on it. It checks a recipe against each machine's limits, stages it everywhere, and waits until every machine has confirmed it. It then follows the item counters and reject reports, and switches each machine once its last old item has gone. It reports the changeover once a new item has been finished, or else which items to set aside after a fault.
+Changes a simulated production line over to a new product while the last old items are still on it. It checks a recipe against each machine's limits, stages it everywhere, and waits until every machine has confirmed it. It then follows the item counters and reject reports, and switches each machine once its last old item has gone. It reports the changeover once a new item has been finished, or else which items to set aside after a fault. A stop can be saved, and the changeover resumed from there.
 
 The infeed and the machines run in real time, each at its own pace, and the worker talks to all of them at once.
 
@@ -8,13 +8,16 @@ The infeed and the machines run in real time, each at its own pace, and the work
 
     stet build -o tmp/recipe-switch
     tmp/recipe-switch examples/line.json examples/lemonade.json
-    tmp/recipe-switch examples/line.json examples/lemonade.json --fault filler=restart@33
+    tmp/recipe-switch examples/line.json examples/lemonade.json --fault filler=restart@33 --save tmp/stop
 
 Progress goes to standard error, and the report to standard output. The last command prints this, give or take an item, since the line keeps moving until it's stopped:
 
     Stopped during the change from cola to lemonade.
     filler restarted, and lost its counter and any new settings.
-    Set aside items 33-37, last seen going into filler.
+    Set aside items 33-38, last seen going into filler.
+    Leave items 39-41 on the line, going into rinser.
+    Leave items 31-32 on the line, going into capper.
+    Leave items 22-28 on the line, going into labeler.
 
     machine  set for   rejected items
     rinser   lemonade  none
@@ -22,7 +25,7 @@ Progress goes to standard error, and the report to standard output. The last com
     capper   lemonade  30
     labeler  cola      18
 
-    40 admitted = 19 finished + 4 rejected + 5 set aside + 12 on the line
+    41 admitted = 19 finished + 4 rejected + 6 set aside + 12 on the line
 
 Items are numbered from 1 in the order that they're admitted, old ones first. If a faulty machine went on working, some of the items to set aside may be further down the line, in a reject bin or among the finished ones.
 
@@ -30,13 +33,33 @@ Items are numbered from 1 in the order that they're admitted, old ones first. If
 |-|-|
 | 0 | The line changed over, and has finished a new item |
 | 1 | It was called off, as the recipe doesn't fit or a machine didn't confirm it. The line keeps its old settings |
-| 2 | A file or an option is wrong |
-| 3 | The line was stopped after a fault |
-| 4 | The report couldn't be written |
+| 2 | A file or an option is wrong, or the stop can't be resumed |
+| 3 | The line was stopped after a fault, or after trouble with staging in a resumed run |
+| 4 | The report couldn't be written, or the stop couldn't be saved |
 
 Ctrl-C stops the line and prints the report.
 
 Any stop may come before a stall has outlasted the patience. So a machine that has been free to move an item for longer than its rated cycle, and still hasn't, counts as faulty too. The report says "filler was overdue when the line stopped", and sets its items aside.
+
+### Resuming
+With `--save FILE`, a stop by a fault or a signal is saved in FILE, which mustn't exist yet. Mend the machines, take the set-aside items away wherever they've got to, and leave the others where they are. To go on from the stop above:
+
+    tmp/recipe-switch examples/line.json examples/lemonade.json --resume tmp/stop
+
+    Changed over from cola to lemonade.
+    Items 33-38 were set aside earlier.
+
+    machine  set for   rejected items
+    rinser   lemonade  none
+    filler   lemonade  7, 29
+    capper   lemonade  30, 32
+    labeler  lemonade  18
+
+    55 admitted = 32 finished + 5 rejected + 6 set aside + 12 on the line
+
+The machines that were set for the old product, or were "(unknown)", are staged again. Old items move at once, and new ones wait until those machines have confirmed their settings. Only this run's `--fault` and `--patience` apply. It's never called off, and it ends once an item that it admitted itself has been finished as the new product. The rejected items and the totals cover the whole changeover.
+
+A saved stop serves once. FILE is removed before anything moves, and if the line stops again, that stop is saved there. The run is refused, and FILE left as it was, if FILE is missing or damaged or can't be removed, if it's a symbolic link, or if any value in the line file or the recipe has changed.
 
 ### The files
 The line file has the old `product`, the number of `old_items` still to be admitted, the time between admissions (`infeed_ms`), and the `machines` in order. Each machine has these:
@@ -70,24 +93,28 @@ The recipe has the new `product`, and under `settings` a value for every setting
 - A stall that began within about a cycle of the last reading before a stop can't be told from normal work, so its machine isn't named and its items aren't set aside. Nor is one that began after that reading, which is about three seconds old if the stop is for a silent machine.
 - A machine's confirmation is trusted until it reports a restart. Staged settings that changed with no alarm would go unnoticed, and the machine would be switched to them.
 - A counter is also trusted until its machine reports a restart. Items are taken to keep their order, and to leave the line early only as reported rejects. If one fell off unreported, the worker would see a stall, and could name the wrong item to set aside.
+- A resumed run trusts that the line is as the report left it. Nothing keeps a copy of a saved stop from being resumed too. The same stop could also serve twice if two runs resume it at the same moment and the disk fails one's removal, since that one tries to put the file back.
 
 ## What's proved
 The worker keeps a ledger of where each item is. These hold whatever the machines answer, and whichever messages are lost.
 - A recipe is accepted exactly when it gives each machine all its settings and no others, within its limits, and names no other machine. A machine is only ever sent the settings that the recipe has under its name.
-- The infeed isn't told to admit new items, and no machine is told to switch, until every machine has at some time reported the recipe's settings as prepared. A run that's called off has only told the machines to stage and to discard, and has told the infeed nothing.
-- A machine isn't told to switch until the ledger shows that every old item has been admitted, and has passed through that machine or been rejected.
-- The ledger only shows an item as passed on or rejected by a machine if that machine's own counter and reject reports said so for that very item, in a reading that didn't report a restart.
-- The infeed isn't told to admit new items, and a machine isn't told to resume, until the next machine has confirmed its switch. A run only ends as changed over once every machine has confirmed its switch, and the ledger shows a new item as finished.
-- The total of admitted items is the highest count that the infeed has given. It equals the items finished, rejected, set aside or still on the line.
+- The infeed isn't told to admit new items, and no machine is told to switch or to go on with new items, until every machine has at some time reported the recipe's settings as prepared. A run that's called off has only told the machines to stage and to discard, and has told the infeed nothing.
+- A machine isn't told to switch until the ledger shows that every old item has been admitted, and has passed through that machine, been rejected, or been set aside at an earlier stop.
+- The ledger only shows an item as passed on or rejected by a machine if the stop that's being resumed did, or if that machine's own counter and reject reports said so for that very item, in a reading that didn't report a restart.
+- The infeed isn't told to admit new items, and a machine isn't told to go on with them, until the next machine has confirmed its switch or was set for the new product at the start. A run only ends as changed over once that's true of every machine, and the ledger shows a new item from this run as finished.
+- The total of admitted items is the highest count that the infeed has given, or the resumed stop's total if that's higher. It equals the items finished, rejected, set aside or still on the line.
 - A machine or the infeed counts as faulty if an alarm of its reaches the worker, if the worker gives up on a call to it, or if it refuses any command but the staging of settings.
 - If anything counts as faulty, the run ends as stopped or interrupted. In such a run a stop was sent to the infeed and to every machine. Each either confirmed it and was read afterward, or counts as faulty.
-- Every item that the ledger then has at a faulty machine is set aside, and no other item ever is. That includes any machine that was found overdue. Finding them is only tested.
+- Every item that the ledger then has at a faulty machine is set aside, and the run sets no other item aside. That includes any machine that was found overdue. Finding them is only tested.
+- A saved stop reads back unchanged, and a resumed run starts with each item where the stop left it, except that the set-aside ones are off the line. Those stay set aside for good, finished and rejected items stay so, and no item drops out of the count.
+- A resumed run's worker doesn't start until the file has been removed. It's never called off, and never stages or switches a machine that starts out set for the new product.
+- Every resumption checks that each item on the line is at a machine that's set for its own product, and that no old item has yet to reach a machine that's set for the new one. That a real stop always passes this check is only tested.
 
-These are about the real items, so they assume that the infeed's count, and the counters and reject reports of any reading without a restart, are true of items that keep their order.
-- When a machine is told to switch, every old item has really passed through it or been rejected.
-- When a run ends as changed over, a new item has really left the last machine without being rejected.
+These are about the real items, so they assume that the infeed's count, and the counters and reject reports of any reading without a restart, are true of items that keep their order. For a resumed run, they also assume that the saved stop is true of the line and its counters.
+- When a machine is told to switch, every old item has really passed through it, been rejected or been taken away.
+- When a run ends as changed over, a new item that it admitted has really left the last machine without being rejected.
 - The outcome never has an item further on than it really is, or rejected by a machine that didn't reject it.
-- After a stop, every counted item that may have been spoiled is set aside. That's each one that has reached a faulty machine, and that the machine hasn't reported as done in such a reading. Every counted item that isn't set aside is just where the outcome says. These two also assume that no sound machine moves an item after it has confirmed its stop.
+- After a stop, every counted item that may have been spoiled is set aside. That's each one that has reached a faulty machine, and that the machine hasn't reported as done in such a reading, in this run or an earlier one. Every counted item that isn't set aside is just where the outcome says. These two also assume that no sound machine moves an item after it has confirmed its stop.
 
 The proofs end at the commands that the worker sends and the outcome that it returns. They don't say that a run ends, or that it ends well.
 
@@ -96,11 +123,13 @@ The proofs end at the commands that the worker sends and the outcome that it ret
 - That a stall is noticed, at any machine and any item, and so is a machine that doesn't get ready.
 - That a stop finds just the machines that are overdue, and none that's empty, paused or held up.
 - That a line isn't left running with a machine that had stalled by the time that a new item was finished or the run was called off, and that a called-off line keeps running on its old settings, with nothing staged.
-- That the simulated line does what the proofs assume, and pauses when it switches, so that each item is made with its own product's settings.
+- That the simulated line does what the proofs assume, and pauses when it switches, so that each item is made with its own product's settings, before and after resuming.
+- That a resumed line is set as the report's table said, that its old items move at once, and that its new ones wait with no machine blamed. Trouble with staging then stops it.
+- That just a stop is saved, that a damaged file or a changed line file or recipe is refused, and that only one of two runs gets the same stop.
 - That the report prints the outcome's stretches and totals, and warns of items that a faulty infeed didn't count.
 - That a restarted machine's counter stays untrusted if its alarm goes.
 - The reading of files and options, signals and exit codes.
 
-The tests compare each run with an audit that knows where each item really is. They draw lines of up to 7 machines and 60 old items, with rejects and faults among both the old and the new items, and run them over a link that loses, delays and reorders messages. One fixed line also gets every single message fault, and another gets a jam, stall, silence or restart at each machine and each of its first 36 items.
+The tests compare each run with an audit that knows where each item really is. They draw lines of up to 7 machines and 60 old items, with rejects and faults among both the old and the new items, and run them over a link that loses, delays and reorders messages. One fixed line also gets every single message fault, and another gets a jam, stall, silence or restart at each machine and each of its first 36 items, and is then resumed. Drawn lines are also stopped and resumed up to five times, by faults, cancels and lost messages.
 
 Nothing covers a fault that strikes after a machine's last reading, in a run that leaves the line running.
