@@ -1,7 +1,7 @@
 # Notes
 
 ## Open questions about the spec
-None.
+What should `--make-up` do once the new product has begun? The added items are numbered on from the old batch. If a new item has been admitted, those numbers are taken, which breaks rule 11. If a machine is set for the new product, they'd meet its settings, which breaks rules 3 and 12. So for now that run is refused, and the stop can still be resumed without the option. Making them up then would need other numbers, and a way to switch a machine back.
 
 ## Rules that must always hold
 1. No machine is given a setting outside its limits.
@@ -18,6 +18,8 @@ None.
 12. Every item that's finished or left on the line has met only its own product's settings, before and after resuming.
 13. In a resumed run, no new item moves until every machine that was set for the old product has confirmed its settings.
 14. A saved stop serves once.
+15. No item is made up twice, however often the line is stopped and resumed.
+16. Only `--make-up` makes the old batch grow. A changeover in which it's never given makes nothing up, and doesn't report where the batch ends.
 
 ## Other rules
 - Unless it's resumed, the line starts empty, and the old items are admitted while the new settings are being staged.
@@ -47,3 +49,7 @@ None.
 - A saved stop that has been changed in any way, even in its spacing, counts as damaged.
 - Saving never replaces a file. If FILE has appeared since the run began, the stop counts as one that can't be written.
 - If several runs resume the same saved stop at once, just one gets it, and the others are refused.
+- With something to make up, `--make-up` is refused if any new item has been admitted, even one that was rejected or set aside, or if any machine is set for the new product. A machine that was "(unknown)" counts as set for the old one.
+- `--make-up` is also refused if the batch would end beyond item 2^56, the highest number that an item can have.
+- The batch grows as the run starts, so it stays longer even if that run stops before it has admitted anything.
+- A machine's `rejects` and a `--fault` go by an item's number, so they apply to an added item that has that number.
