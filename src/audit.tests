@@ -69,7 +69,7 @@ pub fn Audit.findings(self) -> Findings {
   }
 }
 
-fn Audit.is_new(self, item: Item) -> Bool { item > @plan.layout.old_items }
+fn Audit.is_new(self, item: Item) -> Bool { item > @start.old_items }
 
 fn Audit.close(edit self) {
   if @was_faulty_at_close is not none { return }
@@ -131,8 +131,8 @@ pub Audit is Floor {
   fn obey(edit self, machine: Size, command: Command) -> Bool {
     // A machine switches only after every old item upstream has passed through it or been rejected.
     if command is :switch {
-      expect @places.size >= @plan.layout.old_items
-      for place in @places[..@plan.layout.old_items] {
+      expect @places.size >= @start.old_items
+      for place in @places[..@start.old_items] {
         if place is :on_line(at) { expect at > machine }
       }
     }

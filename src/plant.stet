@@ -34,13 +34,14 @@ pub type Plant {
   pub readonly layout: Layout,
   pub readonly units: List<Unit>,
   pub readonly admitted: Size = 0,
+  old_items: Size,
   infeed: Infeed = :old_only,
 }
 
 pub fn Plant.new(take layout: Layout, defects: [Defect] = []) -> Plant {
   var units = List.filled(layout.machines.size, Unit {})
   for defect in defects { units[defect.machine].defects.push(defect) }
-  Plant { layout, units }
+  Plant { old_items: layout.old_items, layout, units }
 }
 
 // The line as a run finds it. A machine that's set for the new product is paused, as it is after a
@@ -55,6 +56,7 @@ pub fn Plant.at(start: Start, plan: Plan, defects: [Defect] = []) -> Plant {
     }
   }
 
+  plant.old_items = start.old_items
   plant.admitted = start.ledger.places.size
   for at, place in start.ledger.places {
     if place is :on_line(machine) { plant.units[machine].conveyor.push_back(at + 1) }
@@ -66,7 +68,7 @@ pub fn Plant.at(start: Start, plan: Plan, defects: [Defect] = []) -> Plant {
 // Runs one cycle of the infeed.
 pub fn Plant.feed(edit self) {
   may_admit = match @infeed {
-    :old_only => @admitted < @layout.old_items
+    :old_only => @admitted < @old_items
     :open => true
     :stopped => false
   }

@@ -8,9 +8,13 @@ import ./ledger { Ledger }
 // The counter has stood still for this long, though nothing was in the way.
 data Wait { counter: Size, length: Duration = 0ms }
 
-pub type Watchdog { waits: Map<Source, Wait> = Map(), are_new_items_held: Bool = true }
+pub type Watchdog {
+  old_items: Size,
+  waits: Map<Source, Wait> = Map(),
+  are_new_items_held: Bool = true,
+}
 
-pub fn Watchdog.new() -> Watchdog { Watchdog {} }
+pub fn Watchdog.new(old_items: Size) -> Watchdog { Watchdog { old_items } }
 
 // Until this is called, the new items on a resumed line are waiting for the confirmations.
 pub fn Watchdog.expect_new_items(edit self) { @are_new_items_held = false }
@@ -58,7 +62,7 @@ fn Watchdog.next_wait(
 // The infeed pauses after the last old item, until the first machine has switched.
 fn Watchdog.should_admit(self, line: Layout, ledger: Ledger, readings: [Reading]) -> Bool {
   admits_new_items = readings[0].is_switched and not @are_new_items_held
-  (ledger.places.size < line.old_items or admits_new_items) and has_room(line, ledger, 0)
+  (ledger.places.size < @old_items or admits_new_items) and has_room(line, ledger, 0)
 }
 
 // A machine pauses when it switches, until the next one has switched too.

@@ -59,7 +59,7 @@ type Worker {
   ledger: Ledger,
   readings: List<Reading>,
   faults: List<Fault> = [],
-  watchdog: Watchdog = Watchdog.new(),
+  watchdog: Watchdog,
 }
   claim @readings.size == @plan.settings.size and @ledger.stations.size == @readings.size
   claim @start.switched.size == @readings.size
@@ -128,15 +128,14 @@ pub fn run(plan: Plan, start: Start, patience: Duration) -> Outcome {
   // Nor is it reported until a new item from this run has been finished, which it really has if the
   // reports are true and the line has no machines beyond the plan's.
   claim if result.ending is :changed_over {
-    has_finished_new_item(result.ledger.places, earlier_items(plan, start))
+    has_finished_new_item(result.ledger.places, earlier_items(start))
   }
 
   claim if result.ending is :changed_over {
     every real: List<Place> {
       if is_told_truly(start, real)
           and (every place in real { is_within(place, plan.settings.size) }) {
-        is_well_founded(result.ledger, real)
-          and has_finished_new_item(real, earlier_items(plan, start))
+        is_well_founded(result.ledger, real) and has_finished_new_item(real, earlier_items(start))
       }
     }
   }
@@ -157,7 +156,7 @@ pub fn run(plan: Plan, start: Start, patience: Duration) -> Outcome {
     if command is :switch {
       every real: List<Place> {
         if is_told_truly(start, real) {
-          is_well_founded(worker.ledger, real) and are_past(real, plan.layout.old_items, machine)
+          is_well_founded(worker.ledger, real) and are_past(real, start.old_items, machine)
         }
       }
     }
@@ -216,7 +215,8 @@ pub fn run(plan: Plan, start: Start, patience: Duration) -> Outcome {
   }
 
   readings = List.filled(plan.layout.machines.size, Reading {})
-  var worker = Worker { plan, start, patience, ledger: start.ledger, readings }
+  watchdog = Watchdog.new(start.old_items)
+  var worker = Worker { plan, start, patience, ledger: start.ledger, readings, watchdog }
   ending = worker.change_over() catch Halt(_) {
     reason: Ending = if worker.has_cause_to_stop() { :stopped } else { :interrupted }
     worker.stop_line()
@@ -231,7 +231,7 @@ fn Worker.change_over(edit self) -> Ending {
   claim if succeeds { not @has_line_fault() }
 
   claim if succeeds and result is :changed_over {
-    has_finished_new_item(@ledger.places, earlier_items(@plan, @start))
+    has_finished_new_item(@ledger.places, earlier_items(@start))
   }
 
   // No machine is told to switch, or to go on with new items, until every machine has confirmed
@@ -366,7 +366,7 @@ fn Worker.admit_new(edit self) {
 fn Worker.wait_for_old_items(edit self, machine: Size) {
   claim if succeeds { @may_send(machine, :switch) }
 
-  while not @ledger.has_cleared(machine, @plan.layout.old_items) {
+  while not @ledger.has_cleared(machine, @start.old_items) {
     invariant has_every_alarm(@faults), has_every_failure(@faults), has_every_item(@ledger)
 
     @poll()
@@ -376,7 +376,7 @@ fn Worker.wait_for_old_items(edit self, machine: Size) {
 // Until a new item that this run admitted has been finished, some machine has yet to show that it
 // can make one.
 fn Worker.wait_for_new_item(edit self) {
-  earlier = max(@plan.layout.old_items, @start.ledger.places.size)
+  earlier = max(@start.old_items, @start.ledger.places.size)
   while not @ledger.has_finished_after(earlier) { @poll() }
 }
 
@@ -395,7 +395,7 @@ fn Worker.wait_for_movement(edit self) {
 
 // A machine switches only after every old item upstream has passed through it or left the line.
 spec fn Worker.may_send(self, machine: Int, command: Command) -> Bool {
-  old_items = @plan.layout.old_items
+  old_items = @start.old_items
   command is not :switch
     or (old_items <= @ledger.places.size
       and every at in 0..old_items { is_past(@ledger.places[at], machine) })

@@ -739,7 +739,15 @@ test "settings that arrive after the changeover was called off aren't staged" {
 test "a restarted machine's counter isn't trusted again when its alarm goes" {
   plan = plan_of(Sketch { ..busy_line, others: [] })
   start = Start.fresh(plan)
-  var worker = Worker { plan, start, patience: 1s, ledger: Ledger.new(1), readings: [Reading {}] }
+  var worker = Worker {
+    plan,
+    start,
+    patience: 1s,
+    ledger: Ledger.new(1),
+    readings: [Reading {}],
+    watchdog: Watchdog.new(start.old_items),
+  }
+
   worker.ledger.admit(2)
   worker.take_in(0, Reading { counters: Counters { handled: 1 }, alarm: :restarted })
 
@@ -888,7 +896,7 @@ fn expect_changes_over(start: Start, plan: Plan) {
   with Floor = Audit.at(start, plan), Controls = Wiring {} {
     outcome = run_from(start, plan, patience: 0ms)
     expect outcome.ending is :changed_over and outcome.faults == []
-    expect Floor.places[max(plan.layout.old_items, start.ledger.places.size)..].has(:finished)
+    expect Floor.places[max(start.old_items, start.ledger.places.size)..].has(:finished)
     expect_accounted_for(plan, outcome, Floor.findings())
   }
 }

@@ -14,9 +14,7 @@ spec fn is_set_for_new(start: Start, machine: Int) -> Bool {
 }
 
 // How many items are old, or were admitted before the start.
-spec fn earlier_items(plan: Plan, start: Start) -> Size {
-  max(plan.layout.old_items, start.ledger.places.size)
-}
+spec fn earlier_items(start: Start) -> Size { max(start.old_items, start.ledger.places.size) }
 
 // What's assumed of the line: the run's start is true of it, and so are its reports.
 spec fn is_told_truly(start: Start, real: [Place]) -> Bool {
