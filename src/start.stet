@@ -13,7 +13,8 @@ pub type Start {
   pub readonly ledger: Ledger,
   pub readonly switched: List<Bool>,
   pub readonly is_resumed: Bool,
-  pub readonly old_items: Size,  // the old batch ends at this item
+  pub readonly old_items: Size,    // the old batch ends at this item
+  pub readonly made_up: Size = 0,  // how many items have been added to that batch
 }
   claim @switched.size == @ledger.stations.size
   claim every place in @ledger.places { place is not :set_aside(_) }
@@ -67,4 +68,35 @@ pub fn Start.after(stop: Stop, plan: Plan) -> Start? {
   }
 
   Start { ledger, switched: stop.switched, is_resumed: true, old_items }
+}
+
+// Why the old batch can't grow.
+pub type CantMakeUp = new_item_admitted | machine_switched | too_many
+
+pub CantMakeUp is Shown {
+  fn text(self) -> LogLine {
+    match self {
+      :new_item_admitted => "it's too late for --make-up, since a new item has been admitted"
+      :machine_switched => "it's too late for --make-up, since a machine is set for the new product"
+      :too_many => "--make-up would make the old batch too long to number"
+    }
+  }
+}
+
+// Adds an item to the old batch for each old one that was set aside and hasn't been made up yet.
+pub fn Start.make_up(edit self) {
+  lost = count_lost(@ledger, @old_items)
+  if lost == @made_up { return }
+
+  // The added items need the numbers after the batch, and the old settings on every machine.
+  if @ledger.places.size > @old_items { fail CantMakeUp.new_item_admitted }
+  if @switched.has(true) { fail CantMakeUp.machine_switched }
+
+  @old_items = Size.of(@old_items + lost - @made_up) else fail CantMakeUp.too_many
+  @made_up = lost
+}
+
+// Counts the old items that earlier stops set aside.
+fn count_lost(ledger: Ledger, old_items: Size) -> Size {
+  ledger.places.first_items(old_items).count(place => place is :removed(_))
 }
