@@ -48,6 +48,7 @@ pub fn Audit.at(start: Start, plan: Plan, defects: [Defect] = []) -> Audit {
 
 // What really became of the line.
 pub data Findings {
+  old_items: Size,
   places: List<Place>,
   spoiled: List<Spoilage>,
   units: List<Unit>,
@@ -59,6 +60,7 @@ pub data Findings {
 
 pub fn Audit.findings(self) -> Findings {
   Findings {
+    old_items: @start.old_items,
     places: @places,
     spoiled: @spoiled,
     units: @plant.units,

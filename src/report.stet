@@ -20,6 +20,11 @@ pub fn of_outcome(plan: Plan, outcome: Outcome) -> Text {
     report.add(items_to_leave(plan, outcome))
   }
 
+  if outcome.made_up > 0 {
+    last_item = plan.layout.old_items + outcome.made_up
+    report.add("The {plan.layout.product} batch now ends at item {last_item}.\n")
+  }
+
   report.add(set_aside_earlier(outcome))
   "{report}\n{machine_table(plan, outcome)}\n{totals(outcome)}\n"
 }

@@ -82,3 +82,8 @@ test "whichever change to the disk fails, the file is either used up or left as 
 
   expect not Fs.files.has("run.saved")
 }
+
+test "the longer batch is saved with its stop" {
+  plan = plan_of(line, lemonade)
+  expect decode(encode(plan, Stop { ..jammed, made_up: 1 }), plan).old_items == 31
+}

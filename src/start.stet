@@ -7,6 +7,7 @@ import ./recipe { Plan }
 pub data Stop {
   places: List<Place>,   // for each item that's been admitted, in order
   switched: List<Bool>,  // for each machine, whether it's known to be set for the new product
+  made_up: Size = 0,     // how many items have been added to the old batch
 }
 
 pub type Start {
@@ -40,7 +41,8 @@ pub fn Start.after(stop: Stop, plan: Plan) -> Start? {
       and start.switched == stop.switched
       and start.switched.size == plan.settings.size
       and is_left_by(start.ledger.places, stop.places)
-      and start.old_items == plan.layout.old_items
+      and start.made_up == stop.made_up
+      and start.old_items == plan.layout.old_items + stop.made_up
   }
 
   // Each item on the line is at a machine that's set for its own product, and no old item has yet
@@ -57,7 +59,9 @@ pub fn Start.after(stop: Stop, plan: Plan) -> Start? {
   if stop.switched.size != plan.settings.size { return none }
   ledger = try Ledger.resume(plan.settings.size, stop.places)
 
-  old_items = plan.layout.old_items
+  old_items = try Size.of(plan.layout.old_items + stop.made_up)
+  if stop.made_up > count_lost(ledger, old_items) { return none }
+
   for machine, is_switched in stop.switched {
     if is_switched and not ledger.has_cleared(machine, old_items) { return none }
   }
@@ -67,7 +71,7 @@ pub fn Start.after(stop: Stop, plan: Plan) -> Start? {
     if is_new and place is :on_line(machine) and not stop.switched[machine] { return none }
   }
 
-  Start { ledger, switched: stop.switched, is_resumed: true, old_items }
+  Start { ledger, switched: stop.switched, is_resumed: true, old_items, made_up: stop.made_up }
 }
 
 // Why the old batch can't grow.

@@ -79,3 +79,10 @@ test "the batch can't grow beyond the highest item number" {
   expect batch_end([:set_aside(0)], line_text: long) == 1 << 56
   expect batch_end([:set_aside(0), :set_aside(0)], line_text: long) fails CantMakeUp.too_many
 }
+
+test "a stop can't have made up more old items than were set aside" {
+  places: List<Place> = [:removed(1), :rejected(0), :finished, :set_aside(0)]
+  made_up = each(0..5)
+  start = Start.after(Stop { places, switched: [false, false], made_up }, plan_of(line))
+  expect start?.old_items == if made_up <= 2 { 2 + made_up } else { none }
+}

@@ -33,6 +33,7 @@ pub data Outcome {
   faults: List<Fault>,
   ledger: Ledger,
   readings: List<Reading>,  // the latest from each machine
+  made_up: Size,            // how many items have been added to the old batch
 }
 
 // Returns none if the line was left running. A machine that went silent may not have switched.
@@ -45,7 +46,7 @@ pub fn Outcome.stop(self) -> Stop? {
     @readings[machine].is_switched and not @is_silent(:machine(machine))
   })
 
-  Stop { places: @ledger.places, switched }
+  Stop { places: @ledger.places, switched, made_up: @made_up }
 }
 
 pub fn Outcome.is_silent(self, source: Source) -> Bool {
@@ -223,7 +224,13 @@ pub fn run(plan: Plan, start: Start, patience: Duration) -> Outcome {
     reason
   }
 
-  Outcome { ending, faults: worker.faults, ledger: worker.ledger, readings: worker.readings }
+  Outcome {
+    ending,
+    faults: worker.faults,
+    ledger: worker.ledger,
+    readings: worker.readings,
+    made_up: start.made_up,
+  }
 }
 
 fn Worker.change_over(edit self) -> Ending {
