@@ -1,4 +1,5 @@
-// recipe-switch LINE RECIPE [--patience DURATION] [--fault FAULT]... [--save FILE | --resume FILE]
+// recipe-switch LINE RECIPE [--patience DURATION] [--fault FAULT]...
+//   [--save FILE | --resume FILE [--make-up]]
 //
 // Changes a simulated production line over to a new product.
 import cli
@@ -26,7 +27,10 @@ data Options {
   faults: List<defects.Request>,  // simulate a fault, as in capper=hang or filler=jam@12
   save: cli.File?,                // if the line stops, save the stop in this new file
   resume: cli.File?,              // go on from the stop in this file, and save any new one there
-} where save is none or resume is none, "--save can't be used with --resume"
+  make_up: Bool,                  // with --resume, replace the old items that were set aside
+}
+  where save is none or resume is none, "--save can't be used with --resume",
+    not make_up or resume is not none, "--make-up can only be used with --resume"
 
 type Patience = Duration where it >= 0ms, "can't be negative"
 
@@ -37,6 +41,7 @@ Options is cli.Cli {
   faults as "--fault FAULT"
   save as "--save FILE"
   resume as "--resume FILE"
+  make_up as "--make-up"
 }
 
 table Exit     | code: u8 {
@@ -149,7 +154,8 @@ fn resume(options: Options, file: Path) -> u8 {
 
   // The saved run's recipe did fit its line.
   plan = read_plan(options) catch recipe.Misfit(_) { fail saved.Refusal.other_plan }
-  (start, snapshot) = saved.read(file, plan)
+  var (start, snapshot) = saved.read(file, plan)
+  if options.make_up { start.make_up() }
   change_over(plan, start, options, file, () => saved.use_up(file, snapshot))
 }
 
