@@ -152,6 +152,10 @@ fn resume(options: Options, file: Path) -> u8 {
   // The worker isn't started until the saved stop has been removed.
   claim before worker.run(_, _, _) { saved.use_up returned _ }
 
+  // The batch only grows on request, and a request that's refused doesn't use up the saved stop.
+  claim if not options.make_up { Start.make_up never called }
+  claim before saved.use_up(_, _) { not options.make_up or Start.make_up returned _ }
+
   // The saved run's recipe did fit its line.
   plan = read_plan(options) catch recipe.Misfit(_) { fail saved.Refusal.other_plan }
   var (start, snapshot) = saved.read(file, plan)

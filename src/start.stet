@@ -20,10 +20,18 @@ pub type Start {
   claim @switched.size == @ledger.stations.size
   claim every place in @ledger.places { place is not :set_aside(_) }
 
+  // No item is made up twice.
+  claim @made_up <= lost_among(@ledger.places, @old_items)
+
+// How many of the first `items` items were set aside at earlier stops.
+spec fn lost_among(places: [Place], items: Size) -> Int {
+  places[..min(items, places.size)].count(place => place is :removed(_))
+}
+
 pub fn Start.fresh(plan: Plan) -> Start {
   claim result.ledger.places.is_empty() and not result.switched.has(true) and not result.is_resumed
   claim every verdict: Verdict { not result.ledger.rests_on(verdict) }
-  claim result.old_items == plan.layout.old_items
+  claim result.old_items == plan.layout.old_items and result.made_up == 0
 
   machines = plan.settings.size
   Start {
@@ -89,6 +97,26 @@ pub CantMakeUp is Shown {
 
 // Adds an item to the old batch for each old one that was set aside and hasn't been made up yet.
 pub fn Start.make_up(edit self) {
+  spec owed = lost_among((old @ledger).places, old @old_items) - old @made_up
+  spec is_too_late = (old @ledger).places.size > old @old_items or (old @switched).has(true)
+
+  claim fails == (owed > 0 and (is_too_late or old @old_items + owed > 1 << 56))
+  claim if succeeds {
+    @old_items == old @old_items + owed and @made_up == old @made_up + owed
+  }
+
+  claim if fails or owed == 0 { identical(self, old self) }
+  claim identical(self, Start { ..old self, old_items: @old_items, made_up: @made_up })
+
+  // Apart from its set-aside items, the batch is then just as long as was first ordered.
+  claim if succeeds {
+    @old_items - lost_among(@ledger.places, @old_items) == old @old_items - old @made_up
+  }
+
+  // No admitted item changes its product, and no added one has a switched machine in its way.
+  claim every at in 0..@ledger.places.size { (at < @old_items) == (at < old @old_items) }
+  claim @old_items == old @old_items or every is_switched in @switched { not is_switched }
+
   lost = count_lost(@ledger, @old_items)
   if lost == @made_up { return }
 

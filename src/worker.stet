@@ -39,7 +39,7 @@ pub data Outcome {
 // Returns none if the line was left running. A machine that went silent may not have switched.
 pub fn Outcome.stop(self) -> Stop? {
   claim (result is not none) == (@ending is :stopped | :interrupted)
-  claim if result is some(stop) { stop.places == @ledger.places }
+  claim if result is some(stop) { stop.places == @ledger.places and stop.made_up == @made_up }
 
   if @ending is :changed_over | :called_off { return none }
   switched = List.filled_by(@readings.size, machine => {
@@ -120,6 +120,9 @@ pub fn run(plan: Plan, start: Start, patience: Duration) -> Outcome {
 
   // Each item is counted once, and one that was set aside earlier stays so.
   claim carries_on(start.ledger, result.ledger)
+
+  // What has been made up isn't forgotten, and a run makes up nothing by itself.
+  claim result.made_up == start.made_up
 
   // A changeover is only reported once every machine is set for the new product.
   claim if result.ending is :changed_over {
