@@ -28,3 +28,15 @@ set_aside=$(tail -n 1 out | awk '{ print $10 }')
 tail -n 1 out | awk -v aside="$set_aside" '{
   exit !($4 > 2000 && $7 == 1000 && $10 == aside && aside > 0 && $1 == $4 + $7 + $10 + $14)
 }'
+
+# After an early stop, the old batch grows by as many items as were set aside.
+code=0
+"$PROGRAM" line.json tea.json --save stop --fault m5=jam@1500 > out 2> err || code=$?
+[ "$code" = 3 ]
+set_aside=$(tail -n 1 out | awk '{ print $10 }')
+
+"$PROGRAM" line.json tea.json --resume stop --make-up > out 2> err
+grep -qx "The cola batch now ends at item $((3000 + set_aside))\." out
+tail -n 1 out | awk -v aside="$set_aside" '{
+  exit !($4 > 2000 && $7 == 1000 && $10 == aside && aside > 0 && $1 == $4 + $7 + $10 + $14)
+}'
