@@ -1,6 +1,6 @@
 # recipe-switch
 
-Changes a simulated production line over to a new product while the last old items are still on it. It checks a recipe against each machine's limits, stages it everywhere, and waits until every machine has confirmed it. It then follows the item counters and reject reports, and switches each machine once its last old item has gone. It reports the changeover once a new item has been finished, or else which items to set aside after a fault. A stop can be saved, and the changeover resumed from there.
+Changes a simulated production line over to a new product while the last old items are still on it. It checks a recipe against each machine's limits, stages it everywhere, and waits until every machine has confirmed it. It then follows the item counters and reject reports, and switches each machine once its last old item has gone. It reports the changeover once a new item has been finished, or else which items to set aside after a fault. A stop can be saved, and the changeover resumed from there, making up the old items that it cost if you like.
 
 The infeed and the machines run in real time, each at its own pace, and the worker talks to all of them at once.
 
@@ -33,7 +33,7 @@ Items are numbered from 1 in the order that they're admitted, old ones first. If
 |-|-|
 | 0 | The line changed over, and has finished a new item |
 | 1 | It was called off, as the recipe doesn't fit or a machine didn't confirm it. The line keeps its old settings |
-| 2 | A file or an option is wrong, or the stop can't be resumed |
+| 2 | A file or an option is wrong, or the stop can't be resumed or made up |
 | 3 | The line was stopped after a fault, or after trouble with staging in a resumed run |
 | 4 | The report couldn't be written, or the stop couldn't be saved |
 
@@ -60,6 +60,30 @@ With `--save FILE`, a stop by a fault or a signal is saved in FILE, which mustn'
 The machines that were set for the old product, or were "(unknown)", are staged again. Old items move at once, and new ones wait until those machines have confirmed their settings. Only this run's `--fault` and `--patience` apply. It's never called off, and it ends once an item that it admitted itself has been finished as the new product. The rejected items and the totals cover the whole changeover.
 
 A saved stop serves once. FILE is removed before anything moves, and if the line stops again, that stop is saved there. The run is refused, and FILE left as it was, if FILE is missing or damaged or can't be removed, if it's a symbolic link, or if any value in the line file or the recipe has changed.
+
+### Making up old items
+A stop leaves the old product's order short. With `--resume`, `--make-up` adds an item to the old batch for each old one that earlier stops set aside and that hasn't been made up yet. Rejected items and new items aren't made up.
+
+    tmp/recipe-switch examples/line.json examples/lemonade.json --fault labeler=jam@10 --save tmp/stop
+    tmp/recipe-switch examples/line.json examples/lemonade.json --resume tmp/stop --make-up
+
+The jam costs about five of the 30 bottles of cola, so the second command prints this:
+
+    Changed over from cola to lemonade.
+    The cola batch now ends at item 35.
+    Items 10-14 were set aside earlier.
+
+    machine  set for   rejected items
+    rinser   lemonade  none
+    filler   lemonade  7, 29
+    capper   lemonade  30, 32
+    labeler  lemonade  18
+
+    53 admitted = 27 finished + 5 rejected + 5 set aside + 16 on the line
+
+The added items are numbered on from the end of the old batch, and are old items like any other, so they can be made up in turn. The longer batch lasts through later stops, with or without the option, and the line file isn't changed. If there's nothing to make up, the option does nothing.
+
+It's too late to make items up once a new item has been admitted or a machine is set for the new product. The run is then refused, and FILE left as it was, so you can still resume it without the option.
 
 ### The files
 The line file has the old `product`, the number of `old_items` still to be admitted, the time between admissions (`infeed_ms`), and the `machines` in order. Each machine has these:
@@ -109,6 +133,8 @@ The worker keeps a ledger of where each item is. These hold whatever the machine
 - A saved stop reads back unchanged, and a resumed run starts with each item where the stop left it, except that the set-aside ones are off the line. Those stay set aside for good, finished and rejected items stay so, and no item drops out of the count.
 - A resumed run's worker doesn't start until the file has been removed. It's never called off, and never stages or switches a machine that starts out set for the new product.
 - Every resumption checks that each item on the line is at a machine that's set for its own product, and that no old item has yet to reach a machine that's set for the new one. That a real stop always passes this check is only tested.
+- Making up adds one item for each old one that was set aside and hasn't been made up, and there are never more added items than old ones set aside. It changes no admitted item's place or product. It's refused just when there's something to make up, and a new item has been admitted, a machine is set for the new product, or the batch would end beyond item 2^56. All these rules count the added items as old ones.
+- A resumed run only makes items up if it's given `--make-up`, and doesn't remove the file if that's refused. The number of added items is carried unchanged through a run, its stop and the saved file. Every resumption checks that it's no more than the old items that were set aside.
 
 These are about the real items, so they assume that the infeed's count, and the counters and reject reports of any reading without a restart, are true of items that keep their order. For a resumed run, they also assume that the saved stop is true of the line and its counters.
 - When a machine is told to switch, every old item has really passed through it, been rejected or been taken away.
@@ -126,10 +152,11 @@ The proofs end at the commands that the worker sends and the outcome that it ret
 - That the simulated line does what the proofs assume, and pauses when it switches, so that each item is made with its own product's settings, before and after resuming.
 - That a resumed line is set as the report's table said, that its old items move at once, and that its new ones wait with no machine blamed. Trouble with staging then stops it.
 - That just a stop is saved, that a damaged file or a changed line file or recipe is refused, and that only one of two runs gets the same stop.
-- That the report prints the outcome's stretches and totals, and warns of items that a faulty infeed didn't count.
+- That `--make-up` takes effect in the run, so that the infeed really admits the added items, and that a stop from before the option existed can be resumed.
+- That the report prints the outcome's stretches and totals and the end of a longer batch, and warns of items that a faulty infeed didn't count.
 - That a restarted machine's counter stays untrusted if its alarm goes.
 - The reading of files and options, signals and exit codes.
 
-The tests compare each run with an audit that knows where each item really is. They draw lines of up to 7 machines and 60 old items, with rejects and faults among both the old and the new items, and run them over a link that loses, delays and reorders messages. One fixed line also gets every single message fault, and another gets a jam, stall, silence or restart at each machine and each of its first 36 items, and is then resumed. Drawn lines are also stopped and resumed up to five times, by faults, cancels and lost messages.
+The tests compare each run with an audit that knows where each item really is. They draw lines of up to 7 machines and 60 old items, with rejects and faults among both the old and the new items, and run them over a link that loses, delays and reorders messages. One fixed line also gets every single message fault, and another gets a jam, stall, silence or restart at each machine and each of its first 36 items, and is then resumed. Drawn lines are also stopped and resumed up to five times, by faults, cancels and lost messages, and what they make up is compared with a model that remembers each item.
 
 Nothing covers a fault that strikes after a machine's last reading, in a run that leaves the line running.
