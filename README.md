@@ -120,29 +120,43 @@ The recipe has the new `product`, and under `settings` a value for every setting
 - A resumed run trusts that the line is as the report left it. Nothing keeps a copy of a saved stop from being resumed too. The same stop could also serve twice if two runs resume it at the same moment and the disk fails one's removal, since that one tries to put the file back.
 
 ## What's proved
-The worker keeps a ledger of where each item is. These hold whatever the machines answer, and whichever messages are lost.
-- A recipe is accepted exactly when it gives each machine all its settings and no others, within its limits, and names no other machine. A machine is only ever sent the settings that the recipe has under its name.
-- The infeed isn't told to admit new items, and no machine is told to switch or to go on with new items, until every machine has at some time reported the recipe's settings as prepared. A run that's called off has only told the machines to stage and to discard, and has told the infeed nothing.
-- A machine isn't told to switch until the ledger shows that every old item has been admitted, and has passed through that machine, been rejected, or been set aside at an earlier stop.
-- The ledger only shows an item as passed on or rejected by a machine if the stop that's being resumed did, or if that machine's own counter and reject reports said so for that very item, in a reading that didn't report a restart.
-- The infeed isn't told to admit new items, and a machine isn't told to go on with them, until the next machine has confirmed its switch or was set for the new product at the start. A run only ends as changed over once that's true of every machine, and the ledger shows a new item from this run as finished.
-- The total of admitted items is the highest count that the infeed has given, or the resumed stop's total if that's higher. It equals the items finished, rejected, set aside or still on the line.
-- A machine or the infeed counts as faulty if an alarm of its reaches the worker, if the worker gives up on a call to it, or if it refuses any command but the staging of settings.
-- If anything counts as faulty, the run ends as stopped or interrupted. In such a run a stop was sent to the infeed and to every machine. Each either confirmed it and was read afterward, or counts as faulty.
-- Every item that the ledger then has at a faulty machine is set aside, and the run sets no other item aside. That includes any machine that was found overdue. Finding them is only tested.
-- A saved stop reads back unchanged, and a resumed run starts with each item where the stop left it, except that the set-aside ones are off the line. Those stay set aside for good, finished and rejected items stay so, and no item drops out of the count.
-- A resumed run's worker doesn't start until the file has been removed. It's never called off, and never stages or switches a machine that starts out set for the new product.
-- Every resumption checks that each item on the line is at a machine that's set for its own product, and that no old item has yet to reach a machine that's set for the new one. That a real stop always passes this check is only tested.
-- Making up adds one item for each old one that was set aside and hasn't been made up, and there are never more added items than old ones set aside. It changes no admitted item's place or product. It's refused just when there's something to make up, and a new item has been admitted, a machine is set for the new product, or the batch would end beyond item 2^56. All these rules count the added items as old ones.
-- A resumed run only makes items up if it's given `--make-up`, and doesn't remove the file if that's refused. The number of added items is carried unchanged through a run, its stop and the saved file. Every resumption checks that it's no more than the old items that were set aside.
+The worker keeps a ledger of where each item is. The proofs are about that ledger, the commands that the worker sends and the outcome that it returns. They hold whatever the machines answer, and whichever messages are lost. They don't say that a run ends, or that it ends well.
 
-These are about the real items, so they assume that the infeed's count, and the counters and reject reports of any reading without a restart, are true of items that keep their order. For a resumed run, they also assume that the saved stop is true of the line and its counters.
+### Changing over
+- A recipe is accepted exactly when it gives each machine all its settings and no others, within its limits, and names no other machine. A machine is only ever sent the settings that the recipe has under its name.
+- The worker doesn't switch a machine, or ask for new items to be admitted or moved, until every machine has at some time reported the recipe's settings as prepared.
+- A run that's called off has only told the machines to stage and to discard, and has told the infeed nothing.
+- A machine isn't told to switch until the ledger shows that every old item has been admitted, and has passed through that machine, been rejected, or been set aside at an earlier stop.
+- The infeed or a machine isn't told to send new items on until the next machine has confirmed its switch, or was set for the new product at the start.
+- A run only ends as changed over once every machine is set for the new product, and the ledger shows a new item from this run as finished.
+
+### Counting
+- The ledger only moves an item past a machine, or shows it as rejected there, when that machine's own counter and reject reports say so for that very item. A reading that reports a restart is never used for this.
+- The total of admitted items is the highest count that the infeed has given, or the resumed stop's total if that's higher. It equals the items finished, rejected, set aside or still on the line.
+
+### Stopping
+- A machine or the infeed counts as faulty if its alarm reaches the worker, if the worker gives up on a call to it, or if it refuses any command but the staging of settings. One that has stalled, or a machine that's overdue, only counts once the worker has noticed. Noticing is only tested, and can miss a recent stall (see Limits).
+- If anything counts as faulty, the run ends as stopped or interrupted. In any run that ends so, a stop was sent to the infeed and to every machine. Each either confirmed it and was read afterward, or counts as faulty.
+- Every item that the ledger then has at a machine that counts as faulty is set aside, and the run sets no other item aside.
+
+### Resuming and making up
+A stop goes from the worker to the file, and from there to the next run's worker. Each step is proved by itself, as below. That the command hands the right stop from one step to the next is only tested.
+- A resumption checks that each item on the line is at a machine that's set for its own product, and that no old item has yet to reach a machine that's set for the new one. It also checks that no more items have been made up than old ones set aside. That a real stop always passes these checks is only tested.
+- A stop that passes them reads back from its saved text unchanged. The new ledger has each item where the stop left it, except that the set-aside ones are off the line.
+- Those items stay set aside for good, finished and rejected items stay so, and no item drops out of the count.
+- A resumed run's worker doesn't start until the file has been removed. It's never called off, and never stages or switches a machine that starts out set for the new product.
+- Only `--make-up` makes the old batch grow. It adds one item for each old one that was set aside and hasn't been made up, and changes no admitted item's place or product. The number of added items lasts through a run, its stop and the saved file, and all these rules count them as old items.
+- With nothing to make up, `--make-up` changes nothing. Otherwise it's refused in just three cases: a new item has been admitted, a machine is set for the new product, or the batch would end beyond item 2^56. A run that's refused like that doesn't use up the saved stop.
+
+### The real items
+These rules assume that items keep their order, and that the infeed's count is true, as are the counters and reject reports in any reading without a restart. For a resumed run, they also assume that the saved stop is true of the line and its counters.
 - When a machine is told to switch, every old item has really passed through it, been rejected or been taken away.
 - When a run ends as changed over, a new item that it admitted has really left the last machine without being rejected.
 - The outcome never has an item further on than it really is, or rejected by a machine that didn't reject it.
-- After a stop, every counted item that may have been spoiled is set aside. That's each one that has reached a faulty machine, and that the machine hasn't reported as done in such a reading, in this run or an earlier one. Every counted item that isn't set aside is just where the outcome says. These two also assume that no sound machine moves an item after it has confirmed its stop.
 
-The proofs end at the commands that the worker sends and the outcome that it returns. They don't say that a run ends, or that it ends well.
+The next two rules are about a stop, and the items that the infeed has counted. They also assume that the machines that don't count as faulty move nothing once they've confirmed the stop.
+- An item is set aside if it has reached a machine that counts as faulty, and that machine hasn't reported it as done, in this run or an earlier one. A fault that the worker hasn't noticed sets nothing aside.
+- Every item that isn't set aside is just where the outcome says.
 
 ## What's only tested
 - That a sound line does change over, even if its first new items are rejected, and that no sound machine is blamed or called overdue, even on a busy computer.
@@ -153,7 +167,7 @@ The proofs end at the commands that the worker sends and the outcome that it ret
 - That a resumed line is set as the report's table said, that its old items move at once, and that its new ones wait with no machine blamed. Trouble with staging then stops it.
 - That just a stop is saved, that a damaged file or a changed line file or recipe is refused, and that only one of two runs gets the same stop.
 - That `--make-up` takes effect in the run, so that the infeed really admits the added items, and that a stop from before the option existed can be resumed.
-- That the report prints the outcome's stretches and totals and the end of a longer batch, and warns of items that a faulty infeed didn't count.
+- That the report has the right stretches, the right figure for each part of the total and the end of a longer batch, and warns of items that a faulty infeed didn't count.
 - That a restarted machine's counter stays untrusted if its alarm goes.
 - The reading of files and options, signals and exit codes.
 
