@@ -222,6 +222,31 @@ test "Ctrl-C doesn't hide a stall" with scenarios {
   })
 }
 
+test "a silent machine doesn't hide a stall" with scenarios {
+  with_tool(() => {
+    expect report_after("rinser=silence@12 --fault labeler=stall@10").starts_with("""
+      Stopped during the change from cola to lemonade.
+      rinser didn't answer.
+      labeler was overdue when the line stopped.
+      Set aside items 12-30, last seen going into rinser.
+      Set aside items 10-11, last seen going into labeler.
+
+      machine
+      """)
+
+    expect report_after("filler=stall@12 --fault labeler=silence@5").starts_with("""
+      Stopped during the change from cola to lemonade.
+      labeler didn't answer.
+      filler was overdue when the line stopped.
+      Set aside items 12-17, last seen going into filler.
+      Set aside items 5-6, 8-11, last seen going into labeler.
+      Leave items 18-21 on the line, going into rinser.
+
+      machine
+      """)
+  })
+}
+
 // Runs the command on a line whose machines have no settings.
 fn run_on(machines: [Str], old_items: Int, infeed_ms: Int, options: Str) -> CommandResult {
   sim.set_max_delay(0ms)
