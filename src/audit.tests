@@ -2,6 +2,7 @@
 // worker breaks a rule.
 import ./controls { Command, InfeedCommand, Reading }
 import ./defects { Defect }
+import ./faults { Source }
 import ./layout { Item }
 import ./ledger { Place }
 import ./plant { Plant, Unit }
@@ -23,8 +24,16 @@ pub shared type Audit {
   switched: Set<Size>,
   stopped_while_running: Set<Size> = Set(),  // and not while paused
 
-  // How many times each machine has been read since it seized up.
+  // How many times the whole line has been read since each machine seized up.
   seized_readings: Map<Size, Int> = Map(),
+  read_this_time: Set<Source> = Set(),
+
+  // The last item that each machine has handled, and the last that it has reported.
+  last_handled: Map<Size, Size> = Map(),
+  last_reported: Map<Size, Size> = Map(),
+
+  // How many cycles in a row each machine has missed, while the counters could have shown that.
+  missed_cycles: Map<Size, Int> = Map(),
 
   // Whether a machine had an alarm, had seized up or was silent at the close of the run, which is
   // the first discard, or when the first of the run's own new items is finished. It's none until
@@ -55,6 +64,7 @@ pub data Findings {
   is_infeed_stopped: Bool,
   stopped_while_running: Set<Size>,
   seized_readings: Map<Size, Int>,
+  missed_cycles: Map<Size, Int>,
   was_faulty_at_close: Bool?,
 }
 
@@ -67,6 +77,7 @@ pub fn Audit.findings(self) -> Findings {
     is_infeed_stopped: @is_infeed_stopped,
     stopped_while_running: @stopped_while_running,
     seized_readings: @seized_readings,
+    missed_cycles: @missed_cycles,
     was_faulty_at_close: @was_faulty_at_close,
   }
 }
@@ -77,6 +88,63 @@ fn Audit.close(edit self) {
   if @was_faulty_at_close is not none { return }
   @was_faulty_at_close =
     @plant.units.any(unit => unit.alarm is not none or unit.is_seized or unit.is_silent)
+}
+
+fn Audit.note_reading(edit self, source: Source) {
+  @read_this_time.add(source)
+  if @read_this_time.size <= @plant.units.size { return }
+
+  @read_this_time = Set()
+  for machine, unit in @plant.units {
+    if unit.is_seized { @seized_readings.increment(machine) }
+  }
+}
+
+// Its counter can be read, and trusted.
+fn Audit.is_reporting(self, machine: Size) -> Bool {
+  unit = @plant.units[machine]
+  not unit.is_silent and unit.alarm is not some(:restarted)
+}
+
+fn has_handled(places: [Place], item: Size, machine: Size) -> Bool {
+  place = places.get(item - 1) else return false
+  match place {
+    :on_line(at) | :set_aside(at) | :removed(at) => at > machine
+    :rejected(at) => at >= machine
+    :finished => true
+  }
+}
+
+// The item is in the count of this machine or a later one, which can be read or has been.
+fn Audit.is_seen_through(self, item: Size, first: Size) -> Bool {
+  for machine in first..@plant.units.size {
+    last = if @is_reporting(machine) {
+      @last_handled.get(machine)
+    } else {
+      @last_reported.get(machine)
+    }
+
+    if item <= (last else 0) and has_handled(@places, item, machine) { return true }
+  }
+
+  has_handled(@start.ledger.places, item, first)
+}
+
+// The counters show that the item has reached the machine, and that there's room for it ahead.
+fn Audit.is_seen_to_be_free(self, item: Item, machine: Size) -> Bool {
+  if machine > 0 and not @is_seen_through(item, machine - 1) { return false }
+  next = @plan.layout.machines.get(machine + 1) else return true
+
+  var may_be_ahead = 0
+  for earlier in 1..item {
+    place = @places[earlier - 1]
+    has_gone_on = has_handled(@places, earlier, machine)
+      and place != :rejected(machine)
+      and place != :removed(machine + 1)
+    if has_gone_on and not @is_seen_through(earlier, machine + 1) { may_be_ahead += 1 }
+  }
+
+  may_be_ahead < next.conveyor
 }
 
 pub Audit is Floor {
@@ -100,7 +168,13 @@ pub Audit is Floor {
       @spoiled.push_unique(Spoilage { item, machine })
     }
 
+    if unit.is_seized and unit.motion is :running {
+      missed = @missed_cycles.get(machine) else 0
+      @missed_cycles[machine] = if @is_seen_to_be_free(item, machine) { missed + 1 } else { 0 }
+    }
+
     if unit.conveyor.first() == item { return }
+    @last_handled[machine] = item
 
     // Nothing comes back that has left the line, and no new item moves before the confirmations.
     expect @places[item - 1] == :on_line(machine)
@@ -160,11 +234,15 @@ pub Audit is Floor {
   fn read(edit self, machine: Size, known: Size) -> Reading {
     reading = @plant.read(machine, known)
     if reading.prepared == @plan.settings[machine] { @confirmed.add(machine) }
-    if @plant.units[machine].is_seized { @seized_readings.increment(machine) }
+    if @is_reporting(machine) { @last_reported[machine] = @last_handled.get(machine) else 0 }
+    @note_reading(:machine(machine))
     reading
   }
 
-  fn read_infeed(self) -> Size { @plant.read_infeed() }
+  fn read_infeed(edit self) -> Size {
+    @note_reading(:infeed)
+    @plant.read_infeed()
+  }
 
   fn is_silent(self, machine: Size) -> Bool { @plant.is_silent(machine) }
 }

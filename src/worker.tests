@@ -5,7 +5,7 @@ import ./controls { Alarm, Controls, InfeedCommand }
 import ./defects { Defect, Kind }
 import ./layout { Item, Layout, Limit, Machine }
 import ./ledger { Counters, Place }
-import ./noisy_link { Interference, Noise, NoisyLink }
+import ./noisy_link { Interference, Message, Noise, NoisyLink }
 import ./recipe { Recipe }
 import ./report
 import ./simulation { Floor, Wiring }
@@ -396,12 +396,29 @@ fn expect_no_hidden_stall(plan: Plan, outcome: Outcome, audit: Findings, reads_p
     // Four readings don't count: one that may be ahead of the reading upstream, the one that starts
     // the timing, one that a cancel may have brought forward, and the one after the stop.
     seen_for = poll_interval * (readings / reads_per_poll - 4)
-    if seen_for <= plan.layout.machines[machine].cycle_ms + patience { continue }
-
-    expect outcome.faults.any(fault => fault.source == :machine(machine))
-    for at, place in outcome.ledger.places {
-      if audit.places[at] == :on_line(machine) { expect place is :set_aside(_) }
+    if seen_for > plan.layout.machines[machine].cycle_ms + patience {
+      expect_stall_reported(machine, outcome, audit)
     }
+  }
+}
+
+// The same, but timed by the machine's own cycles, so it counts any time in which the worker could
+// have read the counters and didn't. That needs a link that loses no reading.
+fn expect_no_unwatched_stall(plan: Plan, outcome: Outcome, audit: Findings) {
+  if outcome.ending is not :stopped | :interrupted { return }
+  for machine, missed in audit.missed_cycles {
+    // The timing starts and ends with a reading, and a watch begins a pause late.
+    cycle = plan.layout.machines[machine].cycle_ms
+    if cycle * (missed - 1) > cycle + poll_interval * 4 {
+      expect_stall_reported(machine, outcome, audit)
+    }
+  }
+}
+
+fn expect_stall_reported(machine: Size, outcome: Outcome, audit: Findings) {
+  expect outcome.faults.any(fault => fault.source == :machine(machine))
+  for at, place in outcome.ledger.places {
+    if audit.places[at] == :on_line(machine) { expect place is :set_aside(_) }
   }
 }
 
@@ -417,6 +434,7 @@ fn expect_stalls_noticed(plan: Plan, injected: [Defect]) {
     }
 
     expect_no_hidden_stall(plan, outcome, audit)
+    expect_no_unwatched_stall(plan, outcome, audit)
   }
 }
 
@@ -436,6 +454,111 @@ test "a stall anywhere in a long run is noticed before a later fault stops the l
   stall = Defect { machine: each(0..3), kind: :stall, item: Item(each(1..37)) }
   later = each(Defect { machine: 3, kind: :stick }, Defect { machine: 3, kind: :stall, item: 22 })
   expect_stalls_noticed(plan_of(long_line), [stall, later])
+}
+
+test "on any line, silent machines hide no stall that the others' counters show" (
+  sketch: Sketch,
+  pick: Few,
+  item: Early,
+  head_start: Few,
+  another: (Few, Spot)?,
+) {
+  // The stall has to come within the silence, so both are near the same item.
+  plan = plan_of(each(sketch, long_line))
+  first = 1 + item % (plan.layout.old_items + 1)
+  var mishaps: List<Mishap> = [
+    Mishap { pick, kind: :silence, spot: :from_start(first) },
+    Mishap { pick: each(0..4), kind: :stall, spot: :from_start(first + head_start) },
+  ]
+  if another is some((other, spot)) { mishaps.push(Mishap { pick: other, kind: :silence, spot }) }
+
+  expect_stalls_noticed(plan, defects_of(mishaps, plan))
+}
+
+test "no stall in a long run is hidden by a silence before it or after it" {
+  stall = Defect { machine: each(0..4), kind: :stall, item: each(Item(4), 14, 22) }
+  silence = Defect { machine: each(0..4), kind: :silence, item: each(Item(2), 8, 16) }
+  expect_stalls_noticed(plan_of(long_line), [stall, silence])
+}
+
+// One command is lost `losses` times in a row, though the line can still be read.
+shared type LostCommand { commands_before: Int, losses: Int, lost: Message? = none }
+
+fn LostCommand.is_lost(edit self, take message: Message) -> Bool {
+  if @commands_before == 0 { @lost = message }
+  @commands_before -= 1
+  if @lost != message or @losses == 0 { return false }
+  @losses -= 1
+  true
+}
+
+shared port Losses = LostCommand { is_lost }
+
+// The command either doesn't arrive, or does and isn't answered.
+data LosingLink { does_arrive: Bool }
+
+fn LosingLink.carry<T: Owned>(self, message: Message, call: fn() -> T) -> T? {
+  if not Losses.is_lost(message) { return call() }
+  if @does_arrive { _ = call() }
+  _ = tasks.sleep(forever)  // The caller's time limit ends this.
+  none
+}
+
+LosingLink is Controls {
+  fn send(self, machine: Size, command: Command) -> Controls.send {
+    @carry(:to_machine(machine, command), () => Controls.send(machine, command)) else :timed_out
+  }
+
+  fn send_to_infeed(self, command: InfeedCommand) -> Controls.send_to_infeed {
+    @carry(:to_infeed(command), () => Controls.send_to_infeed(command)) else :timed_out
+  }
+
+  forward read, read_infeed
+}
+
+test "a command that isn't answered hides no stall, and gets no paused machine blamed" {
+  plan = plan_of(long_line)
+  stall = Defect { machine: each(0..4), kind: :stall, item: each(Item(22), 25, 99) }
+  injected: List<Defect> = [stall] + each<List<Defect>>([], [Defect { machine: 0, kind: :refuse }])
+  lost = LostCommand { commands_before: each(3..13), losses: each(2, 3) }
+  with Floor = Audit.new(plan, injected), Controls = Wiring {}, Losses = lost {
+    outcome = with Controls = LosingLink { does_arrive: each(false, true) } { run_with_line(plan) }
+    expect_accounted_for(plan, outcome, Floor.findings())
+    expect_no_unwatched_stall(plan, outcome, Floor.findings())
+    for fault in outcome.faults {
+      expect fault.trouble is :silent | :refused_settings
+        or (fault.source == :machine(stall.machine) and Floor.plant.units[stall.machine].is_seized)
+    }
+  }
+}
+
+// The first machine stops answering at one time, and the second at a later one.
+data TwoSilences { first: MonotonicTime, second: MonotonicTime }
+
+TwoSilences is Controls {
+  fn read(self, machine: Size, known: Size) -> Controls.read {
+    from = if machine == 0 { @first } else { @second }
+    if machine > 1 or Clock.monotonic() < from { return Controls.read(machine, known) }
+    _ = tasks.sleep(forever)  // The caller's time limit ends this.
+    :timed_out
+  }
+
+  fn send(self, machine: Size, command: Command) -> Controls.send {
+    if command is :stop { expect Clock.monotonic() <= @first + poll_interval + 3s }
+    Controls.send(machine, command)
+  }
+
+  forward send_to_infeed, read_infeed
+}
+
+test "the stop comes three seconds after a silence, even if another begins meanwhile" {
+  plan = plan_of(long_line)
+  first = Clock.monotonic() + 105ms
+  silences = TwoSilences { first, second: first + each(0ms, 10ms, 500ms, 2990ms, 1h) }
+  with Floor = Audit.new(plan), Controls = Wiring {}, Controls = silences {
+    outcome = run_with_line(plan)
+    expect outcome.ending is :stopped and outcome.faults.all(fault => fault.trouble is :silent)
+  }
 }
 
 fn run_until_canceled(plan: Plan, time: Duration) -> Outcome {
@@ -668,7 +791,7 @@ fn expect_safe_over_noisy_link(plan: Plan, mishaps: [Mishap], seed: u32) {
     noisy_link.deliver_held()
     let_line_run(plan)
     expect_accounted_for(plan, outcome, Floor.findings())
-    expect_no_hidden_stall(plan, outcome, Floor.findings(), reads_per_poll: 3)
+    expect_no_hidden_stall(plan, outcome, Floor.findings(), reads_per_poll: 2)
   }
 }
 
