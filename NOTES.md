@@ -20,6 +20,7 @@ What should `--make-up` do once the new product has begun? The added items are n
 14. A saved stop serves once.
 15. No item is made up twice, however often the line is stopped and resumed.
 16. Only `--make-up` makes the old batch grow. A changeover in which it's never given makes nothing up, and doesn't report where the batch ends.
+17. A machine's silence never hides a stall that the others' counters show, and no sound machine is blamed.
 
 ## Other rules
 - Unless it's resumed, the line starts empty, and the old items are admitted while the new settings are being staged.
@@ -27,7 +28,9 @@ What should `--make-up` do once the new product has begun? The added items are n
 - All that a faulty machine hadn't accounted for in its last trusted reading is set aside, including the items queued in front of it.
 - A counter is trusted until its machine reports a restart, and never after that, even if the alarm goes.
 - A confirmation stays good until its machine reports a restart.
-- A machine or the infeed counts as silent when three calls in a row each go unanswered for a second. That stops the line, even during staging.
+- A machine or the infeed counts as silent when a call to it goes unanswered for a second, three times in a row. That stops the line, even during staging.
+- While any call goes unanswered, whatever does answer is still read and timed, even after a signal. That doesn't bring the stop forward or delay it, and an alarm that's seen then is reported before the silence.
+- Next to a silent machine, another is only timed if the counters show an item in it and room ahead. The silent one has handled at least what it last reported, and what the machines after it have counted. Any other item may still be in it, or have been rejected.
 - A changeover that's called off discards the staged settings on every machine, and doesn't stop the line. A machine refuses any settings that reach it after that.
 - A stop doesn't undo any switch. The report says what each machine is set for, or "(unknown)" if it went silent.
 - A machine that doesn't confirm a stop counts as faulty, so its items are set aside too.

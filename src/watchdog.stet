@@ -1,111 +1,147 @@
-// Notices a stall, which raises no alarm. It times the infeed and each machine for as long as that
-// has an item to move and is free to move it, so one that's only held up is never blamed.
-import ./controls { Reading }
+// Notices a stall, which raises no alarm. It times the infeed and each machine for as long as the
+// counters show that it has an item to move and is free to move it, so one that may only be empty
+// or held up is never blamed. It doesn't go by the ledger, which can't follow an item past a
+// machine that has stopped reporting.
 import ./faults { Source }
 import ./layout { Layout }
-import ./ledger { Ledger }
+import ./ledger { Counters }
+import ./start { Start }
 
-// The counter has stood still for this long, though nothing was in the way.
-data Wait { counter: Size, length: Duration = 0ms }
+// Time limits count these pauses and not the clock, so that a slow link or a busy computer isn't
+// blamed on a machine.
+pub const poll_interval = 10ms
+
+// What's known of the infeed or of a machine.
+data Gauge {
+  source: Source,
+  cycle: Duration,
+  room: Size? = none,      // the size of the conveyor ahead, unless it's the last machine
+  is_paused: Bool,         // it has yet to be told to go on with new items
+  reported: Size,          // its counter, by its latest reading
+  handled: Size,           // its counter is at least this, by that reading or by those downstream
+  dropped: Size = 0,       // how many of those items were rejected, or taken off the conveyor ahead
+  wait: Duration? = none,  // its counter has stood still for this long, with nothing in the way
+}
 
 pub type Watchdog {
   old_items: Size,
-  waits: Map<Source, Wait> = Map(),
-  are_new_items_held: Bool = true,
+  gauges: List<Gauge>,  // the infeed's, and then each machine's
 }
 
-pub fn Watchdog.new(old_items: Size) -> Watchdog { Watchdog { old_items } }
+fn position(source: Source) -> Size {
+  match source {
+    :infeed => 0
+    :machine(machine) => machine + 1
+  }
+}
 
-// Until this is called, the new items on a resumed line are waiting for the confirmations.
-pub fn Watchdog.expect_new_items(edit self) { @are_new_items_held = false }
+pub fn Watchdog.new(line: Layout, start: Start) -> Watchdog {
+  admitted = start.ledger.places.size
+  var gauges: List<Gauge> = [
+    Gauge {
+      source: :infeed,
+      cycle: line.infeed_ms,
+      is_paused: true,
+      reported: admitted,
+      handled: admitted,
+    },
+  ]
 
-// Takes in the state of the line, at least `interval` after the last time.
-pub fn Watchdog.observe(
-  edit self,
-  line: Layout,
-  ledger: Ledger,
-  readings: [Reading],
-  interval: Duration,
-) {
-  var waits = Map<Source, Wait>()
-  admitted = ledger.places.size
-  if @next_wait(:infeed, admitted, interval, @should_admit(line, ledger, readings)) is some(wait) {
-    waits[:infeed] = wait
+  for machine, station in start.ledger.stations {
+    edit upstream = gauges[machine]
+    upstream.room = line.machines[machine].conveyor
+    upstream.dropped = upstream.handled - station.handled - start.ledger.waiting_at(machine)
+
+    gauges.push(Gauge {
+      source: :machine(machine),
+      cycle: line.machines[machine].cycle_ms,
+      is_paused: start.switched[machine],
+      reported: station.handled,
+      handled: station.handled,
+    })
   }
 
-  for machine, station in ledger.stations {
-    is_due = @should_move(line, ledger, readings, machine)
-    if @next_wait(:machine(machine), station.handled, interval, is_due) is some(wait) {
-      waits[:machine(machine)] = wait
-    }
+  Watchdog { old_items: start.old_items, gauges }
+}
+
+pub fn Watchdog.machines(self) -> Size { @gauges.size - 1 }
+
+// It has the reject reports for this many of the machine's items.
+pub fn Watchdog.known(self, machine: Size) -> Size { @gauges[machine + 1].reported }
+
+// A machine pauses when it switches, and the infeed after the last old item.
+pub fn Watchdog.set_paused(edit self, source: Source, is_paused: Bool) {
+  @gauges[position(source)].is_paused = is_paused
+}
+
+// Takes in counters that can be trusted. They may be older than some that it already has.
+pub fn Watchdog.count(edit self, source: Source, counters: Counters) {
+  var at = position(source)
+  edit gauge = @gauges[at]
+  if counters.handled <= gauge.reported { return }
+  gauge.dropped += counters.rejects.count(turn => turn > gauge.reported)
+  gauge.reported = counters.handled
+
+  // Whatever it has handled has passed through those upstream, whether or not they've said so.
+  var handled = counters.handled
+  while handled > @gauges[at].handled {
+    @gauges[at].handled = handled
+    @gauges[at].wait = none
+    if at == 0 { return }
+    at -= 1
+    handled += @gauges[at].dropped
   }
-
-  @waits = waits
 }
 
-// Whatever was due to move an item stays so until it has moved it, however the line looks. A
-// machine looks paused, for one, when the next has restarted and lost its switch.
-fn Watchdog.next_wait(
-  self,
-  source: Source,
-  counter: Size,
-  interval: Duration,
-  is_due: Bool,
-) -> Wait? {
-  if @waits.get(source) is some(wait) and wait.counter == counter {
-    return Wait { counter, length: wait.length + interval }
-  }
-
-  if is_due { Wait { counter } } else { none }
+// Adds a pause to every wait. A count from after that pause then ends those that are over.
+pub fn Watchdog.add_pause(edit self, pause: Duration) {
+  for edit gauge in @gauges { gauge.wait = gauge.wait.map(wait => wait + pause) }
 }
 
-// The infeed pauses after the last old item, until the first machine has switched.
-fn Watchdog.should_admit(self, line: Layout, ledger: Ledger, readings: [Reading]) -> Bool {
-  admits_new_items = readings[0].is_switched and not @are_new_items_held
-  (ledger.places.size < @old_items or admits_new_items) and has_room(line, ledger, 0)
+// Starts to time whatever is now due to move an item.
+pub fn Watchdog.start_waits(edit self) {
+  for at in 0..@gauges.size { @start_wait(at) }
 }
 
-// A machine pauses when it switches, until the next one has switched too.
-fn Watchdog.should_move(
-  self,
-  line: Layout,
-  ledger: Ledger,
-  readings: [Reading],
-  machine: Size,
-) -> Bool {
-  if ledger.waiting_at(machine) == 0 { return false }
-  if readings[machine].is_switched and @are_new_items_held { return false }
-  next = readings.get(machine + 1) else return true
-  (next.is_switched or not readings[machine].is_switched) and has_room(line, ledger, machine + 1)
+// Does all that for one source alone, which was read after a pause of its own.
+pub fn Watchdog.hear(edit self, source: Source, counters: Counters, pause: Duration) {
+  at = position(source)
+  @gauges[at].wait = @gauges[at].wait.map(wait => wait + pause)
+  @count(source, counters)
+  @start_wait(at)
 }
 
-fn has_room(line: Layout, ledger: Ledger, machine: Size) -> Bool {
-  ledger.waiting_at(machine) < line.machines[machine].conveyor
+fn Watchdog.start_wait(edit self, at: Size) {
+  if @gauges[at].wait is none and @may_move_item(at) and @has_room(at) { @gauges[at].wait = 0ms }
+}
+
+fn Watchdog.may_move_item(self, at: Size) -> Bool {
+  gauge = @gauges[at]
+  if at == 0 { return gauge.handled < @old_items or not gauge.is_paused }
+  not gauge.is_paused and @gauges[at - 1].passed_on() > gauge.handled
+}
+
+fn Watchdog.has_room(self, at: Size) -> Bool {
+  room = @gauges[at].room else return true
+  @gauges[at].passed_on() - @gauges[at + 1].handled < room
+}
+
+fn Gauge.passed_on(self) -> Int { @handled - @dropped }
+
+fn Gauge.is_late(self, patience: Duration) -> Bool {
+  @wait is some(wait) and wait > @cycle + patience
 }
 
 // Returns whatever has taken more than `patience` longer than its rated cycle.
-pub fn Watchdog.stalled(self, line: Layout, patience: Duration) -> List<Source> {
-  @waits.filter_map((source, wait) => {
-    if wait.length > cycle_of(line, source) + patience { source } else { none }
-  })
+pub fn Watchdog.stalled(self, patience: Duration) -> List<Source> {
+  @gauges.filter_map(gauge => if gauge.is_late(patience) { gauge.source } else { none })
 }
 
 // Says whether the machine would have stalled with no patience at all, and still hasn't moved that
-// item by a later reading.
-pub fn Watchdog.is_overdue(self, line: Layout, machine: Size, later: Reading) -> Bool {
-  @waits.get(:machine(machine)) is some(wait)
-    and wait.length > line.machines[machine].cycle_ms
-    and later.counters.handled == wait.counter
-}
-
-fn cycle_of(line: Layout, source: Source) -> Duration {
-  match source {
-    :infeed => line.infeed_ms
-    :machine(machine) => line.machines[machine].cycle_ms
-  }
-}
+// item by its latest count.
+pub fn Watchdog.is_overdue(self, machine: Size) -> Bool { @gauges[machine + 1].is_late(0ms) }
 
 // Says whether anything has been due to move an item for this long, and hasn't.
 pub fn Watchdog.has_waited(self, length: Duration) -> Bool {
-  @waits.any((_, wait) => wait.length >= length)
+  @gauges.any(gauge => gauge.wait is some(wait) and wait >= length)
 }

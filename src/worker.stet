@@ -4,22 +4,19 @@ part worker_terms
 import io
 import tasks
 import ./controls {
-  Answer, Command, Controls, Reading, has_answered, has_counted, has_reported, has_stopped,
+  Alarm, Answer, Command, Controls, Reading, has_answered, has_counted, has_reported, has_stopped,
   has_switched, was_reported, was_told_to_stop,
 }
 import ./faults { Fault, Source, Trouble, is_faulty }
-import ./ledger { Ledger, Place, Verdict, has_same_removals, is_past, is_within }
+import ./ledger { Counters, Ledger, Place, Verdict, has_same_removals, is_past, is_within }
+import ./lookout { Watch }
 import ./reality {
   are_past, has_finished_new_item, has_stayed_put, is_exact, is_never_ahead, is_reported_truly,
   is_sorted_out, is_unaccounted_for, is_well_founded,
 }
 import ./recipe { Plan, Settings, fits }
 import ./start { Start, Stop }
-import ./watchdog { Watchdog }
-
-// Time limits count these pauses and not the clock, so that a slow link or a busy computer isn't
-// blamed on a machine.
-const poll_interval = 10ms
+import ./watchdog { Watchdog, poll_interval }
 
 pub type Ending =
   | changed_over
@@ -67,9 +64,11 @@ type Worker {
   claim spares_sound_machines(@ledger, @faults)
   claim carries_on(@start.ledger, @ledger)
 
-  // These carry the claims of `run` through each step. `take_in` is handed its reading, and `order`
-  // its command, so their callers answer for those.
-  claim every method except [take_in] { has_only_learned(old @ledger, @ledger) }
+  // These carry the claims of `run` through each step. The `take_in` methods are handed what they
+  // take in, and `order` its command, so their callers answer for those.
+  claim every method except [take_in, take_in_readings, take_in_watch] {
+    has_only_learned(old @ledger, @ledger)
+  }
   claim every method { keeps_faults(old @faults, @faults) }
   claim every method { has_every_alarm(@faults) and has_every_failure(@faults) }
   claim every method { has_every_item(@ledger) }
@@ -95,7 +94,7 @@ pub fn run(plan: Plan, start: Start, patience: Duration) -> Outcome {
   // No new item is admitted until every machine has confirmed its staged settings.
   claim before Controls.send_to_infeed(command) {
     if command is :admit_new {
-      every machine in 0..plan.settings.size { has_reported_ready(machine, plan.settings[machine]) }
+      every machine, settings in plan.settings { has_reported_ready(machine, settings) }
     }
   }
 
@@ -155,8 +154,14 @@ pub fn run(plan: Plan, start: Start, patience: Duration) -> Outcome {
   claim has_only_learned(start.ledger, result.ledger)
 
   // So if those reports are true, no old item is really at a machine that's told to switch, or
-  // still on its way there.
-  claim before Worker.send(worker, machine, command) {
+  // still on its way there. Only `order` switches one, by the claims of the other senders.
+  claim never uses Worker.send except [
+    Worker.order,
+    Worker.stage_settings,
+    Worker.discard_everywhere,
+    Worker.stop_line,
+  ]
+  claim before Worker.order(worker, machine, command) {
     if command is :switch {
       every real: List<Place> {
         if is_told_truly(start, real) {
@@ -219,7 +224,7 @@ pub fn run(plan: Plan, start: Start, patience: Duration) -> Outcome {
   }
 
   readings = List.filled(plan.layout.machines.size, Reading {})
-  watchdog = Watchdog.new(start.old_items)
+  watchdog = Watchdog.new(plan.layout, start)
   var worker = Worker { plan, start, patience, ledger: start.ledger, readings, watchdog }
   ending = worker.change_over() catch Halt(_) {
     reason: Ending = if worker.has_cause_to_stop() { :stopped } else { :interrupted }
@@ -265,7 +270,6 @@ fn Worker.change_over(edit self) -> Ending {
     return :called_off
   }
 
-  @watchdog.expect_new_items()
   @follow_boundary()
   @wait_for_new_item()
   @wait_for_movement()
@@ -273,16 +277,19 @@ fn Worker.change_over(edit self) -> Ending {
 }
 
 fn Worker.stage_settings(edit self) {
+  claim before Controls.send(_, command) { command is :stage(_) }
+
   count = @start.switched.count(is_switched => not is_switched)
   io.print_error("Staging {@plan.product} on {count.with_noun("machine", "machines")}.")
-  answers = tasks.map_index(@readings.size, machine => {
+  (answers, watch) = lookout.during(@watchdog, () => tasks.map_index(@readings.size, machine => {
     if @start.switched[machine] { :done } else { @send(machine, :stage(@plan.settings[machine])) }
-  })
+  }))
 
   prove every controls.send(machine, command) returned answer {
     answers.get(machine) == answer and command is :stage(_)
   }
 
+  @take_in_watch(watch)
   @note_answers(answers, refusal: :refused_settings)
   @halt_if_needed()
 }
@@ -331,11 +338,16 @@ fn Worker.staging_trouble(self, machine: Size, waited: Duration) -> Trouble? {
 }
 
 fn Worker.discard_everywhere(edit self) {
+  claim before Controls.send(_, command) { command is :discard }
   claim if succeeds { not @has_line_fault() }
 
-  answers = tasks.map_index(@readings.size, machine => @send(machine, :discard))
+  (answers, watch) = lookout.during(
+    @watchdog,
+    () => tasks.map_index(@readings.size, machine => @send(machine, :discard)),
+  )
   prove every controls.send(machine, _) returned answer { answers.get(machine) == answer }
 
+  @take_in_watch(watch)
   @note_answers(answers)
   @wait_for_movement()
 }
@@ -368,8 +380,12 @@ fn Worker.follow_boundary(edit self) {
 }
 
 fn Worker.admit_new(edit self) {
-  @note_answer(:infeed, controls.send_to_infeed(:admit_new))
+  (answer, watch) = lookout.during(@watchdog, () => controls.send_to_infeed(:admit_new))
+  @take_in_watch(watch)
+  @note_answer(:infeed, answer)
   @halt_if_needed()
+
+  @watchdog.set_paused(:infeed, false)
   io.print_error("Admitting {@plan.product}.")
 }
 
@@ -420,24 +436,30 @@ fn Worker.send(self, machine: Size, command: Command) -> Answer {
 
 fn Worker.order(edit self, machine: Size, command: Command) {
   proved require @may_send(machine, command)
+  claim before Controls.send(asked, sent) { asked == machine and identical(sent, command) }
   claim if succeeds and command is :switch { has_switched(machine) }
   claim command is :stop or has_sent_no_stop()
   claim if succeeds { not @has_line_fault() }
 
-  @note_answer(:machine(machine), @send(machine, command))
+  (answer, watch) = lookout.during(@watchdog, () => @send(machine, command))
+  @take_in_watch(watch)
+  @note_answer(:machine(machine), answer)
   @halt_if_needed()
+
+  @watchdog.set_paused(:machine(machine), command is :switch)
 }
 
 // Stops everything at once. A machine that doesn't confirm that may still be moving items, so it
 // counts as faulty too. So does one that's overdue, since it may have stalled.
 fn Worker.stop_line(edit self) {
+  claim before Controls.send(_, command) { command is :stop }
   claim is_line_stopped(@faults, @readings.size)
   claim is_sorted_out(@ledger, @faults, @readings)
   claim was_read_after_stop(@faults, @readings)
 
   // No item is left on the line at an overdue machine.
   claim every machine in 0..@readings.size {
-    if @is_overdue(machine) { not @ledger.places.has(:on_line(machine)) }
+    if @watchdog.is_overdue(machine) { not @ledger.places.has(:on_line(machine)) }
   }
 
   io.print_error("Stopping the line.")
@@ -454,7 +476,7 @@ fn Worker.stop_line(edit self) {
 
   @note_answer(:infeed, at_infeed)
   @note_answers(answers)
-  @read_line()
+  @read_line(is_running: false)
   @note_overdue()
 
   for at, fault in @faults {
@@ -472,22 +494,18 @@ fn Worker.stop_line(edit self) {
 
 fn Worker.note_overdue(edit self) {
   claim every machine in 0..@readings.size {
-    if @is_overdue(machine) { is_faulty(@faults, :machine(machine)) }
+    if @watchdog.is_overdue(machine) { is_faulty(@faults, :machine(machine)) }
   }
 
   for machine in 0..@readings.size {
     invariant every done in 0..machine {
-      if @is_overdue(done) { is_faulty(@faults, :machine(done)) }
+      if @watchdog.is_overdue(done) { is_faulty(@faults, :machine(done)) }
     }
 
-    if @is_overdue(machine) and not @has_line_fault_at(machine) {
+    if @watchdog.is_overdue(machine) and not @has_line_fault_at(machine) {
       @note(:machine(machine), :overdue)
     }
   }
-}
-
-fn Worker.is_overdue(self, machine: Size) -> Bool {
-  @watchdog.is_overdue(@plan.layout, machine, @readings[machine])
 }
 
 fn Worker.poll(edit self) {
@@ -495,13 +513,13 @@ fn Worker.poll(edit self) {
   claim if succeeds { not @has_line_fault() }
 
   // A cancel may cut the pause short, and then it mustn't count against any machine.
-  paused = if tasks.sleep(poll_interval) is :woke { poll_interval } else { 0ms }
-  @read_line()
-  @watchdog.observe(@plan.layout, @ledger, @readings, paused)
+  if tasks.sleep(poll_interval) is :woke { @watchdog.add_pause(poll_interval) }
+  @read_line(is_running: true)
+  @watchdog.start_waits()
   @halt_if_needed()
 
   // This comes after the halt, since a faulty machine's stale counter would look like a stall.
-  for source in @watchdog.stalled(@plan.layout, @patience) { @note(source, :stalled) }
+  for source in @watchdog.stalled(@patience) { @note(source, :stalled) }
   @halt_if_needed()
 }
 
@@ -519,25 +537,25 @@ spec fn Worker.is_up_to_date(self, machine: Size) -> Bool {
 }
 
 // Reads the infeed and all the machines at once, and brings the ledger up to date.
-fn Worker.read_line(edit self) {
-  claim is_faulty(@faults, :infeed) or Controls.read_infeed returned :ok(_)
+fn Worker.read_line(edit self, is_running: Bool) {
+  claim is_faulty(@faults, :infeed) or controls.read_infeed returned some(_)
   claim every machine in 0..@readings.size { @is_up_to_date(machine) }
   claim every machine, reading in @readings {
-    is_faulty(@faults, :machine(machine)) or has_reported(machine, reading)
+    is_faulty(@faults, :machine(machine)) or was_polled(machine, reading)
   }
 
   claim @has_only_heard_since(old @readings)
 
-  (at_infeed, answers) = tasks.all(
-    () => controls.read_infeed(),
-    () => tasks.map_index(@readings.size, machine => {
-      controls.read(machine, @ledger.stations[machine].handled)
-    }),
-  )
+  ((at_infeed, answers), watch) = if is_running {
+    lookout.during(@watchdog, () => ask_for_readings(@ledger))
+  } else {
+    (ask_for_readings(@ledger), none)
+  }
 
   prove every machine, answer in answers {
     if answer is some(reading) {
       has_answered(machine, @ledger.stations[machine].handled, reading)
+        and was_polled(machine, reading)
     }
   }
 
@@ -545,27 +563,89 @@ fn Worker.read_line(edit self) {
     machine < answers.size and identical(answers[machine], answer)
   }
 
+  @take_in_watch(watch)
+  prove has_only_learned(old @ledger, @ledger)
   prove every Controls.read(machine, _) returned answer {
-    if answer is :ok(given) {
-      answers.get(machine) is some(some(reading)) and identical(reading, given)
+    if answer is :ok(given) and given.alarm is not none {
+      is_faulty(@faults, :machine(machine))
+        or (answers.get(machine) is some(some(reading)) and identical(reading, given))
     }
   }
 
-  if at_infeed is some(admitted) { @ledger.admit(admitted) } else { @note(:infeed, :silent) }
+  if at_infeed is some(admitted) {
+    @ledger.admit(admitted)
+    @watchdog.count(:infeed, Counters { handled: admitted })
+  } else {
+    @note(:infeed, :silent)
+  }
+
+  @take_in_readings(answers)
+}
+
+fn ask_for_readings(ledger: Ledger) -> (Size?, List<Reading?>) {
+  claim result.1.size == ledger.stations.size
+  claim if result.0 is some(admitted) {
+    has_counted(admitted) and controls.read_infeed returned some(_)
+  }
+
+  claim every controls.read_infeed returned answer { answer == result.0 }
+  claim every Controls.read_infeed returned answer {
+    if answer is :ok(count) { result.0 == count }
+  }
+
+  claim every machine, answer in result.1 {
+    if answer is some(reading) {
+      has_answered(machine, ledger.stations[machine].handled, reading)
+        and was_polled(machine, reading)
+    }
+  }
+
+  claim every controls.read(machine, _) returned answer {
+    machine < result.1.size and identical(result.1[machine], answer)
+  }
+
+  claim every Controls.read(machine, _) returned answer {
+    if answer is :ok(given) {
+      result.1.get(machine) is some(some(reading)) and identical(reading, given)
+    }
+  }
+
+  tasks.all(
+    () => controls.read_infeed(),
+    () => tasks.map_index(ledger.stations.size, machine => {
+      controls.read(machine, ledger.stations[machine].handled)
+    }),
+  )
+}
+
+// Takes an answer from each machine, or none from one that was silent.
+fn Worker.take_in_readings(edit self, answers: [Reading?]) {
+  require answers.size == @readings.size
+  claim @ledger.places.size == (old @ledger).places.size
+  claim every machine in 0..@readings.size { @is_up_to_date(machine) }
+  claim every machine, answer in answers {
+    @has_taken_in(machine, answer, (old @readings)[machine])
+  }
+
+  claim every verdict: Verdict {
+    if @ledger.rests_on(verdict) {
+      (old @ledger).rests_on(verdict) or is_given_by(answers, old @ledger, verdict)
+    }
+  }
+
   for machine, answer in answers {
-    invariant has_only_learned(old @ledger, @ledger)
+    invariant @ledger.places.size == (old @ledger).places.size
     invariant every later in machine..@readings.size {
       @ledger.stations[later] == (old @ledger).stations[later]
+        and identical(@readings[later], (old @readings)[later])
     }
 
     invariant every done in 0..machine { @is_up_to_date(done) }
-    invariant every done in 0..machine {
-      is_faulty(@faults, :machine(done)) or has_reported(done, @readings[done])
-    }
-
-    invariant every done in 0..machine {
-      (answers[done] is some(reading) and reading.alarm is none)
-        or is_faulty(@faults, :machine(done))
+    invariant every done in 0..machine { @has_taken_in(done, answers[done], (old @readings)[done]) }
+    invariant every verdict: Verdict {
+      if @ledger.rests_on(verdict) {
+        (old @ledger).rests_on(verdict) or is_given_by(answers, old @ledger, verdict)
+      }
     }
 
     if answer is some(reading) {
@@ -576,16 +656,45 @@ fn Worker.read_line(edit self) {
   }
 }
 
+spec fn Worker.has_taken_in(self, machine: Size, answer: Reading?, earlier: Reading) -> Bool {
+  identical(@readings[machine], answer else earlier)
+    and ((answer is some(reading) and reading.alarm is none)
+      or is_faulty(@faults, :machine(machine)))
+}
+
 fn Worker.take_in(edit self, machine: Size, reading: Reading) {
   @readings[machine] = reading
-  match reading.alarm {
+  @note_alarm(machine, reading.alarm)
+
+  // After a restart its counter no longer says which items are done, even if the alarm has gone.
+  if @has_restarted(machine) { return }
+  @ledger.record(machine, reading.counters)
+  @watchdog.count(:machine(machine), reading.counters)
+}
+
+fn Worker.take_in_watch(edit self, take kept: Watch?) {
+  claim @ledger.stations == (old @ledger).stations
+  claim @ledger.places.size == max((old @ledger).places.size, kept?.admitted else 0)
+  claim every verdict: Verdict {
+    if @ledger.rests_on(verdict) { (old @ledger).rests_on(verdict) }
+  }
+
+  claim if kept is some(watch) {
+    every machine, alarm in watch.alarms { alarm is none or is_faulty(@faults, :machine(machine)) }
+  }
+
+  watch = kept else return
+  @watchdog = watch.watchdog
+  @ledger.admit(watch.admitted)
+  for machine, alarm in watch.alarms { @note_alarm(machine, alarm) }
+}
+
+fn Worker.note_alarm(edit self, machine: Size, alarm: Alarm?) {
+  match alarm {
     some(:restarted) => @note(:machine(machine), :restarted)
     some(:jammed) => @note(:machine(machine), :jammed)
     none => {}
   }
-
-  // After a restart its counter no longer says which items are done, even if the alarm has gone.
-  if not @has_restarted(machine) { @ledger.record(machine, reading.counters) }
 }
 
 fn Worker.has_restarted(self, machine: Size) -> Bool {

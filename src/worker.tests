@@ -878,7 +878,7 @@ test "a restarted machine's counter isn't trusted again when its alarm goes" {
     patience: 1s,
     ledger: Ledger.new(1),
     readings: [Reading {}],
-    watchdog: Watchdog.new(start.old_items),
+    watchdog: Watchdog.new(plan.layout, start),
   }
 
   worker.ledger.admit(2)

@@ -8,6 +8,13 @@ spec fn has_reported_ready(machine: Int, settings: Settings) -> Bool {
   }
 }
 
+// The worker has asked the machine for a reading, and got this one.
+spec fn was_polled(machine: Int, reading: Reading) -> Bool {
+  any controls.read(asked, _) returned answer {
+    asked == machine and answer is some(given) and identical(given, reading)
+  }
+}
+
 // The machine was set for the new product at the start, or has confirmed its switch since.
 spec fn is_set_for_new(start: Start, machine: Int) -> Bool {
   start.switched.get(machine) == true or has_switched(machine)
@@ -38,6 +45,14 @@ spec fn has_only_learned(earlier: Ledger, later: Ledger) -> Bool {
     and every verdict: Verdict {
       if later.rests_on(verdict) { earlier.rests_on(verdict) or was_reported(verdict) }
     }
+}
+
+// Its machine's answer gives the verdict, beyond what the ledger had, and reports no restart.
+spec fn is_given_by(answers: [Reading?], ledger: Ledger, verdict: Verdict) -> Bool {
+  answers.get(verdict.machine) is some(some(reading))
+    and reading.alarm is not some(:restarted)
+    and ledger.stations.get(verdict.machine) is some(station)
+    and reading.counters.shows(station.handled, verdict)
 }
 
 // Whatever was finished still is.
@@ -106,10 +121,10 @@ spec fn was_read_after_stop(faults: [Fault], readings: [Reading]) -> Bool {
   (after controls.send(machine, command) returned _ {
     command is not :stop
       or is_faulty(faults, :machine(machine))
-      or (readings.get(machine) is some(reading) and has_reported(machine, reading))
+      or (readings.get(machine) is some(reading) and was_polled(machine, reading))
   })
     and (after controls.send_to_infeed(command) returned _ {
-      command is not :stop or is_faulty(faults, :infeed) or Controls.read_infeed returned :ok(_)
+      command is not :stop or is_faulty(faults, :infeed) or controls.read_infeed returned some(_)
     })
 }
 
