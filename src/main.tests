@@ -739,6 +739,20 @@ test "Ctrl-C saves the stop, in a first run and in a resumed one" with scenarios
   })
 }
 
+test "a second Ctrl-C doesn't lose the stop" with scenarios {
+  with_tool(() => {
+    expect run_command("line lemonade --save run.saved --fault labeler=jam@10").exit_code == 3
+    process = start_command("line lemonade --resume run.saved --fault filler=silence@25")
+    wait(2s)
+    process.signal(:int)
+    wait(1s)
+    process.signal(:int)
+    expect process.wait_for_exit(30s) == 130
+    expect process.stdout().contains("filler didn't answer.\n")
+    expect run_command("line lemonade --resume run.saved").exit_code == 0
+  })
+}
+
 test "a signal that comes while the file is being removed doesn't lose the stop" with scenarios {
   with_tool(() => {
     first = run_command("line lemonade --save run.saved --fault capper=jam@12")
