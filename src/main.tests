@@ -1,8 +1,9 @@
 // These tests run the real main on a simulated computer.
 import sim
+import unix
 import server/scenarios {
-  CommandResult, check_concurrent, read_file, run_command, set_disk_fault, start_command, wait,
-  write_file,
+  CommandResult, check_concurrent, main_host, read_file, run_command, set_disk_fault, start_command,
+  wait, write_file,
 }
 
 const line: Str = embed "../examples/line.json"
@@ -750,6 +751,57 @@ test "a second Ctrl-C doesn't lose the stop" with scenarios {
     expect process.wait_for_exit(30s) == 130
     expect process.stdout().contains("filler didn't answer.\n")
     expect run_command("line lemonade --resume run.saved").exit_code == 0
+  })
+}
+
+// The runs whose stop is slow differ in what they're doing when a further press comes.
+type Situation = unsaved | saved | resumed | silent_machine | slow_disk | file_has_appeared
+
+// Sends the signal, and then presses Ctrl-C after each gap. Returns all that the run leaves.
+fn interrupted(
+  situation: Situation,
+  first: unix.SignalKind,
+  after: Duration,
+  gaps: [Duration],
+) -> (Int?, Text, Text, Text?) {
+  if situation is :resumed | :silent_machine | :slow_disk { save_a_jam() }
+  if situation is :slow_disk { set_disk_fault(:slow(900ms)) }
+  process = start_command(
+    "line lemonade " + match situation {
+      :unsaved => "--fault rinser=silence@1"
+      :saved => "--save run.saved"
+      :resumed | :slow_disk => "--resume run.saved"
+      :silent_machine => "--resume run.saved --fault capper=silence@1"
+      :file_has_appeared => "--save run.saved --fault rinser=silence@1"
+    }
+  )
+
+  wait(after)
+  if situation is :file_has_appeared { write_file("run.saved", "mine") }
+  process.signal(first)
+  for gap in gaps {
+    wait(gap)
+    if process.exit_code() is none { process.signal(:int) }
+  }
+
+  left = (process.wait_for_exit(30s), process.stdout(), process.stderr(), read_file("run.saved"))
+  set_disk_fault(:ok)
+  main_host().edit_disk(disk => { _ = disk.files.swap_remove("run.saved") })
+  left
+}
+
+test "further presses of Ctrl-C change nothing, in any run and at any time" (
+  situation: Situation,
+  when: u8,
+  gaps: List<u8>,
+) with scenarios {
+  sim.set_max_delay(0ms)
+  first = each(unix.SignalKind.int, :term)
+  after = 105ms + 10ms * Int(when / 2)
+  with_tool(() => {
+    once = interrupted(situation, first, after, [])
+    expect once.1.contains(" during the change from cola to lemonade.\n")
+    expect once == interrupted(situation, first, after, [250ms] + gaps.map(gap => 10ms * Int(gap)))
   })
 }
 
