@@ -21,6 +21,7 @@ What should `--make-up` do once the new product has begun? The added items are n
 15. No item is made up twice, however often the line is stopped and resumed.
 16. Only `--make-up` makes the old batch grow. A changeover in which it's never given makes nothing up, and doesn't report where the batch ends.
 17. A machine's silence never hides a stall that the others' counters show, and no sound machine is blamed.
+18. Pressing Ctrl-C again never loses what one press would have saved.
 
 ## Other rules
 - Unless it's resumed, the line starts empty, and the old items are admitted while the new settings are being staged.
@@ -44,6 +45,7 @@ What should `--make-up` do once the new product has begun? The added items are n
 - A simulated fault at an item that never reaches its machine strikes at the next item that does. If none comes before the changeover ends, it doesn't strike.
 - Unless the line was stopped, the totals are as of the last reading.
 - After SIGINT, SIGTERM or SIGHUP, the command reports and then ends by that signal. But if the stop couldn't be saved, it exits with 4.
+- Ctrl-C after any of those signals changes nothing. Stopping the line and saving the stop may take 30 seconds from the signal, which then ends the program. The report waits for its reader for as long as that takes.
 - A resumed run is never called off. Trouble with staging stops its line, and doesn't itself set anything aside.
 - In a resumed run, a machine that's set for the new product starts paused, so it can't stall or be overdue while the others are staged. It isn't staged or switched again, so `refuse`, `hang`, `garble` and `stick` don't affect it.
 - A resumed run takes each machine's counter to stand at the number of items that the saved stop has it handling.

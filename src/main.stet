@@ -6,7 +6,6 @@ import cli
 import io
 import queue { Queue }
 import settings
-import sockets
 import tasks
 import ./controls { Controls }
 import ./defects
@@ -15,6 +14,7 @@ import ./plant { Plant }
 import ./recipe { Plan, Recipe }
 import ./report
 import ./saved
+import ./signals { time_to_stop }
 import ./simulation { Floor, Wiring }
 import ./start { Start }
 import ./worker { Ending, Outcome }
@@ -57,9 +57,6 @@ fn read_plan(options: Options) -> Plan {
   recipe.check(line, settings.json_file<Recipe>(options.recipe.path()))
 }
 
-// This is longer than it takes to give up on a silent machine and then stop the line.
-const time_to_stop = 30s
-
 // A signal cancels only the worker. The line runs on until the worker has stopped it. Signals are
 // already caught during `before_moving`, so that one can't lose the stop that's being resumed.
 fn change_over<E>(
@@ -67,7 +64,7 @@ fn change_over<E>(
   start: Start,
   options: Options,
   save_to: Path?,
-  before_moving: fn() fails E,
+  before_moving: concurrent fn() fails E,
 ) -> u8 {
   injected = defects.locate(options.faults, plan.layout) catch e {
     return io.report(
@@ -76,29 +73,40 @@ fn change_over<E>(
     )
   }
 
-  plant = Plant.at(start, plan, injected)
-  ((outcome, is_lost), received) = with Floor = take plant, Controls = Wiring {} {
-    Queue.new<Bool>(1).with_handle(
-      go_ahead => tasks.cancel_when(
-        () => sockets.until_signal([:int, :term, :hup], time_to_stop, () => {
-          tasks.uncanceled(time_to_stop, before_moving)
-          queue.close(go_ahead)
-          work(plan, start, options.patience, save_to)
-        }),
-        () => {
-          _ = queue.pop(go_ahead)
-          simulation.run(plan.layout)
-        },
+  (outcome, is_lost) = signals.with_presses(presses => {
+    plant = Plant.at(start, plan, injected)
+    ((outcome, is_lost), received) = with Floor = take plant, Controls = Wiring {} {
+      Queue.new<Bool>(1).with_handle(
+        go_ahead => tasks.cancel_when(
+          () => signals.cancel_at_first(presses, () => {
+            tasks.uncanceled(time_to_stop, before_moving)
+            queue.close(go_ahead)
+            work(plan, start, options.patience, save_to)
+          }),
+          () => {
+            _ = queue.pop(go_ahead)
+            simulation.run(plan.layout)
+          },
+        )
       )
-    )
-  }
+    }
 
-  text = report.of_outcome(plan, outcome)
-  if is_lost { return finish(:output_lost, text) }
+    // After a signal the program ends in here, where a further Ctrl-C can't cut its report short.
+    if received is some(signal) {
+      exit_code = conclude(plan, outcome, is_lost)
+      if is_lost { tasks.quit(exit_code) }
+      signals.quit_by(signal)
+    }
 
-  exit_code = finish(exit_after(outcome.ending), text)
-  if received is some(signal) { Signals.exit_with_signal(signal) }
-  exit_code
+    (outcome, is_lost)
+  })
+
+  conclude(plan, outcome, is_lost)
+}
+
+fn conclude(plan: Plan, outcome: Outcome, is_lost: Bool) -> u8 {
+  exit: Exit = if is_lost { :output_lost } else { exit_after(outcome.ending) }
+  finish(exit, report.of_outcome(plan, outcome))
 }
 
 // Also returns whether a stop was to be saved, and couldn't be.
