@@ -517,11 +517,21 @@ test "a file that exists isn't saved to" with scenarios {
   })
 }
 
+test "a folder that's missing is refused before anything moves" with scenarios {
+  with_tool(() => {
+    run = run_command("line lemonade --save no/run.saved --fault rinser=jam@2")
+    expect run.exit_code == 2 and run.stdout == ""
+    expect run.stderr.contains("no/run.saved") and not run.stderr.contains("Staging")
+  })
+}
+
 test "a stop that can't be saved is still reported" with scenarios {
   with_tool(() => {
-    run = run_command("line lemonade --save nowhere/run.saved --fault capper=jam@12")
-    expect run.exit_code == 4 and run.stderr.contains("nowhere/run.saved")
-    expect run.stdout.starts_with("Stopped during the change")
+    process = start_command("line lemonade --save run.saved --fault capper=jam@12")
+    wait(100ms)
+    set_disk_fault(:full)
+    expect process.wait_for_exit(1m) == 4 and process.stderr().contains("run.saved")
+    expect process.stdout().starts_with("Stopped during the change")
   })
 }
 
