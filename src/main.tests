@@ -1,5 +1,8 @@
 // These tests run the real main on a simulated computer.
+import file_details
+import io
 import sim
+import system
 import unix
 import server/scenarios {
   CommandResult, check_concurrent, main_host, read_file, run_command, set_disk_fault, start_command,
@@ -522,6 +525,48 @@ test "a folder that's missing is refused before anything moves" with scenarios {
     run = run_command("line lemonade --save no/run.saved --fault rinser=jam@2")
     expect run.exit_code == 2 and run.stdout == ""
     expect run.stderr.contains("no/run.saved") and not run.stderr.contains("Staging")
+  })
+}
+
+test "a run is refused just when its stop couldn't be saved, and the check leaves nothing"
+    with scenarios {
+  folder = each(
+    "",
+    "open/",
+    "open/../",
+    "no/",
+    "no/../",
+    "open/no/",
+    "line/",
+    "shut/",
+    "link/",
+    "dangling/",
+  )
+  name = each("run.saved", "run.saved/", "r".repeat(255), "r".repeat(256))
+  file = "{folder}{name}"
+  with_tool(() => {
+    write_file("open/mine", "")
+    write_file("shut/mine", "")
+    main_host().run_function(() => {
+      file_details.chmod("shut", 0o555)
+      file_details.make_symlink("open", at: "link")
+      file_details.make_symlink("no", at: "dangling")
+    })
+
+    before = main_host().edit_disk(disk => copy disk.files)
+    if run_command("line lemonade --save {file} --fault rinser=refuse").exit_code == 1 {
+      expect main_host().edit_disk(disk => copy disk.files) == before
+      expect run_command("line lemonade --save {file} --fault rinser=jam@2").exit_code == 3
+      expect run_command("line lemonade --resume {file}").exit_code == 0
+    } else {
+      run = run_command("line lemonade --save {file} --fault rinser=jam@2")
+      expect run.exit_code == 2 and run.stdout == "" and run.stderr.lines().size == 1
+      expect run.stderr.contains(file)
+      expect main_host().edit_disk(disk => copy disk.files) == before
+      main_host().run_function(() => {
+        expect io.save_new(system.any_path(file), "") fails io.Error(_)
+      })
+    }
   })
 }
 
