@@ -52,6 +52,7 @@ What should `--make-up` do once the new product has begun? The added items are n
 - Any items that a faulty infeed didn't count aren't in a saved stop, so their numbers are used again.
 - A saved stop is compared with what the line file and the recipe mean. So 750 is the same as 750.0, a default that's left out is the same as one that's written, and the order of `rejects` doesn't matter. A recipe that no longer fits is refused with exit 2, like any other that differs.
 - A saved stop that has been changed in any way, even in its spacing, counts as damaged.
+- `--save` tries FILE out before the line file is read, so a name that can't be written is refused even if the recipe doesn't fit or the line would never have stopped.
 - Saving never replaces a file. If FILE has appeared since the run began, the stop counts as one that can't be written.
 - If several runs resume the same saved stop at once, just one gets it, and the others are refused.
 - With something to make up, `--make-up` is refused if any new item has been admitted, even one that was rejected or set aside, or if any machine is set for the new product. A machine that was "(unknown)" counts as set for the old one.

@@ -136,14 +136,17 @@ fn finish(exit: Exit, text: Str) -> u8 {
   exit.code
 }
 
-// A name that can't be looked up can't be written either, which only matters if the line stops.
-fn is_taken(file: Path) -> Bool {
-  io.exists(file) catch _ { false }
-}
-
 fn begin(options: Options) -> u8 {
-  if options.save is some(file) and is_taken(file.path()) {
-    return io.report(Exit.bad_input.code, "recipe-switch: --save: {file.path()} already exists")
+  if options.save?.path() is some(file) {
+    saved.try_out(file) catch e {
+      problem: LogLine = if e.reason is :exists {
+        "already exists"
+      } else {
+        "can't be written: {e.reason}"
+      }
+
+      return io.report(Exit.bad_input.code, "recipe-switch: --save: {file} {problem}")
+    }
   }
 
   plan = read_plan(options) catch e {

@@ -51,6 +51,15 @@ pub proof fn reads_back(plan: Plan, stop: Stop) {
   claim if Start.after(stop, plan) is some(start) { decode(encode(plan, stop), plan) == start }
 }
 
+data OnlyTrying {}
+
+// Fails if `write` would fail for the file's name or folder. It begins a save and then gives it up,
+// which leaves nothing behind.
+pub fn try_out(file: Path) {
+  if io.exists(file) { fail io.error(file, :exists) }
+  io.save_with(file, _ => fail OnlyTrying {}) catch OnlyTrying(_) {}
+}
+
 // Fails if the file exists, since that may be another run's stop.
 pub fn write(file: Path, plan: Plan, stop: Stop) { io.save_new(file, encode(plan, stop)) }
 
