@@ -102,6 +102,30 @@ test "a machine that never gets ready calls the changeover off" with scenarios {
   })
 }
 
+test "a machine that hangs is caught with no patience" with scenarios {
+  machines = [
+    `{"name": "rinser", "cycle_ms": 9}`,
+    `{"name": "filler", "cycle_ms": 9}`,
+    `{"name": "labeler", "cycle_ms": 9}`,
+  ]
+  with_tool(() => {
+    run = run_on(machines, old_items: 0, infeed_ms: 9, "--patience 0 --fault filler=hang")
+    expect run.exit_code == 1
+    expect run.stdout == """
+      Called off: the line is still set for cola.
+      filler didn't confirm the new settings in time.
+
+      machine  set for  rejected items
+      rinser   cola     none
+      filler   cola     none
+      labeler  cola     none
+
+      0 admitted = 0 finished + 0 rejected + 0 set aside + 0 on the line
+
+      """
+  })
+}
+
 test "a mistake in an option is named" with scenarios {
   (option, message) = each(
     ("--fault corker=hang", "no machine corker"),

@@ -169,6 +169,32 @@ test "a sound line needs no patience, however busy the computer is" (sketch: Ske
   }
 }
 
+fn plain_plan(machines: List<Machine>, infeed: Duration) -> Plan {
+  line = Layout { product: "cola", old_items: 1, infeed_ms: infeed, machines }
+  recipe.check(line, Recipe { product: "tea", settings: Map() })
+}
+
+// It takes a while to set thousands of machines going, and the worker's first pause is then already
+// under way.
+fn run_with_slow_start(start: Start, plan: Plan, patience: Duration, lag: Duration) -> Outcome {
+  tasks.cancel_when(
+    () => run(plan, start, patience),
+    () => {
+      _ = tasks.sleep(1us)
+      sim.block_core(lag)
+      simulation.run(plan.layout)
+    },
+  )
+}
+
+test "a fast machine that's set going late isn't blamed for its settings" {
+  plan = plain_plan([Machine { name: "filler", cycle_ms: 9ms }], infeed: 9ms)
+  with Floor = Audit.new(plan), Controls = Wiring {} {
+    outcome = run_with_slow_start(Start.fresh(plan), plan, patience: 0ms, lag: 2ms)
+    expect outcome.faults == [] and outcome.ending is :changed_over
+  }
+}
+
 test "a machine that doesn't confirm its settings calls the changeover off" (
   sketch: Sketch,
   pick: Few,
