@@ -195,6 +195,52 @@ test "a fast machine that's set going late isn't blamed for its settings" {
   }
 }
 
+// Other work takes the computer for a while, just as one cycle ends.
+type Hiccup { cycles_before: Int, length: Duration }
+
+fn Hiccup.next_length(edit self) -> Duration {
+  @cycles_before -= 1
+  if @cycles_before == -1 { @length } else { 0ms }
+}
+
+shared port Hiccups = Hiccup { next_length }
+
+type HiccupingFloor {}
+
+HiccupingFloor is Floor {
+  fn cycle(self, machine: Size, elapsed: Duration) {
+    Floor.cycle(machine, elapsed)
+    sim.block_core(Hiccups.next_length())
+  }
+
+  forward feed, obey, obey_at_infeed, read, read_infeed, is_silent
+}
+
+type Tenths = Int where 10 <= it <= 250  // of a millisecond
+
+test "a sound line changes over at any pace and patience, fresh or resumed, however it's delayed" (
+  cycle: Tenths,
+  prepare: Tenths,
+  cycles_before: Few,
+) {
+  set_time_limit(120s)
+  cycle_ms = each(100us * cycle, 4ms, 9ms)
+  prepare_ms = each(100us * prepare, 0ms, 5ms)
+  plan = plain_plan([Machine { name: "filler", cycle_ms, prepare_ms }], infeed: cycle_ms)
+  resumed = Start.after(Stop { places: [:on_line(0)], switched: [false] }, plan)
+    else panic("a line can stop like that")
+  start = each(Start.fresh(plan), resumed)
+  hiccup = Hiccup { cycles_before: each(cycles_before, 0), length: each(0ms, 30ms) }
+  with Floor = Audit.at(start, plan),
+      Hiccups = hiccup,
+      Floor = HiccupingFloor {},
+      Controls = Wiring {} {
+    outcome =
+      run_with_slow_start(start, plan, patience: each(0ms, 1ms, 11ms), lag: each(0ms, 2ms, 30ms))
+    expect outcome.faults == [] and outcome.ending is :changed_over
+  }
+}
+
 test "a machine that doesn't confirm its settings calls the changeover off" (
   sketch: Sketch,
   pick: Few,

@@ -40,3 +40,13 @@ grep -qx "The cola batch now ends at item $((3000 + set_aside))\." out
 tail -n 1 out | awk -v aside="$set_aside" '{
   exit !($4 > 2000 && $7 == 1000 && $10 == aside && aside > 0 && $1 == $4 + $7 + $10 + $14)
 }'
+
+# With no patience, 5,000 fast machines change over too, in eight runs at once.
+machines=$(seq 5000 | sed 's/.*/{"name":"m&","cycle_ms":9}/' | paste -sd, -)
+echo "{\"product\":\"cola\",\"old_items\":1,\"infeed_ms\":9,\"machines\":[$machines]}" > line.json
+echo '{"product":"tea","settings":{}}' > tea.json
+for run in $(seq 8); do
+  "$PROGRAM" line.json tea.json --patience 0 > "out$run" 2> "err$run" &
+done
+wait
+[ "$(cat out? | grep -c '^Changed over')" = 8 ]
