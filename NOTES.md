@@ -28,6 +28,7 @@ What should `--make-up` do once the new product has begun? The added items are n
 - Old and new items never share a conveyor: a machine that has switched waits until the next one has switched too.
 - All that a faulty machine hadn't accounted for in its last trusted reading is set aside, including the items queued in front of it.
 - A counter is trusted until its machine reports a restart, and never after that, even if the alarm goes.
+- A sound line changes over at any patience. For confirming its settings, a machine is allowed at least 20 ms beyond its rated time, even if the patience is less.
 - A confirmation stays good until its machine reports a restart.
 - A machine or the infeed counts as silent when a call to it goes unanswered for a second, three times in a row. That stops the line, even during staging.
 - While any call goes unanswered, whatever does answer is still read and timed, even after a signal. That doesn't bring the stop forward or delay it, and an alarm that's seen then is reported before the silence.

@@ -328,13 +328,18 @@ fn Worker.has_confirmed(self, machine: Size) -> Bool {
   @readings[machine].prepared == @plan.settings[machine]
 }
 
+// Two of the worker's pauses may pass while a sound machine isn't running: the first, in which the
+// line is still being set going, and one in which the computer is taken away between its cycles.
+const doubtful_time = poll_interval * 2
+
 fn Worker.staging_trouble(self, machine: Size, waited: Duration) -> Trouble? {
   if @has_confirmed(machine) { return none }
   if @readings[machine].prepared is not none { return :wrong_settings }
 
   // A machine only finishes preparing at the end of a cycle.
   rated = @plan.layout.machines[machine]
-  if waited > rated.prepare_ms + rated.cycle_ms + @patience { :unprepared } else { none }
+  allowed = rated.prepare_ms + rated.cycle_ms + max(@patience, doubtful_time)
+  if waited > allowed { :unprepared } else { none }
 }
 
 fn Worker.discard_everywhere(edit self) {
