@@ -1105,3 +1105,40 @@ test "a stop that was saved before --make-up can be resumed, with it or without"
     expect run.stdout.starts_with("Changed over from cola to lemonade.\n{batch}Items 2-3 were set")
   })
 }
+
+// Expects the report, and that nothing moves and the file is left as it was.
+fn expect_shown(arguments: Str, report: Str) {
+  before = read_file("run.saved")
+  expect run_command("{arguments} --show run.saved") == CommandResult { stdout: report }
+  expect read_file("run.saved") == before
+}
+
+test "a report that was lost can be had again" with scenarios {
+  sim.set_max_delay(0ms)
+  with_tool(() => {
+    process = start_command("line lemonade --fault filler=stall@10 --save run.saved")
+    wait(2s)
+    process.close_output()
+    process.signal(:int)
+    expect process.wait_for_exit(1s) == 130 and process.stderr().contains("--show")
+
+    expect_shown(
+      "line lemonade",
+      """
+        Interrupted during the change from cola to lemonade.
+        filler was overdue when the line stopped.
+        Set aside items 10-15, last seen going into filler.
+        Leave items 16-19 on the line, going into rinser.
+
+        machine  set for  rejected items
+        rinser   cola     none
+        filler   cola     7
+        capper   cola     none
+        labeler  cola     none
+
+        19 admitted = 8 finished + 1 rejected + 6 set aside + 4 on the line
+
+        """,
+    )
+  })
+}
