@@ -8,6 +8,7 @@ import server/scenarios {
   CommandResult, check_concurrent, main_host, read_file, run_command, set_disk_fault, start_command,
   wait, write_file,
 }
+import ./layout
 
 const line: Str = embed "../examples/line.json"
 const lemonade: Str = embed "../examples/lemonade.json"
@@ -1140,5 +1141,46 @@ test "a report that was lost can be had again" with scenarios {
 
         """,
     )
+  })
+}
+
+data Trial {
+  machine: Station,
+  kind: defects.Kind,
+  item: EarlyItem,
+  ctrl_c_after: u8?,
+  make_up: Bool,
+}
+
+type Station = rinser | filler | capper | labeler
+type EarlyItem = Int where 1 <= it <= 35
+
+test "whatever stops the line, and however often, its report is shown word for word" (
+  first: Trial,
+  later: List<Trial>,
+) with scenarios {
+  set_time_limit(120s)
+  with_tool(() => {
+    for at, trial in [first] + later.first_items(2) {
+      item: layout.Item? = if trial.kind.strikes_at_item { trial.item } else { none }
+      fault = defects.Request { name: trial.machine.name, kind: trial.kind, item }
+      option = if at == 0 {
+        "--save"
+      } else if trial.make_up {
+        "--make-up --resume"
+      } else {
+        "--resume"
+      }
+
+      process = start_command("line lemonade --fault {fault} {option} run.saved")
+      if trial.ctrl_c_after is some(tick) {
+        wait(100ms + 10ms * Int(tick))
+        if process.exit_code() is none { process.signal(:int) }
+      }
+
+      exit_code = process.wait_for_exit(1m)
+      if exit_code is not some(3 | 130) { return }
+      expect_shown("line lemonade", process.stdout())
+    }
   })
 }
