@@ -25,3 +25,7 @@ pub spec fn is_faulty(faults: [Fault], source: Source) -> Bool {
       and fault.trouble is not :refused_settings | :unprepared | :wrong_settings
   }
 }
+
+pub fn is_silent(faults: [Fault], source: Source) -> Bool {
+  faults.has(Fault { source, trouble: :silent })
+}

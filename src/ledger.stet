@@ -342,23 +342,30 @@ pub fn Ledger.tally(self) -> Tally {
   claim result.finished + @places.count(place => place == :rejected(@stations.size - 1))
     == @stations[@stations.size - 1].handled
 
+  tally_of(@places)
+}
+
+pub fn tally_of(places: [Place]) -> Tally {
+  claim result.admitted == result.finished + result.rejected + result.set_aside + result.on_line
+  claim result.admitted == places.size
+
   Tally {
-    admitted: @places.size,
-    finished: @places.count(place => place is :finished),
-    rejected: @places.count(place => place is :rejected(_)),
-    set_aside: @places.count(place => place is :set_aside(_) | :removed(_)),
-    on_line: @places.count(place => place is :on_line(_)),
+    admitted: places.size,
+    finished: places.count(place => place is :finished),
+    rejected: places.count(place => place is :rejected(_)),
+    set_aside: places.count(place => place is :set_aside(_) | :removed(_)),
+    on_line: places.count(place => place is :on_line(_)),
   }
 }
 
-pub fn Ledger.items_at(self, wanted: Place) -> List<Item> {
-  claim every item in result { @places.get(item - 1) == wanted }
-  claim every at, place in @places {
+pub fn items_at(places: [Place], wanted: Place) -> List<Item> {
+  claim every item in result { places.get(item - 1) == wanted }
+  claim every at, place in places {
     if place == wanted { result.has(at + 1) }
   }
 
   var items = List<Item>()
-  for at, place in @places {
+  for at, place in places {
     if place == wanted { items.push(at + 1) }
   }
 

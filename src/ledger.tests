@@ -44,7 +44,7 @@ test "only the items at the faulty machine are set aside" {
   ledger.record(0, Counters { handled: 5, rejects: [3] })
   ledger.record(1, Counters { handled: 1 })
   ledger.set_aside(1)
-  expect ledger.items_at(:set_aside(1)) == [2, 4, 5]
+  expect items_at(ledger.places, :set_aside(1)) == [2, 4, 5]
   expect ledger.tally() == Tally { admitted: 6, finished: 1, rejected: 1, set_aside: 3, on_line: 1 }
 }
 
@@ -107,7 +107,7 @@ test "the ledger is never ahead of the items, and catches up with them" (steps: 
     }
 
     for machine in 0..3 {
-      expect ledger.waiting_at(machine) == ledger.items_at(:on_line(machine)).size
+      expect ledger.waiting_at(machine) == items_at(ledger.places, :on_line(machine)).size
     }
 
     for at, place in ledger.places {

@@ -169,7 +169,7 @@ fn resume(options: Options, file: Path) -> u8 {
 
   // The saved run's recipe did fit its line.
   plan = read_plan(options) catch recipe.Misfit(_) { fail saved.Refusal.other_plan }
-  var (start, snapshot) = saved.read(file, plan)
+  var (_, start, snapshot) = saved.read(file, plan)
   if options.make_up { start.make_up() }
   change_over(plan, start, options, file, () => saved.use_up(file, snapshot))
 }

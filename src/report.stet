@@ -1,8 +1,10 @@
 // Words the outcome of a changeover for the line's operator.
 import unicode
-import ./faults { Fault, Source }
+import ./faults { Fault, Source, is_silent }
 import ./layout { Item }
+import ./ledger { Place, items_at, tally_of }
 import ./recipe { Misfit, Plan }
+import ./start { Stop }
 import ./worker { Ending, Outcome }
 
 pub fn of_misfit(misfit: Misfit) -> Text {
@@ -10,23 +12,49 @@ pub fn of_misfit(misfit: Misfit) -> Text {
 }
 
 pub fn of_outcome(plan: Plan, outcome: Outcome) -> Text {
-  var report = "{headline(plan, outcome.ending)}\n"
-  for fault in outcome.faults {
+  if outcome.stop() is some(stop) { return of_stop(plan, stop) }
+
+  of_account(plan, Account {
+    ending: outcome.ending,
+    faults: outcome.faults,
+    places: outcome.ledger.places,
+    switched: outcome.readings.map(reading => reading.is_switched),
+    made_up: outcome.made_up,
+  })
+}
+
+// A stop's report only says what's saved with it, so that it can be had again.
+pub fn of_stop(plan: Plan, stop: Stop) -> Text {
+  of_account(plan, Account {
+    ending: if stop.is_interrupted { :interrupted } else { :stopped },
+    faults: stop.faults,
+    places: stop.places,
+    switched: stop.switched,
+    made_up: stop.made_up,
+  })
+}
+
+// All that a report says of the line, whether that was stopped or left running.
+data Account { ending: Ending, faults: [Fault], places: [Place], switched: [Bool], made_up: Size }
+
+fn of_account(plan: Plan, account: Account) -> Text {
+  var report = "{headline(plan, account.ending)}\n"
+  for fault in account.faults {
     report.add("{name(plan, fault.source)} {fault.trouble.words}.\n")
   }
 
-  if outcome.ending is :stopped | :interrupted {
-    report.add(stretches(plan, outcome))
-    report.add(items_to_leave(plan, outcome))
+  if account.ending is :stopped | :interrupted {
+    report.add(stretches(plan, account))
+    report.add(items_to_leave(plan, account))
   }
 
-  if outcome.made_up > 0 {
-    last_item = plan.layout.old_items + outcome.made_up
+  if account.made_up > 0 {
+    last_item = plan.layout.old_items + account.made_up
     report.add("The {plan.layout.product} batch now ends at item {last_item}.\n")
   }
 
-  report.add(set_aside_earlier(outcome))
-  "{report}\n{machine_table(plan, outcome)}\n{totals(outcome)}\n"
+  report.add(set_aside_earlier(account))
+  "{report}\n{machine_table(plan, account)}\n{totals(account)}\n"
 }
 
 fn headline(plan: Plan, ending: Ending) -> Text {
@@ -45,28 +73,28 @@ fn name(plan: Plan, source: Source) -> Text {
   }
 }
 
-fn stretches(plan: Plan, outcome: Outcome) -> Text {
+fn stretches(plan: Plan, account: Account) -> Text {
   var lines = ""
   for at, machine in plan.layout.machines {
-    items = outcome.ledger.items_at(:set_aside(at))
+    items = items_at(account.places, :set_aside(at))
     if items.is_empty() { continue }
     lines.add("Set aside {listed(items)}, last seen going into {machine.name}.\n")
   }
 
   // An infeed that doesn't answer or obey may still be admitting items.
-  has_refused = outcome.faults.has(Fault { source: :infeed, trouble: :refused_command })
-  if has_refused or outcome.is_silent(:infeed) {
-    uncounted = outcome.ledger.places.size + 1
+  has_refused = account.faults.has(Fault { source: :infeed, trouble: :refused_command })
+  if has_refused or is_silent(account.faults, :infeed) {
+    uncounted = account.places.size + 1
     lines.add("Set aside any items from {uncounted} on, which the infeed didn't report.\n")
   }
 
   if lines.is_empty() { "No items need to be set aside.\n" } else { lines }
 }
 
-fn items_to_leave(plan: Plan, outcome: Outcome) -> Text {
+fn items_to_leave(plan: Plan, account: Account) -> Text {
   var lines = ""
   for at, machine in plan.layout.machines {
-    items = outcome.ledger.items_at(:on_line(at))
+    items = items_at(account.places, :on_line(at))
     if items.is_empty() { continue }
     lines.add("Leave {listed(items)} on the line, going into {machine.name}.\n")
   }
@@ -74,9 +102,9 @@ fn items_to_leave(plan: Plan, outcome: Outcome) -> Text {
   lines
 }
 
-fn set_aside_earlier(outcome: Outcome) -> Text {
+fn set_aside_earlier(account: Account) -> Text {
   var items = List<Item>()
-  for at, place in outcome.ledger.places {
+  for at, place in account.places {
     if place is :removed(_) { items.push(at + 1) }
   }
 
@@ -87,23 +115,23 @@ fn set_aside_earlier(outcome: Outcome) -> Text {
   }
 }
 
-fn machine_table(plan: Plan, outcome: Outcome) -> Text {
+fn machine_table(plan: Plan, account: Account) -> Text {
   var rows: List<List<Text>> = [["machine", "set for", "rejected items"]]
   for at, machine in plan.layout.machines {
-    rejected = outcome.ledger.items_at(:rejected(at))
-    rows.push([machine.name, set_for(plan, outcome, at), ranges(rejected)])
+    rejected = items_at(account.places, :rejected(at))
+    rows.push([machine.name, set_for(plan, account, at), ranges(rejected)])
   }
 
   unicode.format_table(rows, [])
 }
 
-fn set_for(plan: Plan, outcome: Outcome, machine: Size) -> Text {
-  if outcome.is_silent(:machine(machine)) { return "(unknown)" }
-  if outcome.readings[machine].is_switched { plan.product } else { plan.layout.product }
+fn set_for(plan: Plan, account: Account, machine: Size) -> Text {
+  if is_silent(account.faults, :machine(machine)) { return "(unknown)" }
+  if account.switched[machine] { plan.product } else { plan.layout.product }
 }
 
-fn totals(outcome: Outcome) -> Text {
-  tally = outcome.ledger.tally()
+fn totals(account: Account) -> Text {
+  tally = tally_of(account.places)
   "{tally.admitted} admitted = {tally.finished} finished + {tally.rejected} rejected"
     + " + {tally.set_aside} set aside + {tally.on_line} on the line"
 }

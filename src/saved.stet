@@ -12,7 +12,7 @@ data Saved { line: Layout, product: Name, settings: List<Settings>, stop: Stop }
 
 Saved is Json { is_saved = true }
 
-// Why a saved stop can't be resumed.
+// Why a saved stop can't be resumed or shown.
 pub type Refusal = missing | damaged | other_plan | unreadable(io.Error) | unremovable(io.Error)
 
 pub Refusal is Shown {
@@ -35,7 +35,8 @@ fn encode(plan: Plan, stop: Stop) -> Text {
   "{body}\n{checksum(body)}"
 }
 
-fn decode(contents: [u8], plan: Plan) -> Start {
+// Also returns how a run would start from it, since a stop that allows none is damaged.
+fn decode(contents: [u8], plan: Plan) -> (Stop, Start) {
   (body, rest) = contents.cut('\n')
   if rest != checksum(body).bytes { fail Refusal.damaged }
   saved = json.decode_saved<Saved>(body) catch _ { fail Refusal.damaged }
@@ -43,12 +44,15 @@ fn decode(contents: [u8], plan: Plan) -> Start {
     fail Refusal.other_plan
   }
 
-  Start.after(saved.stop, plan) else fail Refusal.damaged
+  start = Start.after(saved.stop, plan) else fail Refusal.damaged
+  (saved.stop, start)
 }
 
-// A stop is resumed from its file just as it was saved.
+// A stop is shown and resumed from its file just as it was saved.
 pub proof fn reads_back(plan: Plan, stop: Stop) {
-  claim if Start.after(stop, plan) is some(start) { decode(encode(plan, stop), plan) == start }
+  claim if Start.after(stop, plan) is some(start) {
+    decode(encode(plan, stop), plan) == (stop, start)
+  }
 }
 
 data OnlyTrying {}
@@ -64,10 +68,10 @@ pub fn try_out(file: Path) {
 pub fn write(file: Path, plan: Plan, stop: Stop) { io.save_new(file, encode(plan, stop)) }
 
 // Leaves the file as it is. The snapshot is for `use_up`.
-pub fn read(file: Path, plan: Plan) -> (Start, Snapshot) {
+pub fn read(file: Path, plan: Plan) -> (Stop, Start, Snapshot) {
   snapshot = file_changes.snapshot(file) catch e { fail Refusal.unreadable(e) }
-  start = decode(snapshot.bytes else fail Refusal.missing, plan)
-  (start, snapshot)
+  (stop, start) = decode(snapshot.bytes else fail Refusal.missing, plan)
+  (stop, start, snapshot)
 }
 
 // Removes the file that was read. If several runs try that at once, only one succeeds.

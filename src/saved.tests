@@ -1,4 +1,5 @@
 import system { FakeDisk }
+import ./faults { Fault }
 import ./ledger { Place }
 import ./recipe { Recipe }
 
@@ -17,7 +18,7 @@ const jammed = Stop {
 test "a file that's cut short, lengthened or changed in any byte is damaged" {
   plan = plan_of(line, lemonade)
   contents = encode(plan, jammed).into_bytes()
-  expect decode(contents, plan).ledger.places.size == 5
+  expect decode(contents, plan).1.ledger.places.size == 5
   expect decode(concat([contents, "\n"]), plan) fails Refusal.damaged
   for at in 0..contents.size {
     var changed = copy contents
@@ -30,6 +31,12 @@ test "a file that's cut short, lengthened or changed in any byte is damaged" {
 test "a stop that can't have happened is damaged, even with the right checksum" {
   plan = plan_of(line, lemonade)
   stop = Stop { ..jammed, places: jammed.places + [each(Place.finished, :on_line(4))] }
+  expect decode(encode(plan, stop), plan) fails Refusal.damaged
+}
+
+test "a stop that blames a machine beyond the line is damaged" {
+  plan = plan_of(line, lemonade)
+  stop = Stop { ..jammed, faults: [Fault { source: :machine(4), trouble: :jammed }] }
   expect decode(encode(plan, stop), plan) fails Refusal.damaged
 }
 
@@ -64,7 +71,7 @@ test "how the values are written doesn't matter" {
   expect decode(
     contents,
     plan_of(line.replace(before, after), lemonade.replace(before, after)),
-  ).is_resumed
+  ).1.is_resumed
 }
 
 test "whichever change to the disk fails, the file is either used up or left as it was"
@@ -72,7 +79,7 @@ test "whichever change to the disk fails, the file is either used up or left as 
   plan = plan_of(line, lemonade)
   contents = encode(plan, jammed).into_bytes()
   Fs.files["run.saved"] = contents
-  (_, snapshot) = read("run.saved", plan)
+  (_, _, snapshot) = read("run.saved", plan)
 
   Fs.failing_changes = [each(0..8)]
   use_up("run.saved", snapshot) catch _ {
@@ -85,5 +92,5 @@ test "whichever change to the disk fails, the file is either used up or left as 
 
 test "the longer batch is saved with its stop" {
   plan = plan_of(line, lemonade)
-  expect decode(encode(plan, Stop { ..jammed, made_up: 1 }), plan).old_items == 31
+  expect decode(encode(plan, Stop { ..jammed, made_up: 1 }), plan).1.old_items == 31
 }

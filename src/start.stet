@@ -1,4 +1,5 @@
 // How the line stands when a run begins: empty, or as an earlier run's stop left it.
+import ./faults { Fault }
 import ./ledger { Ledger, Place, Verdict, is_left_by }
 import ./reality { are_past }
 import ./recipe { Plan }
@@ -8,6 +9,8 @@ pub data Stop {
   places: List<Place>,   // for each item that's been admitted, in order
   switched: List<Bool>,  // for each machine, whether it's known to be set for the new product
   made_up: Size = 0,     // how many items have been added to the old batch
+  faults: List<Fault> = [],
+  is_interrupted: Bool = false,  // a signal stopped the line, and not a fault
 }
 
 pub type Start {
@@ -65,6 +68,10 @@ pub fn Start.after(stop: Stop, plan: Plan) -> Start? {
   }
 
   if stop.switched.size != plan.settings.size { return none }
+  if stop.faults.any(fault => fault.source is :machine(at) and at >= plan.settings.size) {
+    return none
+  }
+
   ledger = try Ledger.resume(plan.settings.size, stop.places)
 
   old_items = try Size.of(plan.layout.old_items + stop.made_up)

@@ -7,7 +7,7 @@ import ./controls {
   Alarm, Answer, Command, Controls, Reading, has_answered, has_counted, has_reported, has_stopped,
   has_switched, was_reported, was_told_to_stop,
 }
-import ./faults { Fault, Source, Trouble, is_faulty }
+import ./faults { Fault, Source, Trouble, is_faulty, is_silent }
 import ./ledger { Counters, Ledger, Place, Verdict, has_same_removals, is_past, is_within }
 import ./lookout { Watch }
 import ./reality {
@@ -37,17 +37,22 @@ pub data Outcome {
 pub fn Outcome.stop(self) -> Stop? {
   claim (result is not none) == (@ending is :stopped | :interrupted)
   claim if result is some(stop) { stop.places == @ledger.places and stop.made_up == @made_up }
+  claim if result is some(stop) {
+    stop.faults == @faults and stop.is_interrupted == (@ending is :interrupted)
+  }
 
   if @ending is :changed_over | :called_off { return none }
   switched = List.filled_by(@readings.size, machine => {
-    @readings[machine].is_switched and not @is_silent(:machine(machine))
+    @readings[machine].is_switched and not is_silent(@faults, :machine(machine))
   })
 
-  Stop { places: @ledger.places, switched, made_up: @made_up }
-}
-
-pub fn Outcome.is_silent(self, source: Source) -> Bool {
-  @faults.has(Fault { source, trouble: :silent })
+  Stop {
+    places: @ledger.places,
+    switched,
+    made_up: @made_up,
+    faults: @faults,
+    is_interrupted: @ending is :interrupted,
+  }
 }
 
 type Worker {

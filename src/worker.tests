@@ -4,7 +4,7 @@ import ./audit { Audit, Findings }
 import ./controls { Alarm, Controls, InfeedCommand }
 import ./defects { Defect, Kind }
 import ./layout { Item, Layout, Limit, Machine }
-import ./ledger { Counters, Place }
+import ./ledger { Counters, Place, items_at }
 import ./noisy_link { Interference, Message, Noise, NoisyLink }
 import ./recipe { Recipe }
 import ./report
@@ -309,7 +309,7 @@ fn expect_accounted_for(plan: Plan, outcome: Outcome, audit: Findings) {
   for at, machine in plan.layout.machines {
     left = reported_items(text, "Leave item", " going into {machine.name}.")
     is_stopped = outcome.ending is :stopped | :interrupted
-    expect left == if is_stopped { outcome.ledger.items_at(:on_line(at)) } else { [] }
+    expect left == if is_stopped { items_at(outcome.ledger.places, :on_line(at)) } else { [] }
   }
 
   // Its totals count the ledger's items by their places.
@@ -744,7 +744,7 @@ fn expect_overdue_if_free(plan: Plan, running: Duration, upset: Upset, machine: 
       if audit.stopped_while_running.has(at)
           and not (unit.conveyor.is_empty() or is_held_up or is_upset) {
         expected.push("m{at}")
-        expect outcome.ledger.items_at(:set_aside(at)) == unit.conveyor.map(item => item)
+        expect items_at(outcome.ledger.places, :set_aside(at)) == unit.conveyor.map(item => item)
       }
     }
 
