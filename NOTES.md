@@ -22,6 +22,7 @@ What should `--make-up` do once the new product has begun? The added items are n
 16. Only `--make-up` makes the old batch grow. A changeover in which it's never given makes nothing up, and doesn't report where the batch ends.
 17. A machine's silence never hides a stall that the others' counters show, and no sound machine is blamed.
 18. Pressing Ctrl-C again never loses what one press would have saved.
+19. Showing a stop never changes it or uses it up.
 
 ## Other rules
 - Unless it's resumed, the line starts empty, and the old items are admitted while the new settings are being staged.
@@ -55,6 +56,8 @@ What should `--make-up` do once the new product has begun? The added items are n
 - A saved stop that has been changed in any way, even in its spacing, counts as damaged.
 - `--save` tries FILE out before the line file is read, so a name that can't be written is refused even if the recipe doesn't fit or the line would never have stopped.
 - Saving never replaces a file. If FILE has appeared since the run began, the stop counts as one that can't be written.
+- `--show` reads a stop through a symbolic link, or from a folder that can't be written to, and ignores `--patience`.
+- A stop that was saved without its faults shows a machine that was "(unknown)" as set for the old product, and has no line on items that the infeed didn't report.
 - If several runs resume the same saved stop at once, just one gets it, and the others are refused.
 - With something to make up, `--make-up` is refused if any new item has been admitted, even one that was rejected or set aside, or if any machine is set for the new product. A machine that was "(unknown)" counts as set for the old one.
 - `--make-up` is also refused if the batch would end beyond item 2^56, the highest number that an item can have.

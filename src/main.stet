@@ -1,5 +1,6 @@
 // recipe-switch LINE RECIPE [--patience DURATION] [--fault FAULT]...
 //   [--save FILE | --resume FILE [--make-up]]
+// recipe-switch LINE RECIPE --show FILE
 //
 // Changes a simulated production line over to a new product.
 import cli
@@ -21,15 +22,18 @@ import ./worker { Ending, Outcome }
 
 // Changes a simulated production line over to a new product.
 data Options {
-  line: cli.File,                 // the line's machines and their limits, as JSON
-  recipe: cli.File,               // the new product's settings, as JSON
-  patience: Patience = 3s,        // how much longer than its rated time a machine may take
+  line: cli.File,  // the line's machines and their limits, as JSON
+  recipe: cli.File,  // the new product's settings, as JSON
+  patience: Patience = 3s,  // how much longer than its rated time a machine may take
   faults: List<defects.Request>,  // simulate a fault, as in capper=hang or filler=jam@12
-  save: cli.File?,                // if the line stops, save the stop in this new file
-  resume: cli.File?,              // go on from the stop in this file, and save any new one there
-  make_up: Bool,                  // with --resume, replace the old items that were set aside
+  save: cli.File?,  // if the line stops, save the stop in this new file
+  resume: cli.File?,  // go on from the stop in this file, and save any new one there
+  make_up: Bool,  // with --resume, replace the old items that were set aside
+  show: cli.File?,  // print the report of the stop in this file again, and move nothing
 }
-  where save is none or resume is none, "--save can't be used with --resume",
+  where show is none or (save is none and resume is none and not make_up and faults.is_empty()),
+    "--show can't be used with --save, --resume, --make-up or --fault",
+    save is none or resume is none, "--save can't be used with --resume",
     not make_up or resume is not none, "--make-up can only be used with --resume"
 
 type Patience = Duration where it >= 0ms, "can't be negative"
@@ -42,10 +46,12 @@ Options is cli.Cli {
   save as "--save FILE"
   resume as "--resume FILE"
   make_up as "--make-up"
+  show as "--show FILE"
 }
 
 table Exit     | code: u8 {
   changed_over | 0
+  shown        | 0
   called_off   | 1
   bad_input    | 2
   stopped      | 3
@@ -93,7 +99,7 @@ fn change_over<E>(
 
     // After a signal the program ends in here, where a further Ctrl-C can't cut its report short.
     if received is some(signal) {
-      exit_code = conclude(plan, outcome, is_lost)
+      exit_code = conclude(plan, outcome, save_to, is_lost)
       if is_lost { tasks.quit(exit_code) }
       signals.quit_by(signal)
     }
@@ -101,12 +107,15 @@ fn change_over<E>(
     (outcome, is_lost)
   })
 
-  conclude(plan, outcome, is_lost)
+  conclude(plan, outcome, save_to, is_lost)
 }
 
-fn conclude(plan: Plan, outcome: Outcome, is_lost: Bool) -> u8 {
-  exit: Exit = if is_lost { :output_lost } else { exit_after(outcome.ending) }
-  finish(exit, report.of_outcome(plan, outcome))
+fn conclude(plan: Plan, outcome: Outcome, save_to: Path?, is_lost: Bool) -> u8 {
+  text = report.of_outcome(plan, outcome)
+  if is_lost { return finish(:output_lost, text) }
+
+  saved_in = if outcome.ending is :stopped | :interrupted { save_to } else { none }
+  finish(exit_after(outcome.ending), text, saved_in)
 }
 
 // Also returns whether a stop was to be saved, and couldn't be.
@@ -128,9 +137,15 @@ table exit_after(ending: Ending) -> Exit {
   :stopped or :interrupted => :stopped
 }
 
-fn finish(exit: Exit, text: Str) -> u8 {
+fn finish(exit: Exit, text: Str, saved_in: Path? = none) -> u8 {
   io.write_stdout(text) catch e {
-    return io.report(Exit.output_lost.code, "recipe-switch: the report was lost: {e}")
+    remedy: LogLine = if saved_in is some(file) {
+      ". To print it again, use --show {file}"
+    } else {
+      ""
+    }
+
+    return io.report(Exit.output_lost.code, "recipe-switch: the report was lost: {e}{remedy}")
   }
 
   exit.code
@@ -159,6 +174,22 @@ fn begin(options: Options) -> u8 {
   change_over(plan, Start.fresh(plan), options, options.save?.path(), () => {})
 }
 
+// The saved run's recipe did fit its line.
+fn read_saved_plan(options: Options) -> Plan {
+  read_plan(options) catch recipe.Misfit(_) { fail saved.Refusal.other_plan }
+}
+
+fn show(options: Options, file: Path) -> u8 {
+  // Showing a stop never changes it or uses it up, and nothing moves.
+  claim never uses files except [files.read]
+  claim never uses worker.run
+  claim never uses simulation.run
+
+  plan = read_saved_plan(options)
+  (stop, _, _) = saved.read(file, plan)
+  finish(:shown, report.of_stop(plan, stop), saved_in: file)
+}
+
 fn resume(options: Options, file: Path) -> u8 {
   // The worker isn't started until the saved stop has been removed.
   claim before worker.run(_, _, _) { saved.use_up returned _ }
@@ -167,8 +198,7 @@ fn resume(options: Options, file: Path) -> u8 {
   claim if not options.make_up { Start.make_up never called }
   claim before saved.use_up(_, _) { not options.make_up or Start.make_up returned _ }
 
-  // The saved run's recipe did fit its line.
-  plan = read_plan(options) catch recipe.Misfit(_) { fail saved.Refusal.other_plan }
+  plan = read_saved_plan(options)
   var (_, start, snapshot) = saved.read(file, plan)
   if options.make_up { start.make_up() }
   change_over(plan, start, options, file, () => saved.use_up(file, snapshot))
@@ -176,6 +206,12 @@ fn resume(options: Options, file: Path) -> u8 {
 
 fn main() -> u8 {
   options = cli.read<Options>("recipe-switch") catch e { return cli.report(e) }
+  if options.show?.path() is some(file) {
+    return show(options, file) catch e {
+      io.report(Exit.bad_input.code, "recipe-switch: can't show {file}: {e}")
+    }
+  }
+
   file = options.resume?.path() else return begin(options)
   resume(options, file) catch e {
     io.report(Exit.bad_input.code, "recipe-switch: can't resume {file}: {e}")

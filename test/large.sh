@@ -23,6 +23,8 @@ code=0
 [ "$code" = 3 ]
 set_aside=$(tail -n 1 out | awk '{ print $10 }')
 
+"$PROGRAM" line.json tea.json --show stop | cmp - out
+
 "$PROGRAM" line.json tea.json --resume stop > out 2> err
 [ "$(grep -Ec '^m([0-9]+) +tea +\1$' out)" = 1000 ]
 tail -n 1 out | awk -v aside="$set_aside" '{
