@@ -1,7 +1,7 @@
 # Notes
 
 ## Open questions about the spec
-What should `--make-up` do once the new product has begun? The added items are numbered on from the old batch. If a new item has been admitted, those numbers are taken, which breaks rule 11. If a machine is set for the new product, they'd meet its settings, which breaks rules 3 and 12. So for now that run is refused, and the stop can still be resumed without the option. Making them up then would need other numbers, and a way to switch a machine back.
+None.
 
 ## Rules that must always hold
 1. No machine is given a setting outside its limits.
@@ -59,7 +59,7 @@ What should `--make-up` do once the new product has begun? The added items are n
 - `--show` reads a stop through a symbolic link, or from a folder that can't be written to, and ignores `--patience`.
 - A stop that was saved without its faults shows a machine that was "(unknown)" as set for the old product, and has no line on items that the infeed didn't report.
 - If several runs resume the same saved stop at once, just one gets it, and the others are refused.
-- With something to make up, `--make-up` is refused if any new item has been admitted, even one that was rejected or set aside, or if any machine is set for the new product. A machine that was "(unknown)" counts as set for the old one.
+- With something to make up, `--make-up` is refused if any new item has been admitted, even one that was rejected or set aside, or if any machine is set for the new product. The added items would reuse numbers or meet the new settings. A machine that was "(unknown)" counts as set for the old one.
 - `--make-up` is also refused if the batch would end beyond item 2^56, the highest number that an item can have.
 - The batch grows as the run starts, so it stays longer even if that run stops before it has admitted anything.
 - A machine's `rejects` and a `--fault` go by an item's number, so they apply to an added item that has that number.

@@ -31,18 +31,18 @@ Items are numbered from 1 in the order that they're admitted, old ones first. If
 
 | Exit code | Meaning |
 |-|-|
-| 0 | The line changed over, and has finished a new item |
+| 0 | The line changed over, and has finished a new item. Or `--show` printed its report |
 | 1 | It was called off, as the recipe doesn't fit or a machine didn't confirm it. The line keeps its old settings |
-| 2 | A file or an option is wrong, or the stop can't be resumed or made up |
+| 2 | A file or an option is wrong, or the stop can't be resumed, made up or shown |
 | 3 | The line was stopped after a fault, or after trouble with staging in a resumed run |
 | 4 | The report couldn't be written, or the stop couldn't be saved |
 
-Ctrl-C stops the line and prints the report.
+Ctrl-C stops the line and prints the report, which takes about nine seconds if a machine is silent. Pressing it again changes nothing.
 
-Any stop may come before a stall has outlasted the patience. So a machine that has been free to move an item for longer than its rated cycle, and still hasn't, counts as faulty too. The report says "filler was overdue when the line stopped", and sets its items aside.
+Any stop may come before a stall has outlasted the patience. So a machine that has been free to move an item for longer than its rated cycle, and still hasn't, counts as faulty too. The report says "filler was overdue when the line stopped", and sets its items aside. The other machines are still timed while the worker waits for a silent one.
 
 ### Resuming
-With `--save FILE`, a stop by a fault or a signal is saved in FILE, which mustn't exist yet. Mend the machines, take the set-aside items away wherever they've got to, and leave the others where they are. To go on from the stop above:
+With `--save FILE`, a stop by a fault or a signal is saved in FILE, which mustn't exist yet. If its folder is missing or can't be written to, the run is refused before anything moves. Mend the machines, take the set-aside items away wherever they've got to, and leave the others where they are. To go on from the stop above:
 
     tmp/recipe-switch examples/line.json examples/lemonade.json --resume tmp/stop
 
@@ -60,6 +60,13 @@ With `--save FILE`, a stop by a fault or a signal is saved in FILE, which mustn'
 The machines that were set for the old product, or were "(unknown)", are staged again. Old items move at once, and new ones wait until those machines have confirmed their settings. Only this run's `--fault` and `--patience` apply. It's never called off, and it ends once an item that it admitted itself has been finished as the new product. The rejected items and the totals cover the whole changeover.
 
 A saved stop serves once. FILE is removed before anything moves, and if the line stops again, that stop is saved there. The run is refused, and FILE left as it was, if FILE is missing or damaged or can't be removed, if it's a symbolic link, or if any value in the line file or the recipe has changed.
+
+### Showing a saved stop
+If the report of a saved stop is lost, `--show` prints it again, word for word:
+
+    tmp/recipe-switch examples/line.json examples/lemonade.json --show tmp/stop
+
+Nothing moves, and FILE is left as it was, so do this before you resume it. It's refused if FILE is missing or damaged, or if the line file or the recipe has changed. It can't be used with `--save`, `--resume`, `--make-up` or `--fault`. A stop that was saved before this option existed shows as "Stopped", with no lines on faults.
 
 ### Making up old items
 A stop leaves the old product's order short. With `--resume`, `--make-up` adds an item to the old batch for each old one that earlier stops set aside and that hasn't been made up yet. Rejected items and new items aren't made up.
@@ -114,10 +121,14 @@ The recipe has the new `product`, and under `settings` a value for every setting
 | `restart@ITEM` | loses its counter and any new settings, but goes on working |
 
 ## Limits
-- A stall that began within about a cycle of the last reading before a stop can't be told from normal work, so its machine isn't named and its items aren't set aside. Nor is one that began after that reading, which is about three seconds old if the stop is for a silent machine.
+- A stall that began within about a cycle of the last reading before a stop can't be told from normal work, so its machine isn't named and its items aren't set aside.
+- A stall next to a silent machine is only named if the counters rule out that the machine is empty or held up.
+- A fault that strikes after a machine's last reading goes unseen, so a run can report a changeover just before one.
 - A machine's confirmation is trusted until it reports a restart. Staged settings that changed with no alarm would go unnoticed, and the machine would be switched to them.
 - A counter is also trusted until its machine reports a restart. Items are taken to keep their order, and to leave the line early only as reported rejects. If one fell off unreported, the worker would see a stall, and could name the wrong item to set aside.
 - A resumed run trusts that the line is as the report left it. Nothing keeps a copy of a saved stop from being resumed too. The same stop could also serve twice if two runs resume it at the same moment and the disk fails one's removal, since that one tries to put the file back.
+- A recipe may have the old product's name, but the report's table then can't show which machines have switched.
+- A signal allows 30 seconds to stop the line and save the stop, and then ends the program. So the stop is lost if progress can't be printed for that long, as in a terminal that's paused with Ctrl-S.
 
 ## What's proved
 The worker keeps a ledger of where each item is. The proofs are about that ledger, the commands that the worker sends and the outcome that it returns. They hold whatever the machines answer, and whichever messages are lost. They don't say that a run ends, or that it ends well.
@@ -139,14 +150,15 @@ The worker keeps a ledger of where each item is. The proofs are about that ledge
 - If anything counts as faulty, the run ends as stopped or interrupted. In any run that ends so, a stop was sent to the infeed and to every machine. Each either confirmed it and was read afterward, or counts as faulty.
 - Every item that the ledger then has at a machine that counts as faulty is set aside, and the run sets no other item aside.
 
-### Resuming and making up
+### Resuming, making up and showing
 A stop goes from the worker to the file, and from there to the next run's worker. Each step is proved by itself, as below. That the command hands the right stop from one step to the next is only tested.
 - A resumption checks that each item on the line is at a machine that's set for its own product, and that no old item has yet to reach a machine that's set for the new one. It also checks that no more items have been made up than old ones set aside. That a real stop always passes these checks is only tested.
-- A stop that passes them reads back from its saved text unchanged. The new ledger has each item where the stop left it, except that the set-aside ones are off the line.
+- A stop that passes them reads back from its saved text unchanged, with its faults and whether a signal caused it. The new ledger has each item where the stop left it, except that the set-aside ones are off the line.
 - Those items stay set aside for good, finished and rejected items stay so, and no item drops out of the count.
 - A resumed run's worker doesn't start until the file has been removed. It's never called off, and never stages or switches a machine that starts out set for the new product.
 - Only `--make-up` makes the old batch grow. It adds one item for each old one that was set aside and hasn't been made up, and changes no admitted item's place or product. The number of added items lasts through a run, its stop and the saved file, and all these rules count them as old items.
 - With nothing to make up, `--make-up` changes nothing. Otherwise it's refused in just three cases: a new item has been admitted, a machine is set for the new product, or the batch would end beyond item 2^56. A run that's refused like that doesn't use up the saved stop.
+- Showing a stop changes no file, and starts neither the worker nor the line.
 
 ### The real items
 These rules assume that items keep their order, and that the infeed's count is true, as are the counters and reject reports in any reading without a restart. For a resumed run, they also assume that the saved stop is true of the line and its counters.
@@ -159,18 +171,18 @@ The next two rules are about a stop, and the items that the infeed has counted. 
 - Every item that isn't set aside is just where the outcome says.
 
 ## What's only tested
-- That a sound line does change over, even if its first new items are rejected, and that no sound machine is blamed or called overdue, even on a busy computer.
+- That a sound line does change over, at any patience and even if its first new items are rejected, and that no sound machine is blamed or called overdue, even on a busy computer.
 - That a stall is noticed, at any machine and any item, and so is a machine that doesn't get ready.
 - That a stop finds just the machines that are overdue, and none that's empty, paused or held up.
+- That a silent machine or an unanswered command hides no stall that the counters show, and that watching for one doesn't delay the stop.
 - That a line isn't left running with a machine that had stalled by the time that a new item was finished or the run was called off, and that a called-off line keeps running on its old settings, with nothing staged.
 - That the simulated line does what the proofs assume, and pauses when it switches, so that each item is made with its own product's settings, before and after resuming.
 - That a resumed line is set as the report's table said, that its old items move at once, and that its new ones wait with no machine blamed. Trouble with staging then stops it.
 - That just a stop is saved, that a damaged file or a changed line file or recipe is refused, and that only one of two runs gets the same stop.
+- That `--save` refuses a FILE that can't be written, and that `--show` prints just what the run did.
 - That `--make-up` takes effect in the run, so that the infeed really admits the added items, and that a stop from before the option existed can be resumed.
 - That the report has the right stretches, the right figure for each part of the total and the end of a longer batch, and warns of items that a faulty infeed didn't count.
 - That a restarted machine's counter stays untrusted if its alarm goes.
-- The reading of files and options, signals and exit codes.
+- The reading of files and options, signals and exit codes, and that a further Ctrl-C changes nothing.
 
 The tests compare each run with an audit that knows where each item really is. They draw lines of up to 7 machines and 60 old items, with rejects and faults among both the old and the new items, and run them over a link that loses, delays and reorders messages. One fixed line also gets every single message fault, and another gets a jam, stall, silence or restart at each machine and each of its first 36 items, and is then resumed. Drawn lines are also stopped and resumed up to five times, by faults, cancels and lost messages, and what they make up is compared with a model that remembers each item.
-
-Nothing covers a fault that strikes after a machine's last reading, in a run that leaves the line running.
