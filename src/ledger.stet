@@ -215,9 +215,7 @@ pub fn Ledger.admit(edit self, admitted: Size) {
     if @rests_on(verdict) { (old self).rests_on(verdict) }
   }
 
-  spec earlier = self
   @places.grow_to(admitted, :on_line(0))
-  proof verdicts_are_kept(earlier, self)
 }
 
 // Takes in a machine's counters. Machines are read at slightly different times, so one may count

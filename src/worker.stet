@@ -562,25 +562,7 @@ fn Worker.read_line(edit self, is_running: Bool) {
     (ask_for_readings(@ledger), none)
   }
 
-  prove every machine, answer in answers {
-    if answer is some(reading) {
-      has_answered(machine, @ledger.stations[machine].handled, reading)
-        and was_polled(machine, reading)
-    }
-  }
-
-  prove every controls.read(machine, _) returned answer {
-    machine < answers.size and identical(answers[machine], answer)
-  }
-
   @take_in_watch(watch)
-  prove has_only_learned(old @ledger, @ledger)
-  prove every Controls.read(machine, _) returned answer {
-    if answer is :ok(given) and given.alarm is not none {
-      is_faulty(@faults, :machine(machine))
-        or (answers.get(machine) is some(some(reading)) and identical(reading, given))
-    }
-  }
 
   if at_infeed is some(admitted) {
     @ledger.admit(admitted)

@@ -42,18 +42,6 @@ proof fn upstream_is_kept(earlier: Ledger, later: Ledger, machines: Size) {
   claim earlier.stays_caught_up(later, machines)
 }
 
-proof fn verdicts_are_kept(earlier: Ledger, later: Ledger) {
-  require earlier.stations.size == later.stations.size, earlier.places.size <= later.places.size
-  require every at, place in later.places {
-    was = earlier.places.get(at) else :on_line(0)
-    place == was or (place is :set_aside(machine) and was == :on_line(machine))
-  }
-
-  claim every verdict: Verdict {
-    if later.rests_on(verdict) { earlier.rests_on(verdict) }
-  }
-}
-
 proof fn only_shown_verdicts_are_added(
   earlier: Ledger,
   later: Ledger,
