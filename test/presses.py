@@ -56,7 +56,8 @@ def presses_change_nothing_while_progress_is_held_up():
 
 
 def presses_change_nothing_while_the_report_is_held_up():
-    process, pipe = start(["--save", "report", "--fault", "labeler=stall@1", "--patience=1h"], "stdout")
+    never_ends = ["--fault", "labeler=stall@1", "--patience", "1h"]
+    process, pipe = start(["--save", "report"] + never_ends, "stdout")
     process.stderr.readline()
     press(process, 1)
     wait_until(lambda: os.path.exists("report"))
