@@ -5,7 +5,7 @@ import ./defects { Defect }
 import ./faults { Source }
 import ./layout { Item }
 import ./ledger { Place }
-import ./plant { Plant, Unit }
+import ./plant { Plant }
 import ./recipe { Plan }
 import ./simulation { Floor }
 import ./start { Start }
@@ -15,17 +15,17 @@ pub data Spoilage { item: Item, machine: Size }
 
 pub shared type Audit {
   plan: Plan,
-  start: Start,
+  pub start: Start,
   pub plant: Plant,
   pub places: List<Place>,
-  spoiled: List<Spoilage> = [],
-  is_infeed_stopped: Bool = false,
+  pub spoiled: List<Spoilage> = [],
+  pub is_infeed_stopped: Bool = false,
   confirmed: Set<Size>,
   switched: Set<Size>,
-  stopped_while_running: Set<Size> = Set(),  // and not while paused
+  pub stopped_while_running: Set<Size> = Set(),  // and not while paused
 
   // How many times the whole line has been read since each machine seized up.
-  seized_readings: Map<Size, Int> = Map(),
+  pub seized_readings: Map<Size, Int> = Map(),
   read_this_time: Set<Source> = Set(),
 
   // The last item that each machine has handled, and the last that it has reported.
@@ -33,12 +33,12 @@ pub shared type Audit {
   last_reported: Map<Size, Size> = Map(),
 
   // How many cycles in a row each machine has missed, while the counters could have shown that.
-  missed_cycles: Map<Size, Int> = Map(),
+  pub missed_cycles: Map<Size, Int> = Map(),
 
   // Whether a machine had an alarm, had seized up or was silent at the close of the run, which is
   // the first discard, or when the first of the run's own new items is finished. It's none until
   // then.
-  was_faulty_at_close: Bool? = none,
+  pub was_faulty_at_close: Bool? = none,
 }
 
 pub fn Audit.new(plan: Plan, defects: [Defect] = []) -> Audit {
@@ -55,32 +55,8 @@ pub fn Audit.at(start: Start, plan: Plan, defects: [Defect] = []) -> Audit {
   Audit { plan, start, plant, places: start.ledger.places, confirmed: switched, switched }
 }
 
-// What really became of the line.
-pub data Findings {
-  old_items: Size,
-  places: List<Place>,
-  spoiled: List<Spoilage>,
-  units: List<Unit>,
-  is_infeed_stopped: Bool,
-  stopped_while_running: Set<Size>,
-  seized_readings: Map<Size, Int>,
-  missed_cycles: Map<Size, Int>,
-  was_faulty_at_close: Bool?,
-}
-
-pub fn Audit.findings(self) -> Findings {
-  Findings {
-    old_items: @start.old_items,
-    places: @places,
-    spoiled: @spoiled,
-    units: @plant.units,
-    is_infeed_stopped: @is_infeed_stopped,
-    stopped_while_running: @stopped_while_running,
-    seized_readings: @seized_readings,
-    missed_cycles: @missed_cycles,
-    was_faulty_at_close: @was_faulty_at_close,
-  }
-}
+// A helper can't reach the fields of its caller's Floor, so it's given this copy.
+pub fn Audit.snapshot(self) -> Audit { copy self }
 
 fn Audit.is_new(self, item: Item) -> Bool { item > @start.old_items }
 

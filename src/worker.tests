@@ -1,6 +1,6 @@
 import clock { Clock }
 import sim
-import ./audit { Audit, Findings }
+import ./audit { Audit }
 import ./controls { Alarm, Controls, InfeedCommand }
 import ./defects { Defect, Kind }
 import ./layout { Item, Layout, Limit, Machine }
@@ -124,7 +124,7 @@ test "a changeover waits for a finished new item, however many are rejected firs
     outcome = run_with_line(plan)
     expect outcome.ending is :changed_over
     expect Floor.places[plan.layout.old_items..].has(:finished)
-    expect_accounted_for(plan, outcome, Floor.findings())
+    expect_accounted_for(plan, outcome, Floor.snapshot())
   }
 }
 
@@ -277,7 +277,7 @@ fn defects_of(mishaps: [Mishap], plan: Plan) -> List<Defect> {
 }
 
 // Compares the outcome and its report with what really became of the line and its items.
-fn expect_accounted_for(plan: Plan, outcome: Outcome, audit: Findings) {
+fn expect_accounted_for(plan: Plan, outcome: Outcome, audit: Audit) {
   places = outcome.ledger.places
   expect_truthful(places, audit.places)
   match outcome.ending {
@@ -297,8 +297,8 @@ fn expect_accounted_for(plan: Plan, outcome: Outcome, audit: Findings) {
   expect reported_items(text, "Item", " set aside earlier.") == removed
 
   // It says where the old batch ends, if that has grown.
-  batch_end: List<Int> = if audit.old_items > plan.layout.old_items {
-    [audit.old_items]
+  batch_end: List<Int> = if audit.start.old_items > plan.layout.old_items {
+    [audit.start.old_items]
   } else {
     []
   }
@@ -322,12 +322,12 @@ fn expect_accounted_for(plan: Plan, outcome: Outcome, audit: Findings) {
   )
 }
 
-fn expect_left_running(plan: Plan, outcome: Outcome, audit: Findings) {
+fn expect_left_running(plan: Plan, outcome: Outcome, audit: Audit) {
   expect outcome.ledger.tally().set_aside == audit.places.count(place => place is :removed(_))
-  expect not audit.is_infeed_stopped and audit.units.all(unit => unit.motion is :running)
+  expect not audit.is_infeed_stopped and audit.plant.units.all(unit => unit.motion is :running)
 
   // Each machine is set as the ending says, unless it has restarted since.
-  for machine, unit in audit.units {
+  for machine, unit in audit.plant.units {
     if unit.alarm is some(:restarted) {
       expect unit.stage is :unstaged
     } else if outcome.ending is :called_off {
@@ -347,7 +347,7 @@ fn expect_left_running(plan: Plan, outcome: Outcome, audit: Findings) {
   }
 }
 
-fn expect_stopped(outcome: Outcome, audit: Findings) {
+fn expect_stopped(outcome: Outcome, audit: Audit) {
   places = outcome.ledger.places
 
   // The report has its own line for what a silent infeed may have admitted.
@@ -355,7 +355,7 @@ fn expect_stopped(outcome: Outcome, audit: Findings) {
     expect audit.is_infeed_stopped and places.size == audit.places.size
   }
 
-  for machine, unit in audit.units {
+  for machine, unit in audit.plant.units {
     is_silent = outcome.faults.has(Fault { source: :machine(machine), trouble: :silent })
     expect unit.motion is :stopped or is_silent
   }
@@ -400,7 +400,7 @@ test "whatever goes wrong with the machines, each item is accounted for" (
   with Floor = Audit.new(plan, injected), Controls = Wiring {} {
     outcome = run_with_line(plan)
     let_line_run(plan)  // A silent machine works on.
-    expect_accounted_for(plan, outcome, Floor.findings())
+    expect_accounted_for(plan, outcome, Floor.snapshot())
 
     // No sound machine is blamed.
     for fault in outcome.faults {
@@ -428,7 +428,7 @@ test "each item is accounted for after a fault at any machine and any item of a 
   with Floor = Audit.new(plan, [defect]), Controls = Wiring {} {
     outcome = run_with_line(plan)
     let_line_run(plan)
-    expect_accounted_for(plan, outcome, Floor.findings())
+    expect_accounted_for(plan, outcome, Floor.snapshot())
     expect outcome.faults.all(fault => fault.source == :machine(defect.machine))
 
     // Item 25 is the first new one, and reaches every machine.
@@ -447,7 +447,7 @@ test "a stall is blamed on its own machine, and not on those that it holds up" (
   item = each(Item(1), min(spot.item(old_items), old_items))
   with Floor = Audit.new(plan, [Defect { machine, kind: :stall, item }]), Controls = Wiring {} {
     outcome = run_with_line(plan)
-    expect_accounted_for(plan, outcome, Floor.findings())
+    expect_accounted_for(plan, outcome, Floor.snapshot())
 
     // If the old items from that one on are all rejected upstream, it strikes at a new item. That
     // may be after another was finished, which is the only way for the audit to allow a changeover.
@@ -462,7 +462,7 @@ test "a stall is blamed on its own machine, and not on those that it holds up" (
 
 // No stall goes unreported that has outlasted its machine's cycle, plus the patience if the line
 // was left running. Every counted item that's really at that machine is set aside.
-fn expect_no_hidden_stall(plan: Plan, outcome: Outcome, audit: Findings, reads_per_poll: Int = 1) {
+fn expect_no_hidden_stall(plan: Plan, outcome: Outcome, audit: Audit, reads_per_poll: Int = 1) {
   patience = if outcome.ending is :stopped | :interrupted { 0ms } else { usual_patience }
   for machine, readings in audit.seized_readings {
     // Four readings don't count: one that may be ahead of the reading upstream, the one that starts
@@ -476,7 +476,7 @@ fn expect_no_hidden_stall(plan: Plan, outcome: Outcome, audit: Findings, reads_p
 
 // The same, but timed by the machine's own cycles, so it counts any time in which the worker could
 // have read the counters and didn't. That needs a link that loses no reading.
-fn expect_no_unwatched_stall(plan: Plan, outcome: Outcome, audit: Findings) {
+fn expect_no_unwatched_stall(plan: Plan, outcome: Outcome, audit: Audit) {
   if outcome.ending is not :stopped | :interrupted { return }
   for machine, missed in audit.missed_cycles {
     // The timing starts and ends with a reading, and a watch begins a pause late.
@@ -487,7 +487,7 @@ fn expect_no_unwatched_stall(plan: Plan, outcome: Outcome, audit: Findings) {
   }
 }
 
-fn expect_stall_reported(machine: Size, outcome: Outcome, audit: Findings) {
+fn expect_stall_reported(machine: Size, outcome: Outcome, audit: Audit) {
   expect outcome.faults.any(fault => fault.source == :machine(machine))
   for at, place in outcome.ledger.places {
     if audit.places[at] == :on_line(machine) { expect place is :set_aside(_) }
@@ -499,7 +499,7 @@ fn expect_stalls_noticed(plan: Plan, injected: [Defect]) {
   with Floor = Audit.new(plan, injected), Controls = Wiring {} {
     outcome = run_with_line(plan)
     let_line_run(plan)
-    audit = Floor.findings()
+    audit = Floor.snapshot()
     expect_accounted_for(plan, outcome, audit)
     for fault in outcome.faults {
       expect injected.any(defect => fault.source == :machine(defect.machine))
@@ -595,8 +595,8 @@ test "a command that isn't answered hides no stall, and gets no paused machine b
   lost = LostCommand { commands_before: each(3..13), losses: each(2, 3) }
   with Floor = Audit.new(plan, injected), Controls = Wiring {}, Losses = lost {
     outcome = with Controls = LosingLink { does_arrive: each(false, true) } { run_with_line(plan) }
-    expect_accounted_for(plan, outcome, Floor.findings())
-    expect_no_unwatched_stall(plan, outcome, Floor.findings())
+    expect_accounted_for(plan, outcome, Floor.snapshot())
+    expect_no_unwatched_stall(plan, outcome, Floor.snapshot())
     for fault in outcome.faults {
       expect fault.trouble is :silent | :refused_settings
         or (fault.source == :machine(stall.machine) and Floor.plant.units[stall.machine].is_seized)
@@ -646,8 +646,8 @@ test "a cancel doesn't hide a stall on any line" (sketch: Sketch, pick: Few, spo
   injected = defects_of([stall], plan)
   with Floor = Audit.new(plan, injected), Controls = Wiring {} {
     outcome = run_until_canceled(plan, each(1ms, 8ms) * Int(when))
-    expect_accounted_for(plan, outcome, Floor.findings())
-    expect_no_hidden_stall(plan, outcome, Floor.findings())
+    expect_accounted_for(plan, outcome, Floor.snapshot())
+    expect_no_hidden_stall(plan, outcome, Floor.snapshot())
     expect outcome.faults.all(fault => fault.source == :machine(injected[0].machine))
   }
 }
@@ -660,7 +660,7 @@ test "a cancel at any time stops the line, with nothing to set aside" (sketch: S
     expect outcome.ending is :interrupted | :changed_over and outcome.faults.is_empty()
 
     let_line_run(plan)
-    expect_accounted_for(plan, outcome, Floor.findings())
+    expect_accounted_for(plan, outcome, Floor.snapshot())
     expect outcome.ledger.tally().set_aside == 0
   }
 }
@@ -735,10 +735,10 @@ fn expect_overdue_if_free(plan: Plan, running: Duration, upset: Upset, machine: 
     outcome = run_with_freeze(plan, running, frozen: 100ms, upset, machine)
 
     // A changeover that ended before the freeze has stopped nothing.
-    audit = Floor.findings()
+    audit = Floor.snapshot()
     var expected = List<Text>()
-    for at, unit in audit.units {
-      is_held_up = audit.units.get(at + 1) is some(next)
+    for at, unit in audit.plant.units {
+      is_held_up = audit.plant.units.get(at + 1) is some(next)
         and next.conveyor.size == plan.layout.machines[at + 1].conveyor
       is_upset = at == machine and upset is not :cancel
       if audit.stopped_while_running.has(at)
@@ -849,7 +849,7 @@ test "whatever happens to the messages, the rules hold and each item is accounte
   with Floor = Audit.new(plan, injected), Controls = Wiring {}, Controls = Link {} {
     outcome = simulate(except: other_kinds, () => run_with_line(plan))
     let_line_run(plan)
-    expect_accounted_for(plan, outcome, Floor.findings())
+    expect_accounted_for(plan, outcome, Floor.snapshot())
   }
 }
 
@@ -862,8 +862,8 @@ fn expect_safe_over_noisy_link(plan: Plan, mishaps: [Mishap], seed: u32) {
     outcome = with Controls = NoisyLink {} { run_with_line(plan) }
     noisy_link.deliver_held()
     let_line_run(plan)
-    expect_accounted_for(plan, outcome, Floor.findings())
-    expect_no_hidden_stall(plan, outcome, Floor.findings(), reads_per_poll: 2)
+    expect_accounted_for(plan, outcome, Floor.snapshot())
+    expect_no_hidden_stall(plan, outcome, Floor.snapshot(), reads_per_poll: 2)
   }
 }
 
@@ -1021,7 +1021,7 @@ test "an infeed that stalls on the first new item stops the line" (sketch: Sketc
   with Floor = Audit.new(plan), Controls = Wiring {}, Controls = IdleInfeed {} {
     outcome = run_with_line(plan)
     expect outcome.faults == [Fault { source: :infeed, trouble: :stalled }]
-    expect_accounted_for(plan, outcome, Floor.findings())
+    expect_accounted_for(plan, outcome, Floor.snapshot())
   }
 }
 
@@ -1037,12 +1037,12 @@ test "an infeed that refuses new items, or that has stalled, stops the line" {
 
     outcome = run_with_line(plan)
     expect outcome.ending is :stopped and outcome.faults == [Fault { source: :infeed, trouble }]
-    expect_accounted_for(plan, outcome, Floor.findings())
+    expect_accounted_for(plan, outcome, Floor.snapshot())
   }
 }
 
 // Resumes the line where it really is, once the items that the report names have been taken away.
-fn start_after(plan: Plan, outcome: Outcome, audit: Findings) -> Start? {
+fn start_after(plan: Plan, outcome: Outcome, audit: Audit) -> Start? {
   start = Start.after(try outcome.stop(), plan) else panic("every stop can be resumed")
   text = report.of_outcome(plan, outcome)
   taken_away = reported_items(text, "Set aside item", ".")
@@ -1085,14 +1085,14 @@ fn run_to_stop(start: Start, plan: Plan, setback: Setback) -> Start? {
     }
 
     let_line_run(plan)
-    expect_accounted_for(plan, outcome, Floor.findings())
+    expect_accounted_for(plan, outcome, Floor.snapshot())
     expect not (start.is_resumed and outcome.ending is :called_off)
     for fault in outcome.faults {
       expect injected.any(defect => fault.source == :machine(defect.machine))
         or (setback is :noise(_) and fault.trouble is :silent)
     }
 
-    start_after(plan, outcome, Floor.findings())
+    start_after(plan, outcome, Floor.snapshot())
   }
 }
 
@@ -1102,7 +1102,7 @@ fn expect_changes_over(start: Start, plan: Plan) {
     outcome = run_from(start, plan, patience: 0ms)
     expect outcome.ending is :changed_over and outcome.faults == []
     expect Floor.places[max(start.old_items, start.ledger.places.size)..].has(:finished)
-    expect_accounted_for(plan, outcome, Floor.findings())
+    expect_accounted_for(plan, outcome, Floor.snapshot())
   }
 }
 
@@ -1161,7 +1161,7 @@ test "in a resumed run, trouble with staging stops the line and sets nothing asi
       and outcome.faults == [Fault { source: :machine(machine), trouble }]
     expect not outcome.ledger.places.any(place => place is :set_aside(_))
     expect outcome.ledger.places[24..] == start.ledger.places[24..]
-    expect_accounted_for(plan, outcome, Floor.findings())
+    expect_accounted_for(plan, outcome, Floor.snapshot())
   }
 }
 
@@ -1172,7 +1172,7 @@ test "a stall in a resumed run is noticed, also at a machine that had already sw
   with Floor = Audit.at(start, plan, [stall]), Controls = Wiring {} {
     outcome = run_from(start, plan)
     expect outcome.faults == [Fault { source: :machine(stall.machine), trouble: :stalled }]
-    expect_accounted_for(plan, outcome, Floor.findings())
+    expect_accounted_for(plan, outcome, Floor.snapshot())
   }
 }
 
