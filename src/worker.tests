@@ -69,10 +69,42 @@ fn plan_of(sketch: Sketch) -> Plan {
 
 const usual_patience = 100ms
 
-fn run_with_line(plan: Plan) -> Outcome { run_from(Start.fresh(plan), plan) }
+// Runs the worker beside the line. With no start, the line begins empty.
+fn run_with_line(
+  plan: Plan,
+  start: Start? = none,
+  patience: Duration = usual_patience,
+  cancel_after: Duration = forever,
+  lag: Duration? = none,    // the line takes this long to be set going
+  burst: Duration? = none,  // other work keeps taking the computer for this long
+) -> Outcome {
+  from = start else Start.fresh(plan)
+  on_busy_computer(
+    burst,
+    () => tasks.cancel_when(
+      () => tasks.limit_waits(cancel_after, () => run(plan, from, patience)),
+      () => run_line(plan, lag),
+    ),
+  )
+}
 
-fn run_from(start: Start, plan: Plan, patience: Duration = usual_patience) -> Outcome {
-  tasks.cancel_when(() => run(plan, start, patience), () => simulation.run(plan.layout))
+// Every sleep ends late, unless there's no burst.
+fn on_busy_computer(burst: Duration?, work: fn() -> Outcome) -> Outcome {
+  length = burst else return work()
+  tasks.cancel_when(work, () => {
+    while tasks.sleep(1ms) is :woke { sim.block_core(length) }
+  })
+}
+
+// It takes a while to set thousands of machines going, and the worker's first pause is then already
+// under way.
+fn run_line(plan: Plan, lag: Duration?) {
+  if lag is some(length) {
+    _ = tasks.sleep(1us)
+    sim.block_core(length)
+  }
+
+  simulation.run(plan.layout)
 }
 
 // Leaves time for the slowest line to finish its old items, and to make some new ones.
@@ -131,25 +163,9 @@ test "a changeover waits for a finished new item, however many are rejected firs
 test "a sound line needs no patience, however its machines hold each other up" (sketch: Sketch) {
   plan = plan_of(each(sketch, long_line))
   with Floor = Audit.new(plan), Controls = Wiring {} {
-    outcome =
-      tasks.cancel_when(() => run(plan, Start.fresh(plan), 0ms), () => simulation.run(plan.layout))
+    outcome = run_with_line(plan, patience: 0ms)
     expect outcome.ending is :changed_over and outcome.faults.is_empty()
   }
-}
-
-// Other work keeps taking the computer for this long, so every sleep ends late.
-fn keep_computer_busy(burst: Duration) {
-  while tasks.sleep(1ms) is :woke { sim.block_core(burst) }
-}
-
-fn run_on_busy_computer(plan: Plan, patience: Duration, burst: Duration) -> Outcome {
-  tasks.cancel_when(
-    () => tasks.cancel_when(
-      () => run(plan, Start.fresh(plan), patience),
-      () => simulation.run(plan.layout),
-    ),
-    () => keep_computer_busy(burst),
-  )
 }
 
 test "a busy computer doesn't make a fast machine late with its settings" {
@@ -157,14 +173,14 @@ test "a busy computer doesn't make a fast machine late with its settings" {
   line = Layout { product: "cola", old_items: 3, infeed_ms: 1ms, machines }
   plan = recipe.check(line, Recipe { product: "tea", settings: Map() })
   with Floor = Audit.new(plan), Controls = Wiring {} {
-    expect run_on_busy_computer(plan, patience: 3s, burst: 10ms).faults == []
+    expect run_with_line(plan, patience: 3s, burst: 10ms).faults == []
   }
 }
 
 test "a sound line needs no patience, however busy the computer is" (sketch: Sketch, burst: Speed) {
   plan = plan_of(sketch)
   with Floor = Audit.new(plan), Controls = Wiring {} {
-    outcome = run_on_busy_computer(plan, patience: 0ms, burst: 1ms * burst.ms)
+    outcome = run_with_line(plan, patience: 0ms, burst: 1ms * burst.ms)
     expect outcome.faults == [] and outcome.ending is :changed_over
   }
 }
@@ -174,23 +190,10 @@ fn plain_plan(machines: List<Machine>, infeed: Duration) -> Plan {
   recipe.check(line, Recipe { product: "tea", settings: Map() })
 }
 
-// It takes a while to set thousands of machines going, and the worker's first pause is then already
-// under way.
-fn run_with_slow_start(start: Start, plan: Plan, patience: Duration, lag: Duration) -> Outcome {
-  tasks.cancel_when(
-    () => run(plan, start, patience),
-    () => {
-      _ = tasks.sleep(1us)
-      sim.block_core(lag)
-      simulation.run(plan.layout)
-    },
-  )
-}
-
 test "a fast machine that's set going late isn't blamed for its settings" {
   plan = plain_plan([Machine { name: "filler", cycle_ms: 9ms }], infeed: 9ms)
   with Floor = Audit.new(plan), Controls = Wiring {} {
-    outcome = run_with_slow_start(Start.fresh(plan), plan, patience: 0ms, lag: 2ms)
+    outcome = run_with_line(plan, patience: 0ms, lag: 2ms)
     expect outcome.faults == [] and outcome.ending is :changed_over
   }
 }
@@ -235,8 +238,7 @@ test "a sound line changes over at any pace and patience, fresh or resumed, howe
       Hiccups = hiccup,
       Floor = HiccupingFloor {},
       Controls = Wiring {} {
-    outcome =
-      run_with_slow_start(start, plan, patience: each(0ms, 1ms, 11ms), lag: each(0ms, 2ms, 30ms))
+    outcome = run_with_line(plan, start, patience: each(0ms, 1ms, 11ms), lag: each(0ms, 2ms, 30ms))
     expect outcome.faults == [] and outcome.ending is :changed_over
   }
 }
@@ -633,19 +635,12 @@ test "the stop comes three seconds after a silence, even if another begins meanw
   }
 }
 
-fn run_until_canceled(plan: Plan, time: Duration) -> Outcome {
-  tasks.cancel_when(
-    () => tasks.limit_waits(time, () => run(plan, Start.fresh(plan), usual_patience)),
-    () => simulation.run(plan.layout),
-  )
-}
-
 test "a cancel doesn't hide a stall on any line" (sketch: Sketch, pick: Few, spot: Spot, when: u8) {
   plan = plan_of(sketch)
   stall = Mishap { pick, kind: :stall, spot: each(spot, :from_start(1)) }
   injected = defects_of([stall], plan)
   with Floor = Audit.new(plan, injected), Controls = Wiring {} {
-    outcome = run_until_canceled(plan, each(1ms, 8ms) * Int(when))
+    outcome = run_with_line(plan, cancel_after: each(1ms, 8ms) * Int(when))
     expect_accounted_for(plan, outcome, Floor.snapshot())
     expect_no_hidden_stall(plan, outcome, Floor.snapshot())
     expect outcome.faults.all(fault => fault.source == :machine(injected[0].machine))
@@ -656,7 +651,7 @@ test "a cancel at any time stops the line, with nothing to set aside" (sketch: S
   plan = plan_of(sketch)
   tick = each(2ms, 15ms)  // The longer one reaches the end of a long run.
   with Floor = Audit.new(plan), Controls = Wiring {} {
-    outcome = run_until_canceled(plan, tick * Int(when))
+    outcome = run_with_line(plan, cancel_after: tick * Int(when))
     expect outcome.ending is :interrupted | :changed_over and outcome.faults.is_empty()
 
     let_line_run(plan)
@@ -673,10 +668,7 @@ test "a cancel finds no sound machine overdue, however busy the computer is" (
   plan = plan_of(each(sketch, long_line))
   time = each(1ms, 15ms) * Int(when)
   with Floor = Audit.new(plan), Controls = Wiring {} {
-    outcome = tasks.cancel_when(
-      () => run_until_canceled(plan, time),
-      () => keep_computer_busy(1ms * burst.ms),
-    )
+    outcome = run_with_line(plan, cancel_after: time, burst: 1ms * burst.ms)
     expect outcome.faults == [] and outcome.ledger.tally().set_aside == 0
   }
 }
@@ -1072,13 +1064,10 @@ fn run_to_stop(start: Start, plan: Plan, setback: Setback) -> Start? {
 
   with Floor = Audit.at(start, plan, injected), Controls = Wiring {} {
     outcome = match setback {
-      :fault(_) | :faults(_, _) => run_from(start, plan)
-      :cancel(when) => tasks.cancel_when(
-        () => tasks.limit_waits(3ms * Int(when), () => run(plan, start, usual_patience)),
-        () => simulation.run(plan.layout),
-      )
+      :fault(_) | :faults(_, _) => run_with_line(plan, start)
+      :cancel(when) => run_with_line(plan, start, cancel_after: 3ms * Int(when))
       :noise(seed) => with Interference = Noise.new(seed, percent: 20) {
-        heard = with Controls = NoisyLink {} { run_from(start, plan) }
+        heard = with Controls = NoisyLink {} { run_with_line(plan, start) }
         noisy_link.deliver_held()
         heard
       }
@@ -1099,7 +1088,7 @@ fn run_to_stop(start: Start, plan: Plan, setback: Setback) -> Start? {
 // With no patience, any machine that was blamed for waiting would stop the line.
 fn expect_changes_over(start: Start, plan: Plan) {
   with Floor = Audit.at(start, plan), Controls = Wiring {} {
-    outcome = run_from(start, plan, patience: 0ms)
+    outcome = run_with_line(plan, start, patience: 0ms)
     expect outcome.ending is :changed_over and outcome.faults == []
     expect Floor.places[max(start.old_items, start.ledger.places.size)..].has(:finished)
     expect_accounted_for(plan, outcome, Floor.snapshot())
@@ -1156,7 +1145,7 @@ test "in a resumed run, trouble with staging stops the line and sets nothing asi
   start = half_switched(plan)
   machine = each(1, 3)
   with Floor = Audit.at(start, plan, [Defect { machine, kind }]), Controls = Wiring {} {
-    outcome = run_from(start, plan)
+    outcome = run_with_line(plan, start)
     expect outcome.ending is :stopped
       and outcome.faults == [Fault { source: :machine(machine), trouble }]
     expect not outcome.ledger.places.any(place => place is :set_aside(_))
@@ -1170,7 +1159,7 @@ test "a stall in a resumed run is noticed, also at a machine that had already sw
   start = half_switched(plan)
   stall = Defect { machine: each(0..4), kind: :stall, item: 1 }
   with Floor = Audit.at(start, plan, [stall]), Controls = Wiring {} {
-    outcome = run_from(start, plan)
+    outcome = run_with_line(plan, start)
     expect outcome.faults == [Fault { source: :machine(stall.machine), trouble: :stalled }]
     expect_accounted_for(plan, outcome, Floor.snapshot())
   }
@@ -1249,7 +1238,7 @@ test "an infeed that stalls on an added item stops the line" {
   start = one_to_make_up(plan)
   with Floor = Audit.at(start, plan), Controls = Wiring {} {
     expect Floor.obey_at_infeed(:stop)
-    expect run_from(start, plan).faults == [Fault { source: :infeed, trouble: :stalled }]
+    expect run_with_line(plan, start).faults == [Fault { source: :infeed, trouble: :stalled }]
   }
 }
 
@@ -1258,7 +1247,7 @@ test "a finished item that was added doesn't count as the first new one" {
   start = one_to_make_up(plan)
   jam = Defect { machine: 0, kind: :jam, item: 6 }
   with Floor = Audit.at(start, plan, [jam]), Controls = Wiring {} {
-    outcome = run_from(start, plan)
+    outcome = run_with_line(plan, start)
     expect outcome.ending is :stopped and outcome.ledger.places[4..6] == [:finished, :set_aside(0)]
   }
 }
