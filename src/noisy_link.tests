@@ -1,28 +1,52 @@
-// A link that loses, slows and reorders a share of the worker's messages.
+// A link that loses, slows and reorders the worker's messages, as an Interference tells it to.
 import random
 import tasks
 import ./controls { Command, Controls, InfeedCommand }
 
-type Fate = prompt | slow | lost_request | lost_reply | held_back
+pub type Fate = prompt | slow | lost_request | lost_reply | held_back
 pub type Message = to_machine(Size, Command) | to_infeed(InfeedCommand)
 
+pub port Interference {
+  // A read has no command.
+  next_fate(command: Message?) -> Fate
+
+  // Gives up any one of the commands that were held back.
+  release() -> Message?
+}
+
+// Mishandles a share of all the messages, at random.
 pub shared type Noise { rng: random.Rng, percent: Int, held: List<Message> = [] }
 
 pub fn Noise.new(seed: u32, percent: Int) -> Noise { Noise { rng: random.new(seed), percent } }
 
-pub fn Noise.next_fate(edit self) -> Fate {
-  if @rng.below(100) >= @percent { return :prompt }
-  Fate.all[1 + @rng.below(Fate.all.size - 1)]
+pub Noise is Interference {
+  fn next_fate(edit self, command: Message?) -> Fate {
+    if @rng.below(100) >= @percent { return :prompt }
+    fate = Fate.all[1 + @rng.below(Fate.all.size - 1)]
+    if fate is :held_back and command is some(message) { @held.push(message) }
+    fate
+  }
+
+  fn release(edit self) -> Message? {
+    if @held.is_empty() { none } else { @held.remove(@rng.below(@held.size)) }
+  }
 }
 
-pub fn Noise.hold(edit self, take message: Message) { @held.push(message) }
+// One command meets the fate `losses` times in a row, though the line can still be read.
+pub shared data LostCommand { commands_before: Int, losses: Int, fate: Fate, lost: Message? = none }
 
-// Gives up any one of the messages that were held back.
-pub fn Noise.release(edit self) -> Message? {
-  if @held.is_empty() { none } else { @held.remove(@rng.below(@held.size)) }
+pub LostCommand is Interference {
+  fn next_fate(edit self, command: Message?) -> Fate {
+    if command is none { return :prompt }
+    if @commands_before == 0 { @lost = command }
+    @commands_before -= 1
+    if @lost != command or @losses == 0 { return :prompt }
+    @losses -= 1
+    @fate
+  }
+
+  fn release(self) -> Message? { none }
 }
-
-pub shared port Interference = Noise { next_fate, hold, release }
 
 pub fn deliver_held() {
   while Interference.release() is some(message) { deliver(message) }
@@ -39,7 +63,7 @@ fn deliver(message: Message) {
 // Returns none if the caller gets no answer. A command that's held back arrives behind a later
 // message that's slow.
 fn carry<T: Owned>(command: Message?, call: fn() -> T) -> T? {
-  match Interference.next_fate() {
+  match Interference.next_fate(command) {
     :prompt => return call()
     :slow => {
       _ = tasks.sleep(100ms)
@@ -48,9 +72,8 @@ fn carry<T: Owned>(command: Message?, call: fn() -> T) -> T? {
       _ = tasks.sleep(100ms)
       return answer
     }
-    :lost_request => {}
+    :lost_request | :held_back => {}
     :lost_reply => _ = call()
-    :held_back => if command is some(message) { Interference.hold(message) }
   }
 
   _ = tasks.sleep(forever)  // The caller's time limit ends this.

@@ -5,7 +5,7 @@ import ./controls { Alarm, Controls, InfeedCommand }
 import ./defects { Defect, Kind }
 import ./layout { Item, Layout, Limit, Machine }
 import ./ledger { Counters, Place, items_at }
-import ./noisy_link { Interference, Message, Noise, NoisyLink }
+import ./noisy_link { Interference, LostCommand, Noise, NoisyLink }
 import ./recipe { Recipe }
 import ./report
 import ./simulation { Floor, Wiring }
@@ -555,48 +555,14 @@ test "no stall in a long run is hidden by a silence before it or after it" {
   expect_stalls_noticed(plan_of(long_line), [stall, silence])
 }
 
-// One command is lost `losses` times in a row, though the line can still be read.
-shared type LostCommand { commands_before: Int, losses: Int, lost: Message? = none }
-
-fn LostCommand.is_lost(edit self, take message: Message) -> Bool {
-  if @commands_before == 0 { @lost = message }
-  @commands_before -= 1
-  if @lost != message or @losses == 0 { return false }
-  @losses -= 1
-  true
-}
-
-shared port Losses = LostCommand { is_lost }
-
-// The command either doesn't arrive, or does and isn't answered.
-data LosingLink { does_arrive: Bool }
-
-fn LosingLink.carry<T: Owned>(self, message: Message, call: fn() -> T) -> T? {
-  if not Losses.is_lost(message) { return call() }
-  if @does_arrive { _ = call() }
-  _ = tasks.sleep(forever)  // The caller's time limit ends this.
-  none
-}
-
-LosingLink is Controls {
-  fn send(self, machine: Size, command: Command) -> Controls.send {
-    @carry(:to_machine(machine, command), () => Controls.send(machine, command)) else :timed_out
-  }
-
-  fn send_to_infeed(self, command: InfeedCommand) -> Controls.send_to_infeed {
-    @carry(:to_infeed(command), () => Controls.send_to_infeed(command)) else :timed_out
-  }
-
-  forward read, read_infeed
-}
-
 test "a command that isn't answered hides no stall, and gets no paused machine blamed" {
   plan = plan_of(long_line)
   stall = Defect { machine: each(0..4), kind: :stall, item: each(Item(22), 25, 99) }
   injected: List<Defect> = [stall] + each<List<Defect>>([], [Defect { machine: 0, kind: :refuse }])
-  lost = LostCommand { commands_before: each(3..13), losses: each(2, 3) }
-  with Floor = Audit.new(plan, injected), Controls = Wiring {}, Losses = lost {
-    outcome = with Controls = LosingLink { does_arrive: each(false, true) } { run_with_line(plan) }
+  fate = each(noisy_link.Fate.lost_request, :lost_reply)
+  lost = LostCommand { commands_before: each(3..13), losses: each(2, 3), fate }
+  with Floor = Audit.new(plan, injected), Controls = Wiring {}, Interference = take lost {
+    outcome = with Controls = NoisyLink {} { run_with_line(plan) }
     expect_accounted_for(plan, outcome, Floor.snapshot())
     expect_no_unwatched_stall(plan, outcome, Floor.snapshot())
     for fault in outcome.faults {
@@ -850,7 +816,7 @@ test "whatever happens to the messages, the rules hold and each item is accounte
 fn expect_safe_over_noisy_link(plan: Plan, mishaps: [Mishap], seed: u32) {
   noise = Noise.new(seed, percent: each(5, 20, 50))
   injected = defects_of(mishaps, plan)
-  with Floor = Audit.new(plan, injected), Controls = Wiring {}, Interference = noise {
+  with Floor = Audit.new(plan, injected), Controls = Wiring {}, Interference = take noise {
     outcome = with Controls = NoisyLink {} { run_with_line(plan) }
     noisy_link.deliver_held()
     let_line_run(plan)
