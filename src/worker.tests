@@ -247,11 +247,7 @@ test "a machine that doesn't confirm its settings calls the changeover off" (
   sketch: Sketch,
   pick: Few,
 ) {
-  (kind, trouble) = each(
-    (Kind.refuse, Trouble.refused_settings),
-    (Kind.hang, Trouble.unprepared),
-    (Kind.garble, Trouble.wrong_settings),
-  )
+  (kind, trouble) = each(staging_troubles)
   plan = plan_of(sketch)
   machine = pick % plan.settings.size
   with Floor = Audit.new(plan, [Defect { machine, kind }]), Controls = Wiring {} {
@@ -267,6 +263,13 @@ test "a machine that doesn't confirm its settings calls the changeover off" (
     expect Floor.places.all(place => place is :finished | :rejected(_))
   }
 }
+
+// Each defect that spoils the staging, and what it's reported as.
+const staging_troubles = [
+  (Kind.refuse, Trouble.refused_settings),
+  (Kind.hang, Trouble.unprepared),
+  (Kind.garble, Trouble.wrong_settings),
+]
 
 data Mishap { pick: Few, kind: Kind, spot: Spot }
 
@@ -376,6 +379,12 @@ fn expect_stopped(outcome: Outcome, audit: Audit) {
   }
 }
 
+fn expect_no_sound_machine_blamed(outcome: Outcome, injected: [Defect]) {
+  for fault in outcome.faults {
+    expect injected.any(defect => fault.source == :machine(defect.machine))
+  }
+}
+
 // Reads the numbers back from lines such as "Set aside items 3, 5-8, last seen going into m1."
 fn reported_items(text: Str, prefix: Str, suffix: Str) -> List<Int> {
   var items = List<Int>()
@@ -403,11 +412,7 @@ test "whatever goes wrong with the machines, each item is accounted for" (
     outcome = run_with_line(plan)
     let_line_run(plan)  // A silent machine works on.
     expect_accounted_for(plan, outcome, Floor.snapshot())
-
-    // No sound machine is blamed.
-    for fault in outcome.faults {
-      expect injected.any(defect => fault.source == :machine(defect.machine))
-    }
+    expect_no_sound_machine_blamed(outcome, injected)
   }
 }
 
@@ -462,9 +467,9 @@ test "a stall is blamed on its own machine, and not on those that it holds up" (
   }
 }
 
-// No stall goes unreported that has outlasted its machine's cycle, plus the patience if the line
-// was left running. Every counted item that's really at that machine is set aside.
-fn expect_no_hidden_stall(plan: Plan, outcome: Outcome, audit: Audit, reads_per_poll: Int = 1) {
+// Times each stall by how often the whole line has been read since. It has to be reported if it has
+// outlasted its machine's cycle, plus the patience if the line was left running.
+fn expect_stalls_by_readings(plan: Plan, outcome: Outcome, audit: Audit, reads_per_poll: Int = 1) {
   patience = if outcome.ending is :stopped | :interrupted { 0ms } else { usual_patience }
   for machine, readings in audit.seized_readings {
     // Four readings don't count: one that may be ahead of the reading upstream, the one that starts
@@ -478,7 +483,7 @@ fn expect_no_hidden_stall(plan: Plan, outcome: Outcome, audit: Audit, reads_per_
 
 // The same, but timed by the machine's own cycles, so it counts any time in which the worker could
 // have read the counters and didn't. That needs a link that loses no reading.
-fn expect_no_unwatched_stall(plan: Plan, outcome: Outcome, audit: Audit) {
+fn expect_stalls_by_cycles(plan: Plan, outcome: Outcome, audit: Audit) {
   if outcome.ending is not :stopped | :interrupted { return }
   for machine, missed in audit.missed_cycles {
     // The timing starts and ends with a reading, and a watch begins a pause late.
@@ -489,6 +494,7 @@ fn expect_no_unwatched_stall(plan: Plan, outcome: Outcome, audit: Audit) {
   }
 }
 
+// The machine is named, and every counted item that's really at it is set aside.
 fn expect_stall_reported(machine: Size, outcome: Outcome, audit: Audit) {
   expect outcome.faults.any(fault => fault.source == :machine(machine))
   for at, place in outcome.ledger.places {
@@ -503,12 +509,9 @@ fn expect_stalls_noticed(plan: Plan, injected: [Defect]) {
     let_line_run(plan)
     audit = Floor.snapshot()
     expect_accounted_for(plan, outcome, audit)
-    for fault in outcome.faults {
-      expect injected.any(defect => fault.source == :machine(defect.machine))
-    }
-
-    expect_no_hidden_stall(plan, outcome, audit)
-    expect_no_unwatched_stall(plan, outcome, audit)
+    expect_no_sound_machine_blamed(outcome, injected)
+    expect_stalls_by_readings(plan, outcome, audit)
+    expect_stalls_by_cycles(plan, outcome, audit)
   }
 }
 
@@ -564,7 +567,7 @@ test "a command that isn't answered hides no stall, and gets no paused machine b
   with Floor = Audit.new(plan, injected), Controls = Wiring {}, Interference = take lost {
     outcome = with Controls = NoisyLink {} { run_with_line(plan) }
     expect_accounted_for(plan, outcome, Floor.snapshot())
-    expect_no_unwatched_stall(plan, outcome, Floor.snapshot())
+    expect_stalls_by_cycles(plan, outcome, Floor.snapshot())
     for fault in outcome.faults {
       expect fault.trouble is :silent | :refused_settings
         or (fault.source == :machine(stall.machine) and Floor.plant.units[stall.machine].is_seized)
@@ -608,7 +611,7 @@ test "a cancel doesn't hide a stall on any line" (sketch: Sketch, pick: Few, spo
   with Floor = Audit.new(plan, injected), Controls = Wiring {} {
     outcome = run_with_line(plan, cancel_after: each(1ms, 8ms) * Int(when))
     expect_accounted_for(plan, outcome, Floor.snapshot())
-    expect_no_hidden_stall(plan, outcome, Floor.snapshot())
+    expect_stalls_by_readings(plan, outcome, Floor.snapshot())
     expect outcome.faults.all(fault => fault.source == :machine(injected[0].machine))
   }
 }
@@ -821,7 +824,10 @@ fn expect_safe_over_noisy_link(plan: Plan, mishaps: [Mishap], seed: u32) {
     noisy_link.deliver_held()
     let_line_run(plan)
     expect_accounted_for(plan, outcome, Floor.snapshot())
-    expect_no_hidden_stall(plan, outcome, Floor.snapshot(), reads_per_poll: 2)
+
+    // A read whose reply is lost still reaches the line and is made again. So the audit counts more
+    // readings than the worker took pauses, and each pause is allowed two of them.
+    expect_stalls_by_readings(plan, outcome, Floor.snapshot(), reads_per_poll: 2)
   }
 }
 
@@ -1102,11 +1108,7 @@ fn half_switched(plan: Plan) -> Start {
 }
 
 test "in a resumed run, trouble with staging stops the line and sets nothing aside" {
-  (kind, trouble) = each(
-    (Kind.refuse, Trouble.refused_settings),
-    (Kind.hang, Trouble.unprepared),
-    (Kind.garble, Trouble.wrong_settings),
-  )
+  (kind, trouble) = each(staging_troubles)
   plan = plan_of(roomy_line)
   start = half_switched(plan)
   machine = each(1, 3)
