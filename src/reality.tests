@@ -1,5 +1,5 @@
 import json
-import ./audit { Audit }
+import ./tests/audit { Audit }
 import ./layout { Layout }
 import ./recipe { Recipe }
 import ./simulation { Floor }

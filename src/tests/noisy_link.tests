@@ -1,7 +1,7 @@
 // A link that loses, slows and reorders the worker's messages, as an Interference tells it to.
 import random
 import tasks
-import ./controls { Command, Controls, InfeedCommand }
+import /src/controls { Command, Controls, InfeedCommand }
 
 pub type Fate = prompt | slow | lost_request | lost_reply | held_back
 pub type Message = to_machine(Size, Command) | to_infeed(InfeedCommand)

@@ -1,14 +1,14 @@
 // A simulated line that knows what really becomes of each item, and fails the test as soon as the
 // worker breaks a rule.
-import ./controls { Command, InfeedCommand, Reading }
-import ./defects { Defect }
-import ./faults { Source }
-import ./layout { Item }
-import ./ledger { Place }
-import ./plant { Plant }
-import ./recipe { Plan }
-import ./simulation { Floor }
-import ./start { Start }
+import /src/controls { Command, InfeedCommand, Reading }
+import /src/defects { Defect }
+import /src/faults { Source }
+import /src/layout { Item }
+import /src/ledger { Place }
+import /src/plant { Plant }
+import /src/recipe { Plan }
+import /src/simulation { Floor }
+import /src/start { Start }
 
 // The item was caught in a jam at the machine, or made there with the wrong settings.
 pub data Spoilage { item: Item, machine: Size }
