@@ -13,8 +13,13 @@ import ./layout
 const line: Str = embed "../examples/line.json"
 const lemonade: Str = embed "../examples/lemonade.json"
 
+// Recipes for a short line whose machines have no settings, and for one whose filler has a volume.
+const plain: Str = `{"product": "lemonade", "settings": {}}`
+const tall: Str = `{"product": "lemonade", "settings": {"filler": {"volume_ml": 750}}}`
+
 fn with_tool(scene: fn()) {
-  scenarios.run(main, autostart: false, files: [("line", line), ("lemonade", lemonade)], scene)
+  files = [("line", line), ("lemonade", lemonade), ("plain", plain), ("tall", tall)]
+  scenarios.run(main, autostart: false, files: files.map(x => (x.0, x.1.bytes)), scene)
 }
 
 test "the example changes over" with scenarios {
@@ -104,13 +109,14 @@ test "a machine that never gets ready calls the changeover off" with scenarios {
 }
 
 test "a machine that hangs is caught with no patience" with scenarios {
-  machines = [
+  machines: List<Text> = [
     `{"name": "rinser", "cycle_ms": 9}`,
     `{"name": "filler", "cycle_ms": 9}`,
     `{"name": "labeler", "cycle_ms": 9}`,
   ]
   with_tool(() => {
-    run = run_on(machines, old_items: 0, infeed_ms: 9, "--patience 0 --fault filler=hang")
+    write_short_line(machines, old_items: 0, infeed_ms: 9)
+    run = run_command("short plain --patience 0 --fault filler=hang")
     expect run.exit_code == 1
     expect run.stdout == """
       Called off: the line is still set for cola.
@@ -276,10 +282,9 @@ test "a silent machine doesn't hide a stall" with scenarios {
   })
 }
 
-// Runs the command on a line whose machines have no settings.
-fn run_on(machines: [Str], old_items: Int, infeed_ms: Int, options: Str) -> CommandResult {
+// Writes the line file "short". Tasks are then never late, so that a report on it is exact.
+fn write_short_line(machines: List<Text>, old_items: Int, infeed_ms: Int = 10) {
   sim.set_max_delay(0ms)
-  write_file("plain", `{"product": "lemonade", "settings": {}}`)
   write_file(
     "short",
     """
@@ -287,7 +292,15 @@ fn run_on(machines: [Str], old_items: Int, infeed_ms: Int, options: Str) -> Comm
         "machines": [{machines.join(", ")}]}
       """,
   )
-  run_command("short plain {options}")
+}
+
+// The machines of a line that the recipe "tall" fits.
+fn filler_and_labeler(rejected: Int, labeler_ms: Int) -> List<Text> {
+  filler = """
+    \{"name": "filler", "cycle_ms": 280, "conveyor": 2, "rejects": [{rejected}],
+      "limits": \{"volume_ml": \{"min": 250, "max": 1000}}}
+    """
+  [filler, `{"name": "labeler", "conveyor": 2, "cycle_ms": ` + "{labeler_ms}}"]
 }
 
 const fast_rinser = `{"name": "rinser", "cycle_ms": 20, "conveyor": 3}`
@@ -296,12 +309,8 @@ const slow_labeler = `{"name": "labeler", "cycle_ms": 500, "conveyor": 3}`
 
 test "a jam doesn't hide a stall" with scenarios {
   with_tool(() => {
-    run = run_on(
-      [fast_filler, slow_labeler],
-      old_items: 10,
-      infeed_ms: 10,
-      "--fault filler=stall@3 --fault labeler=jam@2",
-    )
+    write_short_line([fast_filler, slow_labeler], old_items: 10)
+    run = run_command("short plain --fault filler=stall@3 --fault labeler=jam@2")
     expect run.exit_code == 3
     expect run.stdout == """
       Stopped during the change from cola to lemonade.
@@ -322,12 +331,8 @@ test "a jam doesn't hide a stall" with scenarios {
 
 test "a switched machine can be overdue, but an empty one isn't" with scenarios {
   with_tool(() => {
-    run = run_on(
-      [fast_rinser, fast_filler, slow_labeler],
-      old_items: 2,
-      infeed_ms: 10,
-      "--fault rinser=stall@3 --fault labeler=stick",
-    )
+    write_short_line([fast_rinser, fast_filler, slow_labeler], old_items: 2)
+    run = run_command("short plain --fault rinser=stall@3 --fault labeler=stick")
     expect run.exit_code == 3
     expect run.stdout == """
       Stopped during the change from cola to lemonade.
@@ -348,7 +353,8 @@ test "a switched machine can be overdue, but an empty one isn't" with scenarios 
 
 test "a machine that's held up isn't overdue" with scenarios {
   with_tool(() => {
-    run = run_on([fast_filler, slow_labeler], old_items: 10, infeed_ms: 10, "--fault labeler=jam@2")
+    write_short_line([fast_filler, slow_labeler], old_items: 10)
+    run = run_command("short plain --fault labeler=jam@2")
     expect run.exit_code == 3
     expect run.stdout == """
       Stopped during the change from cola to lemonade.
@@ -368,7 +374,8 @@ test "a machine that's held up isn't overdue" with scenarios {
 
 test "a machine that's paused isn't overdue" with scenarios {
   with_tool(() => {
-    run = run_on([fast_filler, slow_labeler], old_items: 2, infeed_ms: 10, "--fault labeler=stick")
+    write_short_line([fast_filler, slow_labeler], old_items: 2)
+    run = run_command("short plain --fault labeler=stick")
     expect run.exit_code == 3
     expect run.stdout == """
       Stopped during the change from cola to lemonade.
@@ -415,7 +422,8 @@ const steady_labeler = `{"name": "labeler", "cycle_ms": 270}`
 
 test "a changeover waits for a new item, and then for the line to move" with scenarios {
   with_tool(() => {
-    run = run_on([steady_filler, steady_labeler], old_items: 1, infeed_ms: 1000, "")
+    write_short_line([steady_filler, steady_labeler], old_items: 1, infeed_ms: 1000)
+    run = run_command("short plain")
     expect run.exit_code == 0
     expect run.stdout == """
       Changed over from cola to lemonade.
@@ -432,12 +440,8 @@ test "a changeover waits for a new item, and then for the line to move" with sce
 
 test "an item that a restarted machine passed on isn't a finished one" with scenarios {
   with_tool(() => {
-    run = run_on(
-      [steady_filler, steady_labeler],
-      old_items: 1,
-      infeed_ms: 1000,
-      "--fault labeler=restart@2",
-    )
+    write_short_line([steady_filler, steady_labeler], old_items: 1, infeed_ms: 1000)
+    run = run_command("short plain --fault labeler=restart@2")
     expect run.exit_code == 3
     expect run.stdout == """
       Stopped during the change from cola to lemonade.
@@ -458,7 +462,8 @@ test "a changeover waits on when the first new items are rejected" with scenario
   filler = `{"name": "filler", "cycle_ms": 220, "rejects": [2]}`
   labeler = `{"name": "labeler", "cycle_ms": 270, "rejects": [3]}`
   with_tool(() => {
-    run = run_on([filler, labeler], old_items: 1, infeed_ms: 1000, "--fault labeler=jam@4")
+    write_short_line([filler, labeler], old_items: 1, infeed_ms: 1000)
+    run = run_command("short plain --fault labeler=jam@4")
     expect run.exit_code == 3
     expect run.stdout == """
       Stopped during the change from cola to lemonade.
@@ -477,12 +482,8 @@ test "a changeover waits on when the first new items are rejected" with scenario
 
 test "a changeover with no old items waits for a new one too" with scenarios {
   with_tool(() => {
-    run = run_on(
-      [steady_filler, steady_labeler],
-      old_items: 0,
-      infeed_ms: 1000,
-      "--fault labeler=jam@1",
-    )
+    write_short_line([steady_filler, steady_labeler], old_items: 0, infeed_ms: 1000)
+    run = run_command("short plain --fault labeler=jam@1")
     expect run.exit_code == 3
     expect run.stdout == """
       Stopped during the change from cola to lemonade.
@@ -636,18 +637,13 @@ fn expect_refused(arguments: Str, reason: Str, option: Str = "--resume") {
 }
 
 test "a jammed line is resumed, but only once and with its own recipe" with scenarios {
-  sim.set_max_delay(0ms)
+  machines: List<Text> = [
+    `{"name": "filler", "cycle_ms": 220, "conveyor": 3, "rejects": [6],`
+      + ` "limits": {"volume_ml": {"min": 250, "max": 1000}}}`,
+    `{"name": "labeler", "cycle_ms": 500, "conveyor": 3, "rejects": [1]}`,
+  ]
   with_tool(() => {
-    write_file(
-      "short",
-      """
-        \{"product": "cola", "old_items": 8, "infeed_ms": 10, "machines": [
-          \{"name": "filler", "cycle_ms": 220, "conveyor": 3,
-            "limits": \{"volume_ml": \{"min": 250, "max": 1000}}, "rejects": [6]},
-          \{"name": "labeler", "cycle_ms": 500, "conveyor": 3, "rejects": [1]}]}
-        """,
-    )
-    write_file("tall", `{"product": "lemonade", "settings": {"filler": {"volume_ml": 750}}}`)
+    write_short_line(machines, old_items: 8)
     write_file("other", `{"product": "lemonade", "settings": {"filler": {"volume_ml": 500}}}`)
 
     first = run_command("short tall --save run.saved --fault labeler=jam@2")
@@ -687,14 +683,14 @@ test "a jammed line is resumed, but only once and with its own recipe" with scen
 }
 
 test "a half-switched line is resumed three times" with scenarios {
-  machines = [
+  machines: List<Text> = [
     `{"name": "rinser", "cycle_ms": 150, "conveyor": 2}`,
     `{"name": "filler", "cycle_ms": 270, "conveyor": 2}`,
     `{"name": "labeler", "cycle_ms": 600, "conveyor": 2}`,
   ]
   with_tool(() => {
-    first =
-      run_on(machines, old_items: 1, infeed_ms: 10, "--save run.saved --fault filler=restart@3")
+    write_short_line(machines, old_items: 1)
+    first = run_command("short plain --save run.saved --fault filler=restart@3")
     expect first.exit_code == 3
     expect first.stdout == """
       Stopped during the change from cola to lemonade.
@@ -791,7 +787,8 @@ test "a resumption that's refused leaves the file as it was" with scenarios {
 
 test "of two runs that resume a stop at once, only one gets it" with scenarios {
   with_tool(() => {
-    _ = run_on([fast_filler], old_items: 1, infeed_ms: 10, "--save run.saved --fault filler=jam@1")
+    write_short_line([fast_filler], old_items: 1)
+    _ = run_command("short plain --save run.saved --fault filler=jam@1")
     check_concurrent("short plain --resume run.saved", "short plain --resume run.saved")
   })
 }
@@ -907,8 +904,8 @@ test "a signal that comes while the file is being removed doesn't lose the stop"
 
 test "a machine that was unknown is staged and switched again" with scenarios {
   with_tool(() => {
-    options = "--save run.saved --fault labeler=silence@2"
-    first = run_on([steady_filler, steady_labeler], old_items: 1, infeed_ms: 5000, options)
+    write_short_line([steady_filler, steady_labeler], old_items: 1, infeed_ms: 5000)
+    first = run_command("short plain --save run.saved --fault labeler=silence@2")
     expect first.stdout.contains("filler   lemonade   none\nlabeler  (unknown)  none\n")
 
     second = run_command("short plain --resume run.saved --fault filler=refuse")
@@ -925,25 +922,10 @@ test "a machine that was unknown is staged and switched again" with scenarios {
   })
 }
 
-// Writes the line file "short" and the recipe "tall".
-fn write_short_line(old_items: Int, rejected: Int, labeler_ms: Int) {
-  sim.set_max_delay(0ms)
-  write_file(
-    "short",
-    """
-      \{"product": "cola", "old_items": {old_items}, "infeed_ms": 10, "machines": [
-        \{"name": "filler", "cycle_ms": 280, "conveyor": 2,
-          "limits": \{"volume_ml": \{"min": 250, "max": 1000}}, "rejects": [{rejected}]},
-        \{"name": "labeler", "cycle_ms": {labeler_ms}, "conveyor": 2}]}
-      """,
-  )
-  write_file("tall", `{"product": "lemonade", "settings": {"filler": {"volume_ml": 750}}}`)
-}
-
 test "old items are made up, and so are the added ones that a later stop sets aside"
     with scenarios {
   with_tool(() => {
-    write_short_line(old_items: 7, rejected: 5, labeler_ms: 620)
+    write_short_line(filler_and_labeler(rejected: 5, labeler_ms: 620), old_items: 7)
     first = run_command("short tall --save run.saved --fault labeler=jam@2")
     expect first.exit_code == 3
     expect first.stdout == """
@@ -1016,7 +998,7 @@ test "old items are made up, and so are the added ones that a later stop sets as
 test "with nothing to make up, the option changes nothing" with scenarios {
   option = each(" --make-up", "")
   with_tool(() => {
-    write_short_line(old_items: 2, rejected: 1, labeler_ms: 660)
+    write_short_line(filler_and_labeler(rejected: 1, labeler_ms: 660), old_items: 2)
     first = run_command("short tall --save run.saved --fault labeler=jam@3")
     expect first.exit_code == 3
     expect first.stdout == """
@@ -1052,7 +1034,7 @@ test "with nothing to make up, the option changes nothing" with scenarios {
 test "--make-up is refused without --resume" with scenarios {
   options = each("--make-up", "--make-up --save run.saved")
   with_tool(() => {
-    write_short_line(old_items: 2, rejected: 1, labeler_ms: 660)
+    write_short_line(filler_and_labeler(rejected: 1, labeler_ms: 660), old_items: 2)
     run = run_command("short tall {options}")
     expect run.exit_code == 2 and run.stdout == "" and run.stderr.contains("--make-up")
     expect read_file("run.saved") is none
@@ -1062,8 +1044,8 @@ test "--make-up is refused without --resume" with scenarios {
 test "--make-up is refused once the new product has begun, and the stop is kept" with scenarios {
   (infeed_ms, reason) = each((10, "a new item has been admitted"), (1000, "a machine is set for"))
   with_tool(() => {
-    options = "--save run.saved --fault labeler=jam@2"
-    first = run_on([fast_filler, steady_labeler], old_items: 2, infeed_ms, options)
+    write_short_line([fast_filler, steady_labeler], old_items: 2, infeed_ms)
+    first = run_command("short plain --save run.saved --fault labeler=jam@2")
     expect first.stdout.contains("Set aside item 2,") and first.stdout.contains("filler   lemonade")
 
     expect_refused("short plain --make-up", "too late for --make-up, since {reason}")
@@ -1075,7 +1057,7 @@ test "--make-up is refused once the new product has begun, and the stop is kept"
 
 test "the batch only grows once for a stop, even if Ctrl-C comes before it's made" with scenarios {
   with_tool(() => {
-    write_short_line(old_items: 7, rejected: 5, labeler_ms: 620)
+    write_short_line(filler_and_labeler(rejected: 5, labeler_ms: 620), old_items: 7)
     expect run_command("short tall --save run.saved --fault labeler=jam@2").exit_code == 3
     for option in ["--make-up", "--make-up", "", "--make-up"] {
       process = start_command("short tall --resume run.saved {option}")
@@ -1100,7 +1082,7 @@ const older_stop = `{"line":{"product":"cola","old_items":7,"infeed_ms":10,"mach
 test "a stop that was saved before --make-up can be resumed, with it or without" with scenarios {
   (option, batch) = each(("", ""), ("--make-up", "The cola batch now ends at item 9.\n"))
   with_tool(() => {
-    write_short_line(old_items: 7, rejected: 5, labeler_ms: 620)
+    write_short_line(filler_and_labeler(rejected: 5, labeler_ms: 620), old_items: 7)
     write_file("run.saved", older_stop)
     run = run_command("short tall --resume run.saved {option}")
     expect run.exit_code == 0
@@ -1200,7 +1182,7 @@ test "a lost report doesn't point to --show unless a stop was saved" with scenar
 
 test "a stop that has been shown can still be resumed, and so can the next" with scenarios {
   with_tool(() => {
-    write_short_line(old_items: 8, rejected: 1, labeler_ms: 660)
+    write_short_line(filler_and_labeler(rejected: 1, labeler_ms: 660), old_items: 8)
     first = run_command("short tall --save run.saved --fault labeler=jam@3")
     expect first.exit_code == 3
     expect first.stdout == """
@@ -1286,7 +1268,7 @@ test "a stop that's missing, damaged or another run's isn't shown" with scenario
 
 test "a stop that was saved before --show is shown as stopped, with no faults" with scenarios {
   with_tool(() => {
-    write_short_line(old_items: 7, rejected: 5, labeler_ms: 620)
+    write_short_line(filler_and_labeler(rejected: 5, labeler_ms: 620), old_items: 7)
     write_file("run.saved", older_stop)
     expect_shown(
       "short tall",
