@@ -1,289 +1,40 @@
-// These tests run the real main on a simulated computer.
+// Runs the real main on a simulated computer, for the tests in tests/command/.
 import file_details
 import io
 import sim
 import system
-import unix
 import server/scenarios {
   CommandResult, check_concurrent, main_host, read_file, run_command, set_disk_fault, start_command,
   wait, write_file,
 }
+import ./defects
 import ./layout
 
-const line: Str = embed "../examples/line.json"
-const lemonade: Str = embed "../examples/lemonade.json"
+pub const line: Str = embed "../examples/line.json"
+pub const lemonade: Str = embed "../examples/lemonade.json"
 
 // Recipes for a short line whose machines have no settings, and for one whose filler has a volume.
 const plain: Str = `{"product": "lemonade", "settings": {}}`
 const tall: Str = `{"product": "lemonade", "settings": {"filler": {"volume_ml": 750}}}`
 
-fn with_tool(scene: fn()) {
-  files = [("line", line), ("lemonade", lemonade), ("plain", plain), ("tall", tall)]
-  scenarios.run(main, autostart: false, files: files.map(x => (x.0, x.1.bytes)), scene)
-}
-
-test "the example changes over" with scenarios {
-  sim.set_max_delay(0ms)
-  with_tool(() => {
-    expect run_command("line lemonade") == CommandResult {
-      stdout: """
-        Changed over from cola to lemonade.
-
-        machine  set for   rejected items
-        rinser   lemonade  none
-        filler   lemonade  7, 29
-        capper   lemonade  30, 32
-        labeler  lemonade  18
-
-        47 admitted = 27 finished + 5 rejected + 0 set aside + 15 on the line
-
-        """,
-      stderr: """
-        Staging lemonade on 4 machines.
-        Every machine has confirmed its settings.
-        Switched rinser.
-        Admitting lemonade.
-        Switched filler.
-        Switched capper.
-        Switched labeler.
-
-        """,
-    }
-  })
-}
-
-test "a recipe outside the limits is refused" with scenarios {
-  with_tool(() => {
-    write_file("magnum", lemonade.replace("750", "1500"))
-    expect run_command("line magnum") == CommandResult {
-      exit_code: 1,
-      stdout: """
-        Called off: the recipe doesn't fit the line.
-        filler: volume_ml is 1500, but must be 250 to 1000
-
-        """,
-    }
-  })
-}
-
-test "a mistake in the line file is named" with scenarios {
-  (right, wrong, message) = each(
-    (`"capper"`, `"filler"`, "different names"),
-    (`"capper"`, `" "`, "not blank"),
-    (`"capper"`, `"cap\nper"`, "one line"),
-    (`"cycle_ms": 50`, `"cycle_ms": 0`, "at least 1"),
-    (`"prepare_ms": 200`, `"prepare_ms": -1`, "prepare_ms"),
-    (`"conveyor": 4`, `"conveyor": 0`, "conveyor"),
-    (`"old_items": 30`, `"old_items": -1`, "old_items"),
-    (`"min": 250`, `"min": 2500`, "min above its max"),
-    (`"rejects": [18]`, `"rejcts": [18]`, "rejcts"),
+pub fn with_tool(scene: fn()) {
+  scenarios.run(
+    main,
+    autostart: false,
+    files: [("line", line), ("lemonade", lemonade), ("plain", plain), ("tall", tall)],
+    scene,
   )
-  with_tool(() => {
-    write_file("bad", line.replace(right, wrong))
-    run = run_command("bad lemonade")
-    expect run.exit_code == 2 and run.stdout == ""
-    expect run.stderr.starts_with("recipe-switch: ") and run.stderr.contains(message)
-  })
 }
 
-test "a machine that never gets ready calls the changeover off" with scenarios {
-  with_tool(() => {
-    expect run_command("line lemonade --fault capper=hang") == CommandResult {
-      exit_code: 1,
-      stdout: """
-        Called off: the line is still set for cola.
-        capper didn't confirm the new settings in time.
-
-        machine  set for  rejected items
-        rinser   cola     none
-        filler   cola     7, 29
-        capper   cola     30
-        labeler  cola     18
-
-        30 admitted = 26 finished + 4 rejected + 0 set aside + 0 on the line
-
-        """,
-      stderr: "Staging lemonade on 4 machines.\n",
-    }
-  })
-}
-
-test "a machine that hangs is caught with no patience" with scenarios {
-  machines: List<Text> = [
-    `{"name": "rinser", "cycle_ms": 9}`,
-    `{"name": "filler", "cycle_ms": 9}`,
-    `{"name": "labeler", "cycle_ms": 9}`,
-  ]
-  with_tool(() => {
-    write_short_line(machines, old_items: 0, infeed_ms: 9)
-    run = run_command("short plain --patience 0 --fault filler=hang")
-    expect run.exit_code == 1
-    expect run.stdout == """
-      Called off: the line is still set for cola.
-      filler didn't confirm the new settings in time.
-
-      machine  set for  rejected items
-      rinser   cola     none
-      filler   cola     none
-      labeler  cola     none
-
-      0 admitted = 0 finished + 0 rejected + 0 set aside + 0 on the line
-
-      """
-  })
-}
-
-test "a mistake in an option is named" with scenarios {
-  (option, message) = each(
-    ("--fault corker=hang", "no machine corker"),
-    ("--fault capper=melt", "must be MACHINE=refuse"),
-    ("--patience=-1s", "--patience"),
-  )
-  with_tool(() => {
-    run = run_command("line lemonade {option}")
-    expect run.exit_code == 2 and run.stdout == ""
-    expect run.stderr.starts_with("recipe-switch: ") and run.stderr.contains(message)
-  })
-}
-
-fn report_after(fault: Str) -> Text {
+pub fn report_after(fault: Str) -> Text {
   sim.set_max_delay(0ms)
   run = run_command("line lemonade --fault {fault}")
   expect run.exit_code == 3 and run.stderr.ends_with("Stopping the line.\n")
   run.stdout
 }
 
-test "a restart sets aside the items that got the old settings" with scenarios {
-  with_tool(() => {
-    expect report_after("filler=restart@33") == """
-      Stopped during the change from cola to lemonade.
-      filler restarted, and lost its counter and any new settings.
-      Set aside items 33-38, last seen going into filler.
-      Leave items 39-41 on the line, going into rinser.
-      Leave items 31-32 on the line, going into capper.
-      Leave items 22-28 on the line, going into labeler.
-
-      machine  set for   rejected items
-      rinser   lemonade  none
-      filler   cola      7, 29
-      capper   lemonade  30
-      labeler  cola      18
-
-      41 admitted = 19 finished + 4 rejected + 6 set aside + 12 on the line
-
-      """
-  })
-}
-
-test "each fault is named, with its stretch of items" with scenarios {
-  (fault, expected) = each(
-    ("capper=jam@12", "capper jammed.\nSet aside items 12-13, last seen going into capper.\n"),
-    ("capper=silence@25", "capper didn't answer.\nSet aside items 25-28, 30, last seen going"),
-    ("capper=silence@25", "capper   (unknown)  none\n"),
-    ("capper=stall@12", "capper stopped moving items.\nSet aside items 12-17, last seen going"),
-    ("labeler=stick", "labeler refused a command.\nNo items need to be set aside.\n"),
-  )
-  with_tool(() => { expect report_after(fault).contains(expected) })
-}
-
-test "a stall on a new item isn't reported as a changeover" with scenarios {
-  with_tool(() => {
-    expect report_after("rinser=stall@31").contains(
-      "rinser stopped moving items.\nSet aside items 31-34, last seen going into rinser.\n"
-    )
-  })
-}
-
-test "a line that has stalled isn't left running when the changeover is called off" with scenarios {
-  with_tool(() => {
-    expect report_after("filler=stall@3 --fault capper=garble")
-      .contains("filler stopped moving items.\nSet aside items 3-8, last seen going into filler.\n")
-  })
-}
-
-test "a stall is noticed while older items are still moving" with scenarios {
-  with_tool(() => {
-    expect report_after("rinser=stall@31 --fault labeler=stick --patience 200ms").contains(
-      "rinser stopped moving items.\nSet aside items 31-34, last seen going into rinser.\n"
-    )
-  })
-}
-
-test "a machine that's slower than the patience hasn't stalled" with scenarios {
-  with_tool(() => {
-    slow = line.replace(`"cycle_ms": 90`, `"cycle_ms": 900`)
-    write_file("slow", slow.replace(`"old_items": 30`, `"old_items": 3`))
-    expect run_command("slow lemonade --patience 100ms").exit_code == 0
-  })
-}
-
-test "Ctrl-C stops the line and still reports" with scenarios {
-  with_tool(() => {
-    process = start_command("line lemonade")
-    wait(1s)
-    process.signal(:int)
-    expect process.wait_for_exit(1s) == 130
-    expect process.stdout().starts_with(
-      "Interrupted during the change from cola to lemonade.\nNo items need to be set aside.\n"
-    )
-  })
-}
-
-test "another fault doesn't hide a stall" with scenarios {
-  with_tool(() => {
-    expect report_after("rinser=stall@31 --fault labeler=stick").starts_with("""
-      Stopped during the change from cola to lemonade.
-      labeler refused a command.
-      rinser was overdue when the line stopped.
-      Set aside items 31-34, last seen going into rinser.
-
-      """)
-  })
-}
-
-test "Ctrl-C doesn't hide a stall" with scenarios {
-  sim.set_max_delay(0ms)
-  with_tool(() => {
-    process = start_command("line lemonade --fault filler=stall@10")
-    wait(2.5s)
-    process.signal(:int)
-    expect process.wait_for_exit(10ms) == 130
-    expect process.stdout().starts_with("""
-      Interrupted during the change from cola to lemonade.
-      filler was overdue when the line stopped.
-      Set aside items 10-15, last seen going into filler.
-
-      """)
-  })
-}
-
-test "a silent machine doesn't hide a stall" with scenarios {
-  with_tool(() => {
-    expect report_after("rinser=silence@12 --fault labeler=stall@10").starts_with("""
-      Stopped during the change from cola to lemonade.
-      rinser didn't answer.
-      labeler was overdue when the line stopped.
-      Set aside items 12-30, last seen going into rinser.
-      Set aside items 10-11, last seen going into labeler.
-
-      machine
-      """)
-
-    expect report_after("filler=stall@12 --fault labeler=silence@5").starts_with("""
-      Stopped during the change from cola to lemonade.
-      labeler didn't answer.
-      filler was overdue when the line stopped.
-      Set aside items 12-17, last seen going into filler.
-      Set aside items 5-6, 8-11, last seen going into labeler.
-      Leave items 18-21 on the line, going into rinser.
-
-      machine
-      """)
-  })
-}
-
 // Writes the line file "short". Tasks are then never late, so that a report on it is exact.
-fn write_short_line(machines: List<Text>, old_items: Int, infeed_ms: Int = 10) {
+pub fn write_short_line(machines: List<Text>, old_items: Int, infeed_ms: Int = 10) {
   sim.set_max_delay(0ms)
   write_file(
     "short",
@@ -303,215 +54,12 @@ fn filler_and_labeler(rejected: Int, labeler_ms: Int) -> List<Text> {
   [filler, `{"name": "labeler", "conveyor": 2, "cycle_ms": ` + "{labeler_ms}}"]
 }
 
-const fast_rinser = `{"name": "rinser", "cycle_ms": 20, "conveyor": 3}`
-const fast_filler = `{"name": "filler", "cycle_ms": 20, "conveyor": 3}`
-const slow_labeler = `{"name": "labeler", "cycle_ms": 500, "conveyor": 3}`
+pub const fast_rinser = `{"name": "rinser", "cycle_ms": 20, "conveyor": 3}`
+pub const fast_filler = `{"name": "filler", "cycle_ms": 20, "conveyor": 3}`
+pub const slow_labeler = `{"name": "labeler", "cycle_ms": 500, "conveyor": 3}`
 
-test "a jam doesn't hide a stall" with scenarios {
-  with_tool(() => {
-    write_short_line([fast_filler, slow_labeler], old_items: 10)
-    run = run_command("short plain --fault filler=stall@3 --fault labeler=jam@2")
-    expect run.exit_code == 3
-    expect run.stdout == """
-      Stopped during the change from cola to lemonade.
-      labeler jammed.
-      filler was overdue when the line stopped.
-      Set aside items 3-5, last seen going into filler.
-      Set aside item 2, last seen going into labeler.
-
-      machine  set for  rejected items
-      filler   cola     none
-      labeler  cola     none
-
-      5 admitted = 1 finished + 0 rejected + 4 set aside + 0 on the line
-
-      """
-  })
-}
-
-test "a switched machine can be overdue, but an empty one isn't" with scenarios {
-  with_tool(() => {
-    write_short_line([fast_rinser, fast_filler, slow_labeler], old_items: 2)
-    run = run_command("short plain --fault rinser=stall@3 --fault labeler=stick")
-    expect run.exit_code == 3
-    expect run.stdout == """
-      Stopped during the change from cola to lemonade.
-      labeler refused a command.
-      rinser was overdue when the line stopped.
-      Set aside items 3-5, last seen going into rinser.
-
-      machine  set for   rejected items
-      rinser   lemonade  none
-      filler   lemonade  none
-      labeler  cola      none
-
-      5 admitted = 2 finished + 0 rejected + 3 set aside + 0 on the line
-
-      """
-  })
-}
-
-test "a machine that's held up isn't overdue" with scenarios {
-  with_tool(() => {
-    write_short_line([fast_filler, slow_labeler], old_items: 10)
-    run = run_command("short plain --fault labeler=jam@2")
-    expect run.exit_code == 3
-    expect run.stdout == """
-      Stopped during the change from cola to lemonade.
-      labeler jammed.
-      Set aside items 2-4, last seen going into labeler.
-      Leave items 5-7 on the line, going into filler.
-
-      machine  set for  rejected items
-      filler   cola     none
-      labeler  cola     none
-
-      7 admitted = 1 finished + 0 rejected + 3 set aside + 3 on the line
-
-      """
-  })
-}
-
-test "a machine that's paused isn't overdue" with scenarios {
-  with_tool(() => {
-    write_short_line([fast_filler, slow_labeler], old_items: 2)
-    run = run_command("short plain --fault labeler=stick")
-    expect run.exit_code == 3
-    expect run.stdout == """
-      Stopped during the change from cola to lemonade.
-      labeler refused a command.
-      No items need to be set aside.
-      Leave items 3-5 on the line, going into filler.
-
-      machine  set for   rejected items
-      filler   lemonade  none
-      labeler  cola      none
-
-      5 admitted = 2 finished + 0 rejected + 0 set aside + 3 on the line
-
-      """
-  })
-}
-
-test "trouble with staging doesn't keep a machine from being overdue" with scenarios {
-  with_tool(() => {
-    expect report_after("rinser=garble --fault rinser=stall@4 --fault labeler=jam@3").contains("""
-      rinser confirmed other settings than it was sent.
-      labeler jammed.
-      rinser was overdue when the line stopped.
-      Set aside items 4-6, last seen going into rinser.
-      """)
-  })
-}
-
-test "a fault at the last machine's first new item stops the line" with scenarios {
-  (kind, words) = each(
-    ("restart", "restarted, and lost its counter and any new settings"),
-    ("jam", "jammed"),
-    ("stall", "stopped moving items"),
-    ("silence", "didn't answer"),
-  )
-  with_tool(() => {
-    report = report_after("labeler={kind}@31").replace("Set aside items", "Set aside item")
-    expect report.contains("\nlabeler {words}.\nSet aside item 31")
-  })
-}
-
-const steady_filler = `{"name": "filler", "cycle_ms": 220}`
-const steady_labeler = `{"name": "labeler", "cycle_ms": 270}`
-
-test "a changeover waits for a new item, and then for the line to move" with scenarios {
-  with_tool(() => {
-    write_short_line([steady_filler, steady_labeler], old_items: 1, infeed_ms: 1000)
-    run = run_command("short plain")
-    expect run.exit_code == 0
-    expect run.stdout == """
-      Changed over from cola to lemonade.
-
-      machine  set for   rejected items
-      filler   lemonade  none
-      labeler  lemonade  none
-
-      3 admitted = 2 finished + 0 rejected + 0 set aside + 1 on the line
-
-      """
-  })
-}
-
-test "an item that a restarted machine passed on isn't a finished one" with scenarios {
-  with_tool(() => {
-    write_short_line([steady_filler, steady_labeler], old_items: 1, infeed_ms: 1000)
-    run = run_command("short plain --fault labeler=restart@2")
-    expect run.exit_code == 3
-    expect run.stdout == """
-      Stopped during the change from cola to lemonade.
-      labeler restarted, and lost its counter and any new settings.
-      Set aside item 2, last seen going into labeler.
-
-      machine  set for   rejected items
-      filler   lemonade  none
-      labeler  cola      none
-
-      2 admitted = 1 finished + 0 rejected + 1 set aside + 0 on the line
-
-      """
-  })
-}
-
-test "a changeover waits on when the first new items are rejected" with scenarios {
-  filler = `{"name": "filler", "cycle_ms": 220, "rejects": [2]}`
-  labeler = `{"name": "labeler", "cycle_ms": 270, "rejects": [3]}`
-  with_tool(() => {
-    write_short_line([filler, labeler], old_items: 1, infeed_ms: 1000)
-    run = run_command("short plain --fault labeler=jam@4")
-    expect run.exit_code == 3
-    expect run.stdout == """
-      Stopped during the change from cola to lemonade.
-      labeler jammed.
-      Set aside item 4, last seen going into labeler.
-
-      machine  set for   rejected items
-      filler   lemonade  2
-      labeler  lemonade  3
-
-      4 admitted = 1 finished + 2 rejected + 1 set aside + 0 on the line
-
-      """
-  })
-}
-
-test "a changeover with no old items waits for a new one too" with scenarios {
-  with_tool(() => {
-    write_short_line([steady_filler, steady_labeler], old_items: 0, infeed_ms: 1000)
-    run = run_command("short plain --fault labeler=jam@1")
-    expect run.exit_code == 3
-    expect run.stdout == """
-      Stopped during the change from cola to lemonade.
-      labeler jammed.
-      Set aside item 1, last seen going into labeler.
-
-      machine  set for   rejected items
-      filler   lemonade  none
-      labeler  lemonade  none
-
-      1 admitted = 0 finished + 0 rejected + 1 set aside + 0 on the line
-
-      """
-  })
-}
-
-test "Ctrl-C stops the line while it waits for a new item" with scenarios {
-  with_tool(() => {
-    slow = line.replace(`"infeed_ms": 40`, `"infeed_ms": 5000`)
-    write_file("slow", slow.replace(`"old_items": 30`, `"old_items": 0`))
-    process = start_command("slow lemonade")
-    wait(3s)
-    process.signal(:int)
-    expect process.wait_for_exit(1s) == 130
-    expect process.stderr().ends_with("Switched labeler.\nStopping the line.\n")
-    expect process.stdout().starts_with("Interrupted during the change")
-  })
-}
+pub const steady_filler = `{"name": "filler", "cycle_ms": 220}`
+pub const steady_labeler = `{"name": "labeler", "cycle_ms": 270}`
 
 test "a report that can't be written has its own exit code" with scenarios {
   with_tool(() => {
@@ -763,7 +311,7 @@ test "a half-switched line is resumed three times" with scenarios {
   })
 }
 
-fn save_a_jam() {
+pub fn save_a_jam() {
   expect run_command("line lemonade --save run.saved --fault capper=jam@12").exit_code == 3
 }
 
@@ -790,115 +338,6 @@ test "of two runs that resume a stop at once, only one gets it" with scenarios {
     write_short_line([fast_filler], old_items: 1)
     _ = run_command("short plain --save run.saved --fault filler=jam@1")
     check_concurrent("short plain --resume run.saved", "short plain --resume run.saved")
-  })
-}
-
-test "a resumed run that's killed leaves no file" with scenarios {
-  with_tool(() => {
-    save_a_jam()
-    process = start_command("line lemonade --resume run.saved")
-    wait(500ms)
-    process.signal(:kill)
-    expect process.wait_for_exit(1s) == 137 and read_file("run.saved") is none
-  })
-}
-
-test "Ctrl-C saves the stop, in a first run and in a resumed one" with scenarios {
-  with_tool(() => {
-    for option in ["--save", "--resume"] {
-      process = start_command("line lemonade {option} run.saved")
-      wait(500ms)
-      process.signal(:int)
-      expect process.wait_for_exit(1s) == 130
-      expect process.stdout().contains("No items need to be set aside.\nLeave item")
-    }
-
-    run = run_command("line lemonade --resume run.saved")
-    expect run.exit_code == 0 and run.stdout.starts_with("Changed over from cola to lemonade.\n\n")
-  })
-}
-
-test "a second Ctrl-C doesn't lose the stop" with scenarios {
-  with_tool(() => {
-    expect run_command("line lemonade --save run.saved --fault labeler=jam@10").exit_code == 3
-    process = start_command("line lemonade --resume run.saved --fault filler=silence@25")
-    wait(2s)
-    process.signal(:int)
-    wait(1s)
-    process.signal(:int)
-    expect process.wait_for_exit(30s) == 130
-    expect process.stdout().contains("filler didn't answer.\n")
-    expect run_command("line lemonade --resume run.saved").exit_code == 0
-  })
-}
-
-// The runs whose stop is slow differ in what they're doing when a further press comes.
-type Situation = unsaved | saved | resumed | silent_machine | slow_disk | file_has_appeared
-
-// Sends the signal, and then presses Ctrl-C after each gap. Returns all that the run leaves.
-fn interrupted(
-  situation: Situation,
-  first: unix.SignalKind,
-  after: Duration,
-  gaps: [Duration],
-) -> (Int?, Text, Text, Text?) {
-  if situation is :resumed | :silent_machine | :slow_disk { save_a_jam() }
-  if situation is :slow_disk { set_disk_fault(:slow(900ms)) }
-  process = start_command(
-    "line lemonade " + match situation {
-      :unsaved => "--fault rinser=silence@1"
-      :saved => "--save run.saved"
-      :resumed | :slow_disk => "--resume run.saved"
-      :silent_machine => "--resume run.saved --fault capper=silence@1"
-      :file_has_appeared => "--save run.saved --fault rinser=silence@1"
-    }
-  )
-
-  wait(after)
-  if situation is :file_has_appeared { write_file("run.saved", "mine") }
-  process.signal(first)
-  for gap in gaps {
-    wait(gap)
-    if process.exit_code() is none { process.signal(:int) }
-  }
-
-  left = (process.wait_for_exit(30s), process.stdout(), process.stderr(), read_file("run.saved"))
-  set_disk_fault(:ok)
-  main_host().edit_disk(disk => { _ = disk.files.swap_remove("run.saved") })
-  left
-}
-
-test "further presses of Ctrl-C change nothing, in any run and at any time" (
-  situation: Situation,
-  when: u8,
-  gaps: List<u8>,
-) with scenarios {
-  sim.set_max_delay(0ms)
-  first = each(unix.SignalKind.int, :term)
-  after = 105ms + 10ms * Int(when / 2)
-  with_tool(() => {
-    once = interrupted(situation, first, after, [])
-    expect once.1.contains(" during the change from cola to lemonade.\n")
-    expect once == interrupted(situation, first, after, [250ms] + gaps.map(gap => 10ms * Int(gap)))
-  })
-}
-
-test "a signal that comes while the file is being removed doesn't lose the stop" with scenarios {
-  with_tool(() => {
-    first = run_command("line lemonade --save run.saved --fault capper=jam@12")
-    (_, some(totals)) = first.stdout.cut_text("rejected items") else panic("a report has a table")
-    set_disk_fault(:slow(500ms))
-    process = start_command("line lemonade --resume run.saved")
-    while read_file("run.saved") is not none { wait(10ms) }
-    expect process.stderr() == ""
-
-    process.signal(:term)
-    expect process.wait_for_exit(1m) == 143
-    expect process.stdout().starts_with("Interrupted during the change")
-
-    // Nothing has moved.
-    expect process.stdout().ends_with(totals)
-    expect run_command("line lemonade --resume run.saved").exit_code == 0
   })
 }
 
