@@ -6,7 +6,7 @@ pub const line: Str = embed "../examples/line.json"
 pub const lemonade: Str = embed "../examples/lemonade.json"
 
 // Recipes for a short line whose machines have no settings, and for one whose filler has a volume.
-const plain: Str = `{"product": "lemonade", "settings": {}}`
+pub const plain: Str = `{"product": "lemonade", "settings": {}}`
 const tall: Str = `{"product": "lemonade", "settings": {"filler": {"volume_ml": 750}}}`
 
 pub fn with_tool(scene: fn()) {

@@ -1,7 +1,9 @@
 // Changeovers that go through, are called off, or are refused for their files or options.
 import sim
 import server/scenarios { CommandResult, run_command, write_file }
-import /src/main { lemonade, line, steady_filler, steady_labeler, with_tool, write_short_line }
+import /src/main {
+  lemonade, line, plain, steady_filler, steady_labeler, with_tool, write_short_line,
+}
 
 test "the example changes over" with scenarios {
   sim.set_max_delay(0ms)
@@ -109,6 +111,53 @@ test "a recipe outside the limits is refused" with scenarios {
 
         """,
     }
+  })
+}
+
+// The filler and the capper each have a setting.
+const limited_machines: List<Text> = [
+  `{"name": "filler", "cycle_ms": 20, "limits": {"volume_ml": {"min": 250, "max": 1000}}}`,
+  `{"name": "capper", "cycle_ms": 20, "limits": {"torque_nm": {"min": 0.5, "max": 2.5}}}`,
+  `{"name": "labeler", "cycle_ms": 20}`,
+]
+
+test "every way in which a recipe doesn't fit is named" with scenarios {
+  settings = `{"filler": {"volume_ml": 1000.5}, "labeler": {"height_mm": 80}, "corker": {}}`
+  with_tool(() => {
+    write_short_line(limited_machines, old_items: 0)
+    write_file("misfit", plain.replace(`{}`, settings))
+    run = run_command("short misfit")
+    expect run.exit_code == 1
+    expect run.stdout == """
+      Called off: the recipe doesn't fit the line.
+      filler: volume_ml is 1000.5, but must be 250 to 1000
+      capper: torque_nm is missing
+      labeler: height_mm isn't one of its settings
+      corker: the line has no such machine
+
+      """
+  })
+}
+
+test "settings at their limits fit, but garbled ones call the changeover off" with scenarios {
+  settings = `{"filler": {"volume_ml": 1000}, "capper": {"torque_nm": 0.5}}`
+  with_tool(() => {
+    write_short_line(limited_machines, old_items: 0)
+    write_file("extreme", plain.replace(`{}`, settings))
+    run = run_command("short extreme --fault capper=garble")
+    expect run.exit_code == 1
+    expect run.stdout == """
+      Called off: the line is still set for cola.
+      capper confirmed other settings than it was sent.
+
+      machine  set for  rejected items
+      filler   cola     none
+      capper   cola     none
+      labeler  cola     none
+
+      0 admitted = 0 finished + 0 rejected + 0 set aside + 0 on the line
+
+      """
   })
 }
 

@@ -165,8 +165,53 @@ test "a resumption that's refused leaves the file as it was" with scenarios {
       expect run.exit_code == 2 and run.stdout == "" and read_file("run.saved") == before
     }
 
-    write_file("run.saved", "")
+    write_file("run.saved", each("", "not a saved stop\n"))
     expect_refused("line lemonade", "damaged")
+  })
+}
+
+test "a stop is still resumed after a --save and a --make-up have been refused" with scenarios {
+  machines: List<Text> = [
+    `{"name": "filler", "cycle_ms": 200, "conveyor": 2}`,
+    `{"name": "labeler", "cycle_ms": 620, "conveyor": 2}`,
+  ]
+  with_tool(() => {
+    write_short_line(machines, old_items: 2)
+    first = run_command("short plain --save run.saved --fault labeler=jam@2")
+    expect first.exit_code == 3
+    expect first.stdout == """
+      Stopped during the change from cola to lemonade.
+      labeler jammed.
+      Set aside item 2, last seen going into labeler.
+      Leave items 3-4 on the line, going into filler.
+
+      machine  set for   rejected items
+      filler   lemonade  none
+      labeler  cola      none
+
+      4 admitted = 1 finished + 0 rejected + 1 set aside + 2 on the line
+
+      """
+
+    before = read_file("run.saved")
+    second = run_command("short plain --save run.saved")
+    expect second.exit_code == 2 and second.stdout == "" and second.stderr.contains("exists")
+    expect read_file("run.saved") == before
+    expect_refused("short plain --make-up", "--make-up")
+
+    last = run_command("short plain --resume run.saved")
+    expect last.exit_code == 0 and read_file("run.saved") is none
+    expect last.stdout == """
+      Changed over from cola to lemonade.
+      Item 2 was set aside earlier.
+
+      machine  set for   rejected items
+      filler   lemonade  none
+      labeler  lemonade  none
+
+      9 admitted = 5 finished + 0 rejected + 1 set aside + 3 on the line
+
+      """
   })
 }
 

@@ -4,7 +4,8 @@ import server/scenarios { CommandResult, read_file, run_command, start_command, 
 import /src/defects
 import /src/layout
 import /src/main {
-  expect_refused, filler_and_labeler, lemonade, older_stop, save_a_jam, with_tool, write_short_line,
+  expect_refused, fast_filler, filler_and_labeler, lemonade, older_stop, save_a_jam, with_tool,
+  write_short_line,
 }
 
 // Expects the report, and that nothing moves and the file is left as it was.
@@ -168,6 +169,24 @@ test "a stop that has been shown can still be resumed, and so can the next" with
       15 admitted = 7 finished + 1 rejected + 4 set aside + 3 on the line
 
       """
+  })
+}
+
+const interrupted_stop = `{"line":{"product":"cola","old_items":2,"infeed_ms":10,"machines":[`
+  + `{"name":"filler","cycle_ms":20,"prepare_ms":0,"conveyor":3,"limits":{},"rejects":[]}]},`
+  + `"product":"lemonade","settings":[{}],`
+  + `"stop":{"places":["finished",{"set_aside":0}],"switched":[false],"made_up":0,`
+  + `"faults":[{"source":{"machine":0},"trouble":"overdue"}],"is_interrupted":true}}`
+  + "\n17690513317587569440\n"
+
+test "a stop's file keeps its format, so that earlier ones are still shown" with scenarios {
+  with_tool(() => {
+    write_short_line([fast_filler], old_items: 2)
+    process = start_command("short plain --save run.saved --fault filler=stall@2")
+    wait(1s)
+    process.signal(:term)
+    expect process.wait_for_exit(1s) == 143 and read_file("run.saved") == interrupted_stop
+    expect_shown("short plain", process.stdout())
   })
 }
 

@@ -5,6 +5,32 @@ import /src/main {
   fast_filler, fast_rinser, line, report_after, slow_labeler, with_tool, write_short_line,
 }
 
+test "a stall sets aside its own machine's items, and leaves those that it holds up"
+    with scenarios {
+  machines: List<Text> = [
+    `{"name": "filler", "cycle_ms": 20, "conveyor": 3, "rejects": [2]}`,
+    `{"name": "labeler", "cycle_ms": 20, "conveyor": 2}`,
+  ]
+  with_tool(() => {
+    write_short_line(machines, old_items: 10)
+    run = run_command("short plain --fault labeler=stall@3 --patience 1s")
+    expect run.exit_code == 3
+    expect run.stdout == """
+      Stopped during the change from cola to lemonade.
+      labeler stopped moving items.
+      Set aside items 3-4, last seen going into labeler.
+      Leave items 5-7 on the line, going into filler.
+
+      machine  set for  rejected items
+      filler   cola     2
+      labeler  cola     none
+
+      7 admitted = 1 finished + 1 rejected + 2 set aside + 3 on the line
+
+      """
+  })
+}
+
 test "a stall on a new item isn't reported as a changeover" with scenarios {
   with_tool(() => {
     expect report_after("rinser=stall@31").contains(

@@ -92,6 +92,15 @@ test "it takes three unanswered calls to stop a changeover" {
   }
 }
 
+test "a refusal is an answer, so its command isn't sent again" {
+  plan = plan_of(busy_line)
+  with Floor = Audit.new(plan), Controls = Wiring {}, Controls = Link {} {
+    Controls.send_to_infeed.answer_next(:refused)
+    expect run_with_line(plan).ending is :stopped
+    expect Controls.send_to_infeed.calls.map(call => call.args.command) == [:admit_new, :stop]
+  }
+}
+
 // A switch takes effect, but its answer is always lost.
 type MuteSwitch {}
 
