@@ -41,6 +41,10 @@ pub data Defect { machine: Size, kind: Kind, item: Item? = none }
 
 pub data NoSuchMachine { name: Text }
 
+pub NoSuchMachine is Shown {
+  fn text(self) -> LogLine { "the line has no machine {@name}" }
+}
+
 pub fn locate(requests: [Request], line: Layout) -> List<Defect> {
   requests.map(request => {
     machine = line.find_machine(request.name) else fail NoSuchMachine { name: request.name }

@@ -5,11 +5,10 @@
 // Changes a simulated production line over to a new product.
 import cli
 import io
-import queue { Queue }
 import settings
 import tasks
 import ./controls { Controls }
-import ./defects
+import ./defects { Defect }
 import ./layout { Layout }
 import ./plant { Plant }
 import ./recipe { Plan, Recipe }
@@ -55,7 +54,8 @@ table Exit     | code: u8 {
   called_off   | 1
   bad_input    | 2
   stopped      | 3
-  output_lost  | 4
+  stop_unsaved | 4
+  report_lost  | 4
 }
 
 fn read_plan(options: Options) -> Plan {
@@ -63,72 +63,62 @@ fn read_plan(options: Options) -> Plan {
   recipe.check(line, settings.json_file<Recipe>(options.recipe.path()))
 }
 
-// A signal cancels only the worker. The line runs on until the worker has stopped it. Signals are
-// already caught during `before_moving`, so that one can't lose the stop that's being resumed.
-fn change_over<E>(
-  plan: Plan,
-  start: Start,
-  options: Options,
-  save_to: Path?,
-  before_moving: concurrent fn() fails E,
-) -> u8 {
-  injected = defects.locate(options.faults, plan.layout) catch e {
-    return io.report(
-      Exit.bad_input.code,
-      "recipe-switch: --fault: the line has no machine {e.name}",
-    )
-  }
+// One run of the line, as the files and the options ask for it.
+data Job { plan: Plan, start: Start, injected: List<Defect>, patience: Duration, save_to: Path? }
 
-  (outcome, is_lost) = signals.with_presses(presses => {
-    plant = Plant.at(start, plan, injected)
-    ((outcome, is_lost), received) = with Floor = take plant, Controls = Wiring {} {
-      Queue.new<Bool>(1).with_handle(
-        go_ahead => tasks.cancel_when(
-          () => signals.cancel_at_first(presses, () => {
-            tasks.uncanceled(time_to_stop, before_moving)
-            queue.close(go_ahead)
-            work(plan, start, options.patience, save_to)
-          }),
-          () => {
-            _ = queue.pop(go_ahead)
-            simulation.run(plan.layout)
-          },
-        )
-      )
-    }
-
-    // After a signal the program ends in here, where a further Ctrl-C can't cut its report short.
-    if received is some(signal) {
-      exit_code = conclude(plan, outcome, save_to, is_lost)
-      if is_lost { tasks.quit(exit_code) }
-      signals.quit_by(signal)
-    }
-
-    (outcome, is_lost)
-  })
-
-  conclude(plan, outcome, save_to, is_lost)
+// Fails if a --fault names a machine that the line doesn't have.
+fn Job.new(options: Options, take plan: Plan, take start: Start) -> Job {
+  injected = defects.locate(options.faults, plan.layout)
+  save_to = options.save?.path() else options.resume?.path()
+  Job { plan, start, injected, patience: options.patience, save_to }
 }
 
-fn conclude(plan: Plan, outcome: Outcome, save_to: Path?, is_lost: Bool) -> u8 {
+fn Job.run_line(self) -> Outcome {
+  with Floor = Plant.at(@start, @plan, @injected), Controls = Wiring {} {
+    simulation.run_during(@plan.layout, () => worker.run(@plan, @start, @patience))
+  }
+}
+
+// It's not needed if the line was left running, or if no file was named.
+type Saving = not_needed | saved_in(Path) | failed
+
+fn Job.save_stop(self, outcome: Outcome) -> Saving {
+  file = @save_to else return :not_needed
+  stop = outcome.stop() else return :not_needed
+  tasks.uncanceled(time_to_stop, () => saved.write(file, @plan, stop)) catch e {
+    io.print_error("recipe-switch: the stop couldn't be saved: {e}")
+    return :failed
+  }
+
+  :saved_in(file)
+}
+
+// Signals are already caught during `before_moving`, so that one can't lose the stop that's being
+// resumed.
+fn change_over<E>(job: Job, before_moving: concurrent fn() fails E) -> u8 {
+  (outcome, saving) = signals.run_or_quit(
+    () => {
+      tasks.uncanceled(time_to_stop, before_moving)
+      outcome = job.run_line()
+      saving = job.save_stop(outcome)
+      (outcome, saving)
+    },
+    before_quitting: ((outcome, saving)) => {
+      exit_code = conclude(job.plan, outcome, saving)
+      if saving is :failed { tasks.quit(exit_code) }  // This outranks the signal.
+    },
+  )
+
+  conclude(job.plan, outcome, saving)
+}
+
+fn conclude(plan: Plan, outcome: Outcome, saving: Saving) -> u8 {
   text = report.of_outcome(plan, outcome)
-  if is_lost { return finish(:output_lost, text) }
-
-  saved_in = if outcome.ending is :stopped | :interrupted { save_to } else { none }
-  finish(exit_after(outcome.ending), text, saved_in)
-}
-
-// Also returns whether a stop was to be saved, and couldn't be.
-fn work(plan: Plan, start: Start, patience: Duration, save_to: Path?) -> (Outcome, Bool) {
-  outcome = worker.run(plan, start, patience)
-  if save_to is some(file) and outcome.stop() is some(stop) {
-    tasks.uncanceled(time_to_stop, () => saved.write(file, plan, stop)) catch e {
-      io.print_error("recipe-switch: the stop couldn't be saved: {e}")
-      return (outcome, true)
-    }
+  match saving {
+    :not_needed => print_report(exit_after(outcome.ending), text)
+    :saved_in(file) => print_report(:stopped, text, saved_in: file)
+    :failed => print_report(:stop_unsaved, text)
   }
-
-  (outcome, false)
 }
 
 table exit_after(ending: Ending) -> Exit {
@@ -137,7 +127,7 @@ table exit_after(ending: Ending) -> Exit {
   :stopped or :interrupted => :stopped
 }
 
-fn finish(exit: Exit, text: Str, saved_in: Path? = none) -> u8 {
+fn print_report(exit: Exit, text: Str, saved_in: Path? = none) -> u8 {
   io.write_stdout(text) catch e {
     remedy: LogLine = if saved_in is some(file) {
       ". To print it again, use --show {file}"
@@ -145,11 +135,13 @@ fn finish(exit: Exit, text: Str, saved_in: Path? = none) -> u8 {
       ""
     }
 
-    return io.report(Exit.output_lost.code, "recipe-switch: the report was lost: {e}{remedy}")
+    return io.report(Exit.report_lost.code, "recipe-switch: the report was lost: {e}{remedy}")
   }
 
   exit.code
 }
+
+fn refuse(reason: LogLine) -> u8 { io.report(Exit.bad_input.code, "recipe-switch: {reason}") }
 
 fn begin(options: Options) -> u8 {
   if options.save?.path() is some(file) {
@@ -160,18 +152,20 @@ fn begin(options: Options) -> u8 {
         "can't be written: {e.reason}"
       }
 
-      return io.report(Exit.bad_input.code, "recipe-switch: --save: {file} {problem}")
+      return refuse("--save: {file} {problem}")
     }
   }
 
   plan = read_plan(options) catch e {
     return match e {
-      settings.Invalid(invalid) => io.report(Exit.bad_input.code, "recipe-switch: {invalid}")
-      recipe.Misfit(misfit) => finish(:called_off, report.of_misfit(misfit))
+      settings.Invalid(invalid) => refuse("{invalid}")
+      recipe.Misfit(misfit) => print_report(:called_off, report.of_misfit(misfit))
     }
   }
 
-  change_over(plan, Start.fresh(plan), options, options.save?.path(), () => {})
+  start = Start.fresh(plan)
+  job = Job.new(options, plan, start) catch e { return refuse("--fault: {e}") }
+  change_over(job, () => {})
 }
 
 // The saved run's recipe did fit its line.
@@ -187,7 +181,7 @@ fn show(options: Options, file: Path) -> u8 {
 
   plan = read_saved_plan(options)
   (stop, _, _) = saved.read(file, plan)
-  finish(:shown, report.of_stop(plan, stop), saved_in: file)
+  print_report(:shown, report.of_stop(plan, stop), saved_in: file)
 }
 
 fn resume(options: Options, file: Path) -> u8 {
@@ -201,19 +195,16 @@ fn resume(options: Options, file: Path) -> u8 {
   plan = read_saved_plan(options)
   var (_, start, snapshot) = saved.read(file, plan)
   if options.make_up { start.make_up() }
-  change_over(plan, start, options, file, () => saved.use_up(file, snapshot))
+  job = Job.new(options, plan, start) catch e { return refuse("--fault: {e}") }
+  change_over(job, () => saved.use_up(file, snapshot))
 }
 
 fn main() -> u8 {
   options = cli.read<Options>("recipe-switch") catch e { return cli.report(e) }
   if options.show?.path() is some(file) {
-    return show(options, file) catch e {
-      io.report(Exit.bad_input.code, "recipe-switch: can't show {file}: {e}")
-    }
+    return show(options, file) catch e { refuse("can't show {file}: {e}") }
   }
 
   file = options.resume?.path() else return begin(options)
-  resume(options, file) catch e {
-    io.report(Exit.bad_input.code, "recipe-switch: can't resume {file}: {e}")
-  }
+  resume(options, file) catch e { refuse("can't resume {file}: {e}") }
 }

@@ -8,19 +8,29 @@ import unix { SignalKind }
 // This is longer than it takes to give up on a silent machine and then stop the line.
 pub const time_to_stop = 30s
 
-// While `f` runs, Ctrl-C only goes into the queue. If it's being ignored, as it is in a script's
-// background job, the queue stays empty.
-pub fn with_presses<R: Owned, E>(f: fn(SignalQueue) -> R fails E) -> R {
-  :held(level, heeded) =
-    Signals.catch([:int], mutes: true, ms: 0) else return sockets.receive_signals([], f)
-
-  _ = Signals.release(level, failed: false)
-  sockets.receive_signals(heeded, f)
+// Returns the result of `work`, unless Ctrl-C, SIGTERM or SIGHUP cancels it. Then `before_quitting`
+// gets the result, and the program ends by that signal. A further Ctrl-C cuts neither of them
+// short.
+pub fn run_or_quit<R: Owned, E>(work: concurrent fn() -> R fails E, before_quitting: fn(R)) -> R {
+  sockets.receive_signals(ctrl_c_unless_ignored(), presses => {
+    (result, received) = cancel_at_first(presses, work)
+    signal = received else return result
+    before_quitting(result)
+    quit_by(signal)
+  })
 }
 
-// Cancels `work` at the first press, SIGTERM or SIGHUP, and returns the strongest of those that
-// came. If it goes on for `time_to_stop` after that, the program ends by the signal.
-pub fn cancel_at_first<R: Owned, E>(
+// A script's background job starts with Ctrl-C ignored, but a queue would receive it all the same.
+// `Signals.catch` leaves out a signal that's ignored, so this catches it only to find that out.
+fn ctrl_c_unless_ignored() -> List<SignalKind> {
+  :held(level, heeded) = Signals.catch([:int], mutes: true, ms: 0) else return []
+  _ = Signals.release(level, failed: false)
+  heeded
+}
+
+// Cancels `work` at the first press, SIGTERM or SIGHUP, and also returns the signal to end by. If
+// it goes on for `time_to_stop` after that, the program ends at once.
+fn cancel_at_first<R: Owned, E>(
   presses: SignalQueue,
   work: concurrent fn() -> R fails E,
 ) -> (R, SignalKind?) {
@@ -36,9 +46,11 @@ pub fn cancel_at_first<R: Owned, E>(
     )
   })
 
+  // If several came, SIGTERM outranks Ctrl-C, which outranks SIGHUP, as in `until_signal` itself.
   (result, if was_pressed and other is not some(:term) { :int } else { other })
 }
 
+// `cores.each` has no result, so the other core tells of a press by failing with this.
 data Pressed {}
 
 // Runs until it's canceled, and says whether there was a press. It waits on a core of its own, as
@@ -56,7 +68,7 @@ fn watch_presses(presses: SignalQueue, pressed: Notify) -> Bool {
   false
 }
 
-pub fn quit_by(signal: SignalKind) -> never {
+fn quit_by(signal: SignalKind) -> never {
   Signals.exit_with_signal(signal)
   tasks.quit(signal.exit_code())
 }

@@ -1,6 +1,6 @@
 // Runs the simulated line in real time, and connects the worker's controls to it.
 import clock { Clock }
-import tasks
+import tasks { Notify }
 import ./controls { Command, Controls, InfeedCommand }
 import ./layout { Layout }
 import ./plant { Plant }
@@ -17,6 +17,22 @@ pub fn run(layout: Layout) {
       run_machine(machine, layout.machines[machine].cycle_ms)
     }),
   )
+}
+
+// Runs the line until `work` ends. A cancel only reaches `work`, since a real line goes on until
+// it's told to stop.
+pub fn run_during<R: Owned>(layout: Layout, work: fn() -> R) -> R {
+  ended = Notify.new()
+  (result, _) = tasks.all(
+    () => {
+      result = work()
+      ended.wake_all()
+      result
+    },
+    () => tasks.uncanceled(forever, () => tasks.cancel_on_wake(ended, () => run(layout))),
+  )
+
+  result
 }
 
 fn run_machine(machine: Size, cycle: Duration) {
