@@ -332,17 +332,6 @@ pub fn Ledger.set_aside(edit self, machine: Size) {
   }
 }
 
-pub fn Ledger.tally(self) -> Tally {
-  claim result.admitted == result.finished + result.rejected + result.set_aside + result.on_line
-  claim result.admitted == @places.size
-
-  // The finished items are those that the last machine has counted and not rejected.
-  claim result.finished + @places.count(place => place == :rejected(@stations.size - 1))
-    == @stations[@stations.size - 1].handled
-
-  tally_of(@places)
-}
-
 pub fn tally_of(places: [Place]) -> Tally {
   claim result.admitted == result.finished + result.rejected + result.set_aside + result.on_line
   claim result.admitted == places.size
@@ -354,6 +343,13 @@ pub fn tally_of(places: [Place]) -> Tally {
     set_aside: places.count(place => place is :set_aside(_) | :removed(_)),
     on_line: places.count(place => place is :on_line(_)),
   }
+}
+
+// The finished items are those that the last machine has counted and not rejected.
+pub proof fn finished_items_were_counted(ledger: Ledger) {
+  spec last = ledger.stations.size - 1
+  claim tally_of(ledger.places).finished + ledger.places.count(place => place == :rejected(last))
+    == ledger.stations[last].handled
 }
 
 pub fn items_at(places: [Place], wanted: Place) -> List<Item> {

@@ -9,7 +9,8 @@ test "a reject upstream shifts which item a counter stands for" {
   ledger.record(0, Counters { handled: 4, rejects: [2] })
   ledger.record(1, Counters { handled: 2, rejects: [2] })
   expect ledger.places == [:finished, :rejected(0), :rejected(1), :on_line(1)]
-  expect ledger.tally() == Tally { admitted: 4, finished: 1, rejected: 2, set_aside: 0, on_line: 1 }
+  expect tally_of(ledger.places)
+    == Tally { admitted: 4, finished: 1, rejected: 2, set_aside: 0, on_line: 1 }
 }
 
 test "a machine doesn't wait for a last item that was rejected upstream" {
@@ -45,7 +46,8 @@ test "only the items at the faulty machine are set aside" {
   ledger.record(1, Counters { handled: 1 })
   ledger.set_aside(1)
   expect items_at(ledger.places, :set_aside(1)) == [2, 4, 5]
-  expect ledger.tally() == Tally { admitted: 6, finished: 1, rejected: 1, set_aside: 3, on_line: 1 }
+  expect tally_of(ledger.places)
+    == Tally { admitted: 6, finished: 1, rejected: 1, set_aside: 3, on_line: 1 }
 }
 
 fn resumed(machines: Size, left: [Place]) -> Ledger {
@@ -61,7 +63,8 @@ test "after a resumption, no machine waits for an item that was set aside" {
   ledger.record(0, Counters { handled: 3 })
   ledger.record(1, Counters { handled: 2, rejects: [2] })
   expect ledger.places == [:finished, :removed(1), :removed(0), :rejected(1)]
-  expect ledger.tally() == Tally { admitted: 4, finished: 1, rejected: 1, set_aside: 2, on_line: 0 }
+  expect tally_of(ledger.places)
+    == Tally { admitted: 4, finished: 1, rejected: 1, set_aside: 2, on_line: 0 }
 }
 
 test "a ledger can't be resumed with an item that has overtaken, or is beyond the line" {

@@ -44,7 +44,7 @@ fn of_account(plan: Plan, account: Account) -> Text {
   }
 
   if account.ending is :stopped | :interrupted {
-    report.add(stretches(plan, account))
+    report.add(items_to_set_aside(plan, account))
     report.add(items_to_leave(plan, account))
   }
 
@@ -73,13 +73,29 @@ fn name(plan: Plan, source: Source) -> Text {
   }
 }
 
-fn stretches(plan: Plan, account: Account) -> Text {
+// Words a line for each machine that has items in the given place, from their list and its name.
+fn line_per_machine(
+  plan: Plan,
+  places: [Place],
+  place_at: fn(Size) -> Place,
+  words: fn(Str, Str) -> Text,
+) -> Text {
   var lines = ""
   for at, machine in plan.layout.machines {
-    items = items_at(account.places, :set_aside(at))
-    if items.is_empty() { continue }
-    lines.add("Set aside {listed(items)}, last seen going into {machine.name}.\n")
+    items = items_at(places, place_at(at))
+    if not items.is_empty() { lines.add(words(listed(items), machine.name)) }
   }
+
+  lines
+}
+
+fn items_to_set_aside(plan: Plan, account: Account) -> Text {
+  var lines = line_per_machine(
+    plan,
+    account.places,
+    at => :set_aside(at),
+    (items, machine) => { "Set aside {items}, last seen going into {machine}.\n" },
+  )
 
   // An infeed that doesn't answer or obey may still be admitting items.
   has_refused = account.faults.has(Fault { source: :infeed, trouble: :refused_command })
@@ -92,14 +108,12 @@ fn stretches(plan: Plan, account: Account) -> Text {
 }
 
 fn items_to_leave(plan: Plan, account: Account) -> Text {
-  var lines = ""
-  for at, machine in plan.layout.machines {
-    items = items_at(account.places, :on_line(at))
-    if items.is_empty() { continue }
-    lines.add("Leave {listed(items)} on the line, going into {machine.name}.\n")
-  }
-
-  lines
+  line_per_machine(
+    plan,
+    account.places,
+    at => :on_line(at),
+    (items, machine) => { "Leave {items} on the line, going into {machine}.\n" },
+  )
 }
 
 fn set_aside_earlier(account: Account) -> Text {

@@ -8,7 +8,9 @@ import ./controls {
   has_switched, was_reported, was_told_to_stop,
 }
 import ./faults { Fault, Source, Trouble, is_faulty, is_silent }
-import ./ledger { Counters, Ledger, Place, Verdict, has_same_removals, is_past, is_within }
+import ./ledger {
+  Counters, Ledger, Place, Verdict, has_same_removals, is_past, is_within, tally_of,
+}
 import ./lookout { Watch }
 import ./reality {
   are_past, has_finished_new_item, has_stayed_put, is_exact, is_never_ahead, is_reported_truly,
@@ -186,8 +188,8 @@ pub fn run(plan: Plan, start: Start, patience: Duration) -> Outcome {
   // The total of admitted items is the highest count that the infeed has given, or else the
   // start's.
   claim has_every_item(result.ledger)
-  claim result.ledger.tally().admitted == start.ledger.places.size
-    or has_counted(result.ledger.tally().admitted)
+  claim tally_of(result.ledger.places).admitted == start.ledger.places.size
+    or has_counted(tally_of(result.ledger.places).admitted)
 
   // No alarm, silence or refusal is overlooked.
   claim has_every_alarm(result.faults), has_every_failure(result.faults)

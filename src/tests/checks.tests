@@ -1,7 +1,7 @@
 // Compares a run's outcome with what the audit saw.
 import /src/defects { Defect }
 import /src/faults { Fault }
-import /src/ledger { Place, items_at }
+import /src/ledger { Place, items_at, tally_of }
 import /src/recipe { Plan }
 import /src/report
 import /src/watchdog { poll_interval }
@@ -69,7 +69,8 @@ pub fn expect_accounted_for(plan: Plan, outcome: Outcome, audit: Audit) {
 }
 
 fn expect_left_running(plan: Plan, outcome: Outcome, audit: Audit) {
-  expect outcome.ledger.tally().set_aside == audit.places.count(place => place is :removed(_))
+  expect tally_of(outcome.ledger.places).set_aside
+    == audit.places.count(place => place is :removed(_))
   expect not audit.is_infeed_stopped and audit.plant.units.all(unit => unit.motion is :running)
 
   // Each machine is set as the ending says, unless it has restarted since.

@@ -3,7 +3,7 @@ import clock { Clock }
 import sim
 import tasks
 import /src/controls { Command, Controls, Reading }
-import /src/ledger { items_at }
+import /src/ledger { items_at, tally_of }
 import /src/recipe { Plan }
 import /src/report
 import /src/simulation { Floor, Wiring }
@@ -155,6 +155,6 @@ test "a cancel finds no sound machine overdue, however busy the computer is" (
   time = each(1ms, 15ms) * Int(when)
   with Floor = Audit.new(plan), Controls = Wiring {} {
     outcome = run_with_line(plan, cancel_after: time, burst: 1ms * burst.ms)
-    expect outcome.faults == [] and outcome.ledger.tally().set_aside == 0
+    expect outcome.faults == [] and tally_of(outcome.ledger.places).set_aside == 0
   }
 }

@@ -2,6 +2,7 @@
 import /src/controls { Controls }
 import /src/defects { Defect, Kind }
 import /src/layout { Item }
+import /src/ledger { tally_of }
 import /src/simulation { Floor, Wiring }
 import /src/tests/audit { Audit }
 import /src/tests/checks { expect_accounted_for, expect_no_sound_machine_blamed }
@@ -47,6 +48,6 @@ test "a cancel at any time stops the line, with nothing to set aside" (sketch: S
 
     let_line_run(plan)
     expect_accounted_for(plan, outcome, Floor.snapshot())
-    expect outcome.ledger.tally().set_aside == 0
+    expect tally_of(outcome.ledger.places).set_aside == 0
   }
 }
