@@ -10,6 +10,7 @@ import tasks
 import ./controls { Controls }
 import ./defects { Defect }
 import ./layout { Layout }
+import ./outcome { Ending, Outcome }
 import ./plant { Plant }
 import ./recipe { Plan, Recipe }
 import ./report
@@ -17,7 +18,7 @@ import ./saved
 import ./signals { time_to_stop }
 import ./simulation { Floor, Wiring }
 import ./start { Start }
-import ./worker { Ending, Outcome }
+import ./worker
 
 // Changes a simulated production line over to a new product.
 data Options {
@@ -75,7 +76,7 @@ fn Job.new(options: Options, take plan: Plan, take start: Start) -> Job {
 
 fn Job.run_line(self) -> Outcome {
   with Floor = Plant.at(@start, @plan, @injected), Controls = Wiring {} {
-    simulation.run_during(@plan.layout, () => worker.run(@plan, @start, @patience))
+    simulation.run_during(@plan.layout, () => worker.run(@plan, @start, @patience).outcome)
   }
 }
 
@@ -181,7 +182,7 @@ fn show(options: Options, file: Path) -> u8 {
 
   plan = read_saved_plan(options)
   (stop, _, _) = saved.read(file, plan)
-  print_report(:shown, report.of_stop(plan, stop), saved_in: file)
+  print_report(:shown, report.of_outcome(plan, stop), saved_in: file)
 }
 
 fn resume(options: Options, file: Path) -> u8 {

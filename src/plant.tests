@@ -1,6 +1,6 @@
 import json
+import ./outcome { Outcome }
 import ./recipe { Recipe }
-import ./start { Stop }
 
 const line = """
   \{"product": "cola", "old_items": 5, "infeed_ms": 10, "machines": [
@@ -78,7 +78,8 @@ test "a command that arrives after a stop is refused" {
 
 test "on a resumed line, old items move at once, and new ones wait" {
   plan = recipe.check(json.decode<Layout>(line), Recipe { product: "tea", settings: Map() })
-  stop = Stop {
+  stop = Outcome {
+    ending: :stopped,
     places: [:finished, :rejected(0), :removed(1), :on_line(1), :on_line(1), :on_line(0)],
     switched: [true, false],
   }

@@ -1,9 +1,10 @@
 import json
+import ./outcome { Outcome }
 import ./tests/audit { Audit }
 import ./layout { Layout }
 import ./recipe { Recipe }
 import ./simulation { Floor }
-import ./start { Start, Stop }
+import ./start { Start }
 
 const line = """
   \{"product": "cola", "old_items": 9, "infeed_ms": 1, "machines": [
@@ -21,7 +22,8 @@ test "the simulated line's readings are true, in the sense that the proofs assum
   steps: List<Step>,
 ) {
   plan = recipe.check(json.decode<Layout>(line), Recipe { product: "tea", settings: Map() })
-  stop = Stop {
+  stop = Outcome {
+    ending: :stopped,
     places: [:rejected(1), :rejected(0), :on_line(2), :set_aside(1), :on_line(0)],
     switched: [false, false, false],
   }

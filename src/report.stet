@@ -3,58 +3,31 @@ import unicode
 import ./faults { Fault, Source, is_silent }
 import ./layout { Item }
 import ./ledger { Place, items_at, tally_of }
+import ./outcome { Ending, Outcome }
 import ./recipe { Misfit, Plan }
-import ./start { Stop }
-import ./worker { Ending, Outcome }
 
 pub fn of_misfit(misfit: Misfit) -> Text {
   "Called off: the recipe doesn't fit the line.\n{misfit.problems.join("\n")}\n"
 }
 
 pub fn of_outcome(plan: Plan, outcome: Outcome) -> Text {
-  if outcome.stop() is some(stop) { return of_stop(plan, stop) }
-
-  of_account(plan, Account {
-    ending: outcome.ending,
-    faults: outcome.faults,
-    places: outcome.ledger.places,
-    switched: outcome.readings.map(reading => reading.is_switched),
-    made_up: outcome.made_up,
-  })
-}
-
-// A stop's report only says what's saved with it, so that it can be had again.
-pub fn of_stop(plan: Plan, stop: Stop) -> Text {
-  of_account(plan, Account {
-    ending: if stop.is_interrupted { :interrupted } else { :stopped },
-    faults: stop.faults,
-    places: stop.places,
-    switched: stop.switched,
-    made_up: stop.made_up,
-  })
-}
-
-// All that a report says of the line, whether that was stopped or left running.
-data Account { ending: Ending, faults: [Fault], places: [Place], switched: [Bool], made_up: Size }
-
-fn of_account(plan: Plan, account: Account) -> Text {
-  var report = "{headline(plan, account.ending)}\n"
-  for fault in account.faults {
+  var report = "{headline(plan, outcome.ending)}\n"
+  for fault in outcome.faults {
     report.add("{name(plan, fault.source)} {fault.trouble.words}.\n")
   }
 
-  if account.ending is :stopped | :interrupted {
-    report.add(items_to_set_aside(plan, account))
-    report.add(items_to_leave(plan, account))
+  if outcome.ending.is_stop {
+    report.add(items_to_set_aside(plan, outcome))
+    report.add(items_to_leave(plan, outcome))
   }
 
-  if account.made_up > 0 {
-    last_item = plan.layout.old_items + account.made_up
+  if outcome.made_up > 0 {
+    last_item = plan.layout.old_items + outcome.made_up
     report.add("The {plan.layout.product} batch now ends at item {last_item}.\n")
   }
 
-  report.add(set_aside_earlier(account))
-  "{report}\n{machine_table(plan, account)}\n{totals(account)}\n"
+  report.add(set_aside_earlier(outcome))
+  "{report}\n{machine_table(plan, outcome)}\n{totals(outcome)}\n"
 }
 
 fn headline(plan: Plan, ending: Ending) -> Text {
@@ -89,36 +62,36 @@ fn line_per_machine(
   lines
 }
 
-fn items_to_set_aside(plan: Plan, account: Account) -> Text {
+fn items_to_set_aside(plan: Plan, outcome: Outcome) -> Text {
   var lines = line_per_machine(
     plan,
-    account.places,
+    outcome.places,
     at => :set_aside(at),
     (items, machine) => { "Set aside {items}, last seen going into {machine}.\n" },
   )
 
   // An infeed that doesn't answer or obey may still be admitting items.
-  has_refused = account.faults.has(Fault { source: :infeed, trouble: :refused_command })
-  if has_refused or is_silent(account.faults, :infeed) {
-    uncounted = account.places.size + 1
+  has_refused = outcome.faults.has(Fault { source: :infeed, trouble: :refused_command })
+  if has_refused or is_silent(outcome.faults, :infeed) {
+    uncounted = outcome.places.size + 1
     lines.add("Set aside any items from {uncounted} on, which the infeed didn't report.\n")
   }
 
   if lines.is_empty() { "No items need to be set aside.\n" } else { lines }
 }
 
-fn items_to_leave(plan: Plan, account: Account) -> Text {
+fn items_to_leave(plan: Plan, outcome: Outcome) -> Text {
   line_per_machine(
     plan,
-    account.places,
+    outcome.places,
     at => :on_line(at),
     (items, machine) => { "Leave {items} on the line, going into {machine}.\n" },
   )
 }
 
-fn set_aside_earlier(account: Account) -> Text {
+fn set_aside_earlier(outcome: Outcome) -> Text {
   var items = List<Item>()
-  for at, place in account.places {
+  for at, place in outcome.places {
     if place is :removed(_) { items.push(at + 1) }
   }
 
@@ -129,23 +102,23 @@ fn set_aside_earlier(account: Account) -> Text {
   }
 }
 
-fn machine_table(plan: Plan, account: Account) -> Text {
+fn machine_table(plan: Plan, outcome: Outcome) -> Text {
   var rows: List<List<Text>> = [["machine", "set for", "rejected items"]]
   for at, machine in plan.layout.machines {
-    rejected = items_at(account.places, :rejected(at))
-    rows.push([machine.name, set_for(plan, account, at), ranges(rejected)])
+    rejected = items_at(outcome.places, :rejected(at))
+    rows.push([machine.name, set_for(plan, outcome, at), ranges(rejected)])
   }
 
   unicode.format_table(rows, [])
 }
 
-fn set_for(plan: Plan, account: Account, machine: Size) -> Text {
-  if is_silent(account.faults, :machine(machine)) { return "(unknown)" }
-  if account.switched[machine] { plan.product } else { plan.layout.product }
+fn set_for(plan: Plan, outcome: Outcome, machine: Size) -> Text {
+  if is_silent(outcome.faults, :machine(machine)) { return "(unknown)" }
+  if outcome.switched[machine] { plan.product } else { plan.layout.product }
 }
 
-fn totals(account: Account) -> Text {
-  tally = tally_of(account.places)
+fn totals(outcome: Outcome) -> Text {
+  tally = tally_of(outcome.places)
   "{tally.admitted} admitted = {tally.finished} finished + {tally.rejected} rejected"
     + " + {tally.set_aside} set aside + {tally.on_line} on the line"
 }

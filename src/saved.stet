@@ -3,14 +3,37 @@ import crc
 import file_changes { Snapshot }
 import io
 import json { Json }
+import ./faults { Fault }
 import ./layout { Layout, Name }
+import ./ledger { Place }
+import ./outcome { Ending, Outcome, Stop }
 import ./recipe { Plan, Settings }
-import ./start { Start, Stop }
+import ./start { Start }
 
 // A stop, and the plan that its run followed.
-data Saved { line: Layout, product: Name, settings: List<Settings>, stop: Stop }
+data Saved { line: Layout, product: Name, settings: List<Settings>, stop: SavedStop }
 
 Saved is Json { is_saved = true }
+
+// A stop as the file spells it. That has a flag for its ending, which only this module sees.
+data SavedStop {
+  places: List<Place>,
+  switched: List<Bool>,
+  made_up: Size = 0,
+  faults: List<Fault> = [],
+  is_interrupted: Bool = false,
+}
+
+fn SavedStop.new(take stop: Stop) -> SavedStop {
+  Outcome { ending, faults, places, switched, made_up } = take stop
+  SavedStop { places, switched, made_up, faults, is_interrupted: ending is :interrupted }
+}
+
+fn SavedStop.into_stop(take self) -> Stop {
+  SavedStop { places, switched, made_up, faults, is_interrupted } = take self
+  ending: Ending = if is_interrupted { :interrupted } else { :stopped }
+  Outcome { ending, faults, places, switched, made_up }
+}
 
 // Why a saved stop can't be resumed or shown.
 pub type Refusal = missing | damaged | other_plan | unreadable(io.Error) | unremovable(io.Error)
@@ -30,7 +53,13 @@ pub Refusal is Shown {
 fn checksum(body: [u8]) -> Text { "{crc.crc64(0, body)}\n" }
 
 fn encode(plan: Plan, stop: Stop) -> Text {
-  saved = Saved { line: plan.layout, product: plan.product, settings: plan.settings, stop }
+  saved = Saved {
+    line: plan.layout,
+    product: plan.product,
+    settings: plan.settings,
+    stop: SavedStop.new(stop),
+  }
+
   body = json.encode(saved)
   "{body}\n{checksum(body)}"
 }
@@ -44,8 +73,9 @@ fn decode(contents: [u8], plan: Plan) -> (Stop, Start) {
     fail Refusal.other_plan
   }
 
-  start = Start.after(saved.stop, plan) else fail Refusal.damaged
-  (saved.stop, start)
+  stop = saved.stop.into_stop()
+  start = Start.after(stop, plan) else fail Refusal.damaged
+  (stop, start)
 }
 
 // A stop is shown and resumed from its file just as it was saved.

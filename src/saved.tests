@@ -10,7 +10,8 @@ fn plan_of(line_text: Str, recipe_text: Str) -> Plan {
   recipe.check(json.decode<Layout>(line_text), json.decode<Recipe>(recipe_text))
 }
 
-const jammed = Stop {
+const jammed = Outcome {
+  ending: :stopped,
   places: [:finished, :rejected(1), :removed(2), :set_aside(2), :on_line(0)],
   switched: [false, false, false, false],
 }
@@ -30,13 +31,13 @@ test "a file that's cut short, lengthened or changed in any byte is damaged" {
 
 test "a stop that can't have happened is damaged, even with the right checksum" {
   plan = plan_of(line, lemonade)
-  stop = Stop { ..jammed, places: jammed.places + [each(Place.finished, :on_line(4))] }
+  stop = Outcome { ..jammed, places: jammed.places + [each(Place.finished, :on_line(4))] }
   expect decode(encode(plan, stop), plan) fails Refusal.damaged
 }
 
 test "a stop that blames a machine beyond the line is damaged" {
   plan = plan_of(line, lemonade)
-  stop = Stop { ..jammed, faults: [Fault { source: :machine(4), trouble: :jammed }] }
+  stop = Outcome { ..jammed, faults: [Fault { source: :machine(4), trouble: :jammed }] }
   expect decode(encode(plan, stop), plan) fails Refusal.damaged
 }
 
@@ -92,5 +93,5 @@ test "whichever change to the disk fails, the file is either used up or left as 
 
 test "the longer batch is saved with its stop" {
   plan = plan_of(line, lemonade)
-  expect decode(encode(plan, Stop { ..jammed, made_up: 1 }), plan).1.old_items == 31
+  expect decode(encode(plan, Outcome { ..jammed, made_up: 1 }), plan).1.old_items == 31
 }

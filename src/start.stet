@@ -1,17 +1,8 @@
 // How the line stands when a run begins: empty, or as an earlier run's stop left it.
-import ./faults { Fault }
 import ./ledger { Ledger, Place, Verdict, is_left_by }
+import ./outcome { Stop }
 import ./reality { are_past }
 import ./recipe { Plan }
-
-// The line as the report of a stop describes it.
-pub data Stop {
-  places: List<Place>,   // for each item that's been admitted, in order
-  switched: List<Bool>,  // for each machine, whether it's known to be set for the new product
-  made_up: Size = 0,     // how many items have been added to the old batch
-  faults: List<Fault> = [],
-  is_interrupted: Bool = false,  // a signal stopped the line, and not a fault
-}
 
 pub type Start {
   pub readonly ledger: Ledger,

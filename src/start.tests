@@ -1,5 +1,6 @@
 import json
 import ./layout { Layout }
+import ./outcome { Outcome }
 import ./recipe { Recipe }
 
 const line = """
@@ -14,7 +15,7 @@ fn plan_of(line_text: Str) -> Plan {
 }
 
 fn can_resume(places: List<Place>, switched: List<Bool>) -> Bool {
-  Start.after(Stop { places, switched }, plan_of(line)) is not none
+  Start.after(Outcome { ending: :stopped, places, switched }, plan_of(line)) is not none
 }
 
 test "a half-switched line can be resumed" {
@@ -41,7 +42,8 @@ fn batch_end(
   switched: List<Bool> = [false, false],
   line_text: Str = line,
 ) -> Size {
-  var start = Start.after(Stop { places, switched }, plan_of(line_text)) else panic("a bad stop")
+  var start = Start.after(Outcome { ending: :stopped, places, switched }, plan_of(line_text))
+    else panic("a bad stop")
   start.make_up()
   start.make_up()  // This finds nothing more.
   start.old_items
@@ -83,6 +85,9 @@ test "the batch can't grow beyond the highest item number" {
 test "a stop can't have made up more old items than were set aside" {
   places: List<Place> = [:removed(1), :rejected(0), :finished, :set_aside(0)]
   made_up = each(0..5)
-  start = Start.after(Stop { places, switched: [false, false], made_up }, plan_of(line))
+  start = Start.after(
+    Outcome { ending: :stopped, places, switched: [false, false], made_up },
+    plan_of(line),
+  )
   expect start?.old_items == if made_up <= 2 { 2 + made_up } else { none }
 }

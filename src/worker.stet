@@ -12,49 +12,20 @@ import ./ledger {
   Counters, Ledger, Place, Verdict, has_same_removals, is_past, is_within, tally_of,
 }
 import ./lookout { Watch }
+import ./outcome { Ending, Outcome }
 import ./reality {
   are_past, has_finished_new_item, has_stayed_put, is_exact, is_never_ahead, is_reported_truly,
   is_sorted_out, is_unaccounted_for, is_well_founded,
 }
 import ./recipe { Plan, Settings, fits }
-import ./start { Start, Stop }
+import ./start { Start }
 import ./watchdog { Watchdog, poll_interval }
 
-pub type Ending =
-  | changed_over
-  | called_off   // The line goes on with the old product.
-  | stopped      // after a fault
-  | interrupted  // The worker was canceled, and stopped the line.
-
-// What the worker knows about the line.
-pub data Outcome {
-  ending: Ending,
-  faults: List<Fault>,
+// A run's outcome, with the evidence for it that the claims of `run` are about.
+pub data Run {
+  outcome: Outcome,
   ledger: Ledger,
   readings: List<Reading>,  // the latest from each machine
-  made_up: Size,            // how many items have been added to the old batch
-}
-
-// Returns none if the line was left running. A machine that went silent may not have switched.
-pub fn Outcome.stop(self) -> Stop? {
-  claim (result is not none) == (@ending is :stopped | :interrupted)
-  claim if result is some(stop) { stop.places == @ledger.places and stop.made_up == @made_up }
-  claim if result is some(stop) {
-    stop.faults == @faults and stop.is_interrupted == (@ending is :interrupted)
-  }
-
-  if @ending is :changed_over | :called_off { return none }
-  switched = List.filled_by(@readings.size, machine => {
-    @readings[machine].is_switched and not is_silent(@faults, :machine(machine))
-  })
-
-  Stop {
-    places: @ledger.places,
-    switched,
-    made_up: @made_up,
-    faults: @faults,
-    is_interrupted: @ending is :interrupted,
-  }
 }
 
 type Worker {
@@ -86,8 +57,11 @@ type Worker {
 data Halt {}
 
 // A machine may take `patience` longer than its rated time before that counts as a fault.
-pub fn run(plan: Plan, start: Start, patience: Duration) -> Outcome {
+pub fn run(plan: Plan, start: Start, patience: Duration) -> Run {
   require start.switched.size == plan.settings.size
+
+  // What holds of the ledger holds of the outcome.
+  claim result.outcome.places == result.ledger.places
 
   // A machine is only given its own settings from the plan, and none outside its limits.
   claim before Controls.send(machine, command) {
@@ -122,26 +96,26 @@ pub fn run(plan: Plan, start: Start, patience: Duration) -> Outcome {
   }
 
   // A resumed run is never called off.
-  claim if start.is_resumed { result.ending is not :called_off }
+  claim if start.is_resumed { result.outcome.ending is not :called_off }
 
   // Each item is counted once, and one that was set aside earlier stays so.
   claim carries_on(start.ledger, result.ledger)
 
   // What has been made up isn't forgotten, and a run makes up nothing by itself.
-  claim result.made_up == start.made_up
+  claim result.outcome.made_up == start.made_up
 
   // A changeover is only reported once every machine is set for the new product.
-  claim if result.ending is :changed_over {
+  claim if result.outcome.ending is :changed_over {
     every machine in 0..plan.settings.size { is_set_for_new(start, machine) }
   }
 
   // Nor is it reported until a new item from this run has been finished, which it really has if the
   // reports are true and the line has no machines beyond the plan's.
-  claim if result.ending is :changed_over {
-    has_finished_new_item(result.ledger.places, earlier_items(start))
+  claim if result.outcome.ending is :changed_over {
+    has_finished_new_item(result.outcome.places, earlier_items(start))
   }
 
-  claim if result.ending is :changed_over {
+  claim if result.outcome.ending is :changed_over {
     every real: List<Place> {
       if is_told_truly(start, real)
           and (every place in real { is_within(place, plan.settings.size) }) {
@@ -188,39 +162,40 @@ pub fn run(plan: Plan, start: Start, patience: Duration) -> Outcome {
   // The total of admitted items is the highest count that the infeed has given, or else the
   // start's.
   claim has_every_item(result.ledger)
-  claim tally_of(result.ledger.places).admitted == start.ledger.places.size
-    or has_counted(tally_of(result.ledger.places).admitted)
+  claim tally_of(result.outcome.places).admitted == start.ledger.places.size
+    or has_counted(tally_of(result.outcome.places).admitted)
 
   // No alarm, silence or refusal is overlooked.
-  claim has_every_alarm(result.faults), has_every_failure(result.faults)
+  claim has_every_alarm(result.outcome.faults), has_every_failure(result.outcome.faults)
 
   // After a fault or a cancel, a stop is sent to the infeed and to every machine.
-  claim every fault in result.faults {
-    if is_faulty(result.faults, fault.source) { result.ending is :stopped | :interrupted }
+  claim every fault in result.outcome.faults {
+    if is_faulty(result.outcome.faults, fault.source) { result.outcome.ending.is_stop }
   }
 
-  claim if result.ending is :stopped | :interrupted {
-    is_line_stopped(result.faults, plan.settings.size)
+  claim if result.outcome.ending.is_stop {
+    is_line_stopped(result.outcome.faults, plan.settings.size)
   }
 
   // Then each item that a faulty machine hasn't accounted for is set aside, and no others are.
-  claim if result.ending is :stopped | :interrupted {
-    is_sorted_out(result.ledger, result.faults, result.readings)
+  claim if result.outcome.ending.is_stop {
+    is_sorted_out(result.ledger, result.outcome.faults, result.readings)
   }
 
-  claim was_read_after_stop(result.faults, result.readings)
-  claim spares_sound_machines(result.ledger, result.faults)
+  claim was_read_after_stop(result.outcome.faults, result.readings)
+  claim spares_sound_machines(result.ledger, result.outcome.faults)
 
   // So if the reports are true and the sound machines stay stopped, every item that may have been
   // spoiled is set aside, and any other that isn't set aside is just where the outcome says.
-  claim if result.ending is :stopped | :interrupted {
+  claim if result.outcome.ending.is_stop {
     every real: List<Place> {
-      if is_told_truly(start, real) and has_stayed_put(result.faults, result.readings, real) {
+      if is_told_truly(start, real)
+          and has_stayed_put(result.outcome.faults, result.readings, real) {
         is_well_founded(result.ledger, real)
           and is_exact(result.ledger, real)
-          and every at, place in result.ledger.places {
+          and every at, place in result.outcome.places {
             every machine in 0..plan.settings.size {
-              if is_faulty(result.faults, :machine(machine))
+              if is_faulty(result.outcome.faults, :machine(machine))
                   and is_unaccounted_for(start.ledger, real, at, machine) {
                 place is :set_aside(_)
               }
@@ -239,13 +214,16 @@ pub fn run(plan: Plan, start: Start, patience: Duration) -> Outcome {
     reason
   }
 
-  Outcome {
-    ending,
-    faults: worker.faults,
-    ledger: worker.ledger,
-    readings: worker.readings,
-    made_up: start.made_up,
-  }
+  Run { outcome: worker.outcome(ending), ledger: worker.ledger, readings: worker.readings }
+}
+
+// A machine that went silent may not have switched.
+fn Worker.outcome(self, ending: Ending) -> Outcome {
+  switched = List.filled_by(@readings.size, machine => {
+    @readings[machine].is_switched and not is_silent(@faults, :machine(machine))
+  })
+
+  Outcome { ending, faults: @faults, places: @ledger.places, switched, made_up: @start.made_up }
 }
 
 fn Worker.change_over(edit self) -> Ending {

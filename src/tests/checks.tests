@@ -2,10 +2,10 @@
 import /src/defects { Defect }
 import /src/faults { Fault }
 import /src/ledger { Place, items_at, tally_of }
+import /src/outcome { Outcome }
 import /src/recipe { Plan }
 import /src/report
 import /src/watchdog { poll_interval }
-import /src/worker { Outcome }
 import ./audit { Audit }
 import ./runs { usual_patience }
 
@@ -24,11 +24,12 @@ pub fn expect_truthful(believed: [Place], real: [Place]) {
 
 // Compares the outcome and its report with what really became of the line and its items.
 pub fn expect_accounted_for(plan: Plan, outcome: Outcome, audit: Audit) {
-  places = outcome.ledger.places
+  places = outcome.places
   expect_truthful(places, audit.places)
-  match outcome.ending {
-    :changed_over | :called_off => expect_left_running(plan, outcome, audit)
-    :stopped | :interrupted => expect_stopped(outcome, audit)
+  if outcome.ending.is_stop {
+    expect_stopped(outcome, audit)
+  } else {
+    expect_left_running(plan, outcome, audit)
   }
 
   // The report names just the items that the ledger has set aside.
@@ -54,8 +55,7 @@ pub fn expect_accounted_for(plan: Plan, outcome: Outcome, audit: Audit) {
   // After a stop, it says which items are left at each machine.
   for at, machine in plan.layout.machines {
     left = reported_items(text, "Leave item", " going into {machine.name}.")
-    is_stopped = outcome.ending is :stopped | :interrupted
-    expect left == if is_stopped { items_at(outcome.ledger.places, :on_line(at)) } else { [] }
+    expect left == if outcome.ending.is_stop { items_at(outcome.places, :on_line(at)) } else { [] }
   }
 
   // Its totals count the ledger's items by their places.
@@ -69,8 +69,7 @@ pub fn expect_accounted_for(plan: Plan, outcome: Outcome, audit: Audit) {
 }
 
 fn expect_left_running(plan: Plan, outcome: Outcome, audit: Audit) {
-  expect tally_of(outcome.ledger.places).set_aside
-    == audit.places.count(place => place is :removed(_))
+  expect tally_of(outcome.places).set_aside == audit.places.count(place => place is :removed(_))
   expect not audit.is_infeed_stopped and audit.plant.units.all(unit => unit.motion is :running)
 
   // Each machine is set as the ending says, unless it has restarted since.
@@ -88,14 +87,14 @@ fn expect_left_running(plan: Plan, outcome: Outcome, audit: Audit) {
   // doesn't show it as having passed that machine.
   expect audit.was_faulty_at_close == false
   for spoilage in audit.spoiled {
-    if outcome.ledger.places.get(spoilage.item - 1) is some(place) {
+    if outcome.places.get(spoilage.item - 1) is some(place) {
       expect place is :on_line(at) and at <= spoilage.machine
     }
   }
 }
 
 fn expect_stopped(outcome: Outcome, audit: Audit) {
-  places = outcome.ledger.places
+  places = outcome.places
 
   // The report has its own line for what a silent infeed may have admitted.
   if not outcome.faults.has(Fault { source: :infeed, trouble: :silent }) {
@@ -151,7 +150,7 @@ pub fn expect_stalls_by_readings(
   audit: Audit,
   reads_per_poll: Int = 1,
 ) {
-  patience = if outcome.ending is :stopped | :interrupted { 0ms } else { usual_patience }
+  patience = if outcome.ending.is_stop { 0ms } else { usual_patience }
   for machine, readings in audit.seized_readings {
     // Four readings don't count: one that may be ahead of the reading upstream, the one that starts
     // the timing, one that a cancel may have brought forward, and the one after the stop.
@@ -165,7 +164,7 @@ pub fn expect_stalls_by_readings(
 // The same, but timed by the machine's own cycles, so it counts any time in which the worker could
 // have read the counters and didn't. That needs a link that loses no reading.
 pub fn expect_stalls_by_cycles(plan: Plan, outcome: Outcome, audit: Audit) {
-  if outcome.ending is not :stopped | :interrupted { return }
+  if not outcome.ending.is_stop { return }
   for machine, missed in audit.missed_cycles {
     // The timing starts and ends with a reading, and a watch begins a pause late.
     cycle = plan.layout.machines[machine].cycle_ms
@@ -178,7 +177,7 @@ pub fn expect_stalls_by_cycles(plan: Plan, outcome: Outcome, audit: Audit) {
 // The machine is named, and every counted item that's really at it is set aside.
 fn expect_stall_reported(machine: Size, outcome: Outcome, audit: Audit) {
   expect outcome.faults.any(fault => fault.source == :machine(machine))
-  for at, place in outcome.ledger.places {
+  for at, place in outcome.places {
     if audit.places[at] == :on_line(machine) { expect place is :set_aside(_) }
   }
 }

@@ -2,10 +2,11 @@
 import sim
 import tasks
 import /src/controls { Controls }
+import /src/outcome { Outcome }
 import /src/recipe { Plan }
 import /src/simulation
 import /src/start { Start }
-import /src/worker { Outcome }
+import /src/worker
 import ./sketches { Speed }
 
 pub const usual_patience = 100ms
@@ -23,7 +24,7 @@ pub fn run_with_line(
   on_busy_computer(
     burst,
     () => tasks.cancel_when(
-      () => tasks.limit_waits(cancel_after, () => worker.run(plan, from, patience)),
+      () => tasks.limit_waits(cancel_after, () => worker.run(plan, from, patience).outcome),
       () => run_line(plan, lag),
     ),
   )

@@ -4,9 +4,10 @@ import /src/controls { Controls }
 import /src/defects { Defect }
 import /src/faults { Fault }
 import /src/layout { Layout, Machine }
+import /src/outcome { Outcome }
 import /src/recipe { Plan, Recipe }
 import /src/simulation { Floor, Wiring }
-import /src/start { Start, Stop }
+import /src/start { Start }
 import /src/tests/audit { Audit }
 import /src/tests/checks { expect_accounted_for, expect_truthful }
 import /src/tests/runs { let_line_run, run_with_line }
@@ -17,10 +18,8 @@ test "any sound line changes over" (sketch: Sketch) {
   with Floor = Audit.new(plan), Controls = Wiring {} {
     outcome = run_with_line(plan)
     expect outcome.ending is :changed_over and outcome.faults.is_empty()
-    expect_truthful(outcome.ledger.places, Floor.places)
-    expect outcome.ledger.places[..plan.layout.old_items].all(
-      place => place is :finished | :rejected(_)
-    )
+    expect_truthful(outcome.places, Floor.places)
+    expect outcome.places[..plan.layout.old_items].all(place => place is :finished | :rejected(_))
 
     // The line goes on to make the new product.
     let_line_run(plan)
@@ -116,8 +115,10 @@ test "a sound line changes over at any pace and patience, fresh or resumed, howe
   cycle_ms = each(100us * cycle, 4ms, 9ms)
   prepare_ms = each(100us * prepare, 0ms, 5ms)
   plan = plain_plan([Machine { name: "filler", cycle_ms, prepare_ms }], infeed: cycle_ms)
-  resumed = Start.after(Stop { places: [:on_line(0)], switched: [false] }, plan)
-    else panic("a line can stop like that")
+  resumed = Start.after(
+    Outcome { ending: :stopped, places: [:on_line(0)], switched: [false] },
+    plan,
+  ) else panic("a line can stop like that")
   start = each(Start.fresh(plan), resumed)
   hiccup = Hiccup { cycles_before: each(cycles_before, 0), length: each(0ms, 30ms) }
   with Floor = Audit.at(start, plan),
@@ -140,7 +141,7 @@ test "a machine that doesn't confirm its settings calls the changeover off" (
     outcome = run_with_line(plan)
     expect outcome.ending is :called_off
       and outcome.faults == [Fault { source: :machine(machine), trouble }]
-    expect_truthful(outcome.ledger.places, Floor.places)
+    expect_truthful(outcome.places, Floor.places)
     expect Floor.plant.units.all(unit => unit.stage is :discarded)
 
     // The old items run out, and no new ones follow.

@@ -47,7 +47,7 @@ test "what an infeed admits after it has refused to stop is set aside" {
     outcome = run_with_line(plan)
     let_line_run(plan)
 
-    counted = outcome.ledger.places.size
+    counted = outcome.places.size
     expect Floor.places.size > counted
     expect report.of_outcome(plan, outcome).contains("Set aside any items from {counted + 1} on")
   }

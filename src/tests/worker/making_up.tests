@@ -3,9 +3,10 @@ import /src/controls { Controls }
 import /src/defects { Defect, Kind }
 import /src/faults { Fault }
 import /src/layout { Item }
+import /src/outcome { Outcome }
 import /src/recipe { Plan }
 import /src/simulation { Floor, Wiring }
-import /src/start { CantMakeUp, Start, Stop }
+import /src/start { CantMakeUp, Start }
 import /src/tests/audit { Audit }
 import /src/tests/runs { run_with_line }
 import /src/tests/sketches { Few, Mishap, Sketch, busy_line, long_line, plan_of }
@@ -73,7 +74,12 @@ test "a longer batch can be resumed after a fault at any machine and any item ne
 
 // The infeed has admitted the line file's old items, and has one more to make up.
 fn one_to_make_up(plan: Plan) -> Start {
-  stop = Stop { places: [:finished, :finished, :finished, :set_aside(0)], switched: [false] }
+  stop = Outcome {
+    ending: :stopped,
+    places: [:finished, :finished, :finished, :set_aside(0)],
+    switched: [false],
+  }
+
   var start = Start.after(stop, plan) else panic("a line can stop like that")
   start.make_up()
   start
@@ -94,6 +100,6 @@ test "a finished item that was added doesn't count as the first new one" {
   jam = Defect { machine: 0, kind: :jam, item: 6 }
   with Floor = Audit.at(start, plan, [jam]), Controls = Wiring {} {
     outcome = run_with_line(plan, start)
-    expect outcome.ending is :stopped and outcome.ledger.places[4..6] == [:finished, :set_aside(0)]
+    expect outcome.ending is :stopped and outcome.places[4..6] == [:finished, :set_aside(0)]
   }
 }

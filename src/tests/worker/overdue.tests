@@ -4,6 +4,7 @@ import sim
 import tasks
 import /src/controls { Command, Controls, Reading }
 import /src/ledger { items_at, tally_of }
+import /src/outcome { Outcome }
 import /src/recipe { Plan }
 import /src/report
 import /src/simulation { Floor, Wiring }
@@ -11,7 +12,7 @@ import /src/start { Start }
 import /src/tests/audit { Audit }
 import /src/tests/runs { run_with_line }
 import /src/tests/sketches { Few, Part, Sketch, Speed, busy_line, long_line, plan_of }
-import /src/worker { Outcome }
+import /src/worker
 
 type Upset = cancel | jam | restart | silence
 
@@ -47,7 +48,7 @@ fn run_with_freeze(
     tasks.all(
       () => tasks.limit_waits(
         until_cancel,
-        () => worker.run(plan, Start.fresh(plan), patience: 1h),
+        () => worker.run(plan, Start.fresh(plan), patience: 1h).outcome,
       ),
       () => tasks.limit_waits(running, () => simulation.run(plan.layout)),
     )
@@ -79,7 +80,7 @@ fn expect_overdue_if_free(plan: Plan, running: Duration, upset: Upset, machine: 
       if audit.stopped_while_running.has(at)
           and not (unit.conveyor.is_empty() or is_held_up or is_upset) {
         expected.push("m{at}")
-        expect items_at(outcome.ledger.places, :set_aside(at)) == unit.conveyor.map(item => item)
+        expect items_at(outcome.places, :set_aside(at)) == unit.conveyor.map(item => item)
       }
     }
 
@@ -141,8 +142,8 @@ test "a late machine that has moved its item by the stop isn't overdue" {
   plan = plan_of(Sketch { ..busy_line, others: [] })
   with Floor = Audit.new(plan), Controls = Wiring {}, Controls = LastCycle {} {
     for _ in 0..2 { Floor.feed() }
-    outcome = tasks.limit_waits(1s, () => worker.run(plan, Start.fresh(plan), patience: 1h))
-    expect outcome.faults == [] and outcome.ledger.places == [:finished, :on_line(0)]
+    outcome = tasks.limit_waits(1s, () => worker.run(plan, Start.fresh(plan), patience: 1h).outcome)
+    expect outcome.faults == [] and outcome.places == [:finished, :on_line(0)]
   }
 }
 
@@ -155,6 +156,6 @@ test "a cancel finds no sound machine overdue, however busy the computer is" (
   time = each(1ms, 15ms) * Int(when)
   with Floor = Audit.new(plan), Controls = Wiring {} {
     outcome = run_with_line(plan, cancel_after: time, burst: 1ms * burst.ms)
-    expect outcome.faults == [] and tally_of(outcome.ledger.places).set_aside == 0
+    expect outcome.faults == [] and tally_of(outcome.places).set_aside == 0
   }
 }

@@ -2,6 +2,7 @@
 import /src/controls { Controls }
 import /src/defects { Defect, Kind }
 import /src/faults { Fault }
+import /src/outcome { Outcome }
 import /src/recipe { Plan }
 import /src/report
 import /src/simulation { Floor, Wiring }
@@ -13,14 +14,13 @@ import /src/tests/runs { let_line_run, run_with_line }
 import /src/tests/sketches {
   Mishap, Part, Sketch, defects_of, long_line, plan_of, staging_troubles,
 }
-import /src/worker { Outcome }
 
 // Resumes the line where it really is, once the items that the report names have been taken away.
 fn start_after(plan: Plan, outcome: Outcome, audit: Audit) -> Start? {
   start = Start.after(try outcome.stop(), plan) else panic("every stop can be resumed")
   text = report.of_outcome(plan, outcome)
   taken_away = reported_items(text, "Set aside item", ".")
-  expect start.ledger.places.size == outcome.ledger.places.size
+  expect start.ledger.places.size == outcome.places.size
   for at, place in start.ledger.places {
     expect if taken_away.has(at + 1) { place is :removed(_) } else { place == audit.places[at] }
   }
@@ -126,8 +126,8 @@ test "in a resumed run, trouble with staging stops the line and sets nothing asi
     outcome = run_with_line(plan, start)
     expect outcome.ending is :stopped
       and outcome.faults == [Fault { source: :machine(machine), trouble }]
-    expect not outcome.ledger.places.any(place => place is :set_aside(_))
-    expect outcome.ledger.places[24..] == start.ledger.places[24..]
+    expect not outcome.places.any(place => place is :set_aside(_))
+    expect outcome.places[24..] == start.ledger.places[24..]
     expect_accounted_for(plan, outcome, Floor.snapshot())
   }
 }

@@ -33,7 +33,7 @@ test "a stall is blamed on its own machine, and not on those that it holds up" (
     if has_old_item or outcome.ending is not :changed_over {
       expect outcome.faults == [Fault { source: :machine(machine), trouble: :stalled }]
       stuck = Floor.places.find(:on_line(machine)) else panic("a stalled machine holds an item")
-      expect outcome.ledger.places[stuck] == :set_aside(machine)
+      expect outcome.places[stuck] == :set_aside(machine)
     }
   }
 }

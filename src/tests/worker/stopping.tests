@@ -48,6 +48,6 @@ test "a cancel at any time stops the line, with nothing to set aside" (sketch: S
 
     let_line_run(plan)
     expect_accounted_for(plan, outcome, Floor.snapshot())
-    expect tally_of(outcome.ledger.places).set_aside == 0
+    expect tally_of(outcome.places).set_aside == 0
   }
 }
