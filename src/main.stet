@@ -181,23 +181,24 @@ fn show(options: Options, file: Path) -> u8 {
   claim never uses simulation.run
 
   plan = read_saved_plan(options)
-  (stop, _, _) = saved.read(file, plan)
+  stop = saved.read(file, plan).stop
   print_report(:shown, report.of_outcome(plan, stop), saved_in: file)
 }
 
 fn resume(options: Options, file: Path) -> u8 {
   // The worker isn't started until the saved stop has been removed.
-  claim before worker.run(_, _, _) { saved.use_up returned _ }
+  claim before worker.run(_, _, _) { saved.Loaded.use_up returned _ }
 
   // The batch only grows on request, and a request that's refused doesn't use up the saved stop.
   claim if not options.make_up { Start.make_up never called }
-  claim before saved.use_up(_, _) { not options.make_up or Start.make_up returned _ }
+  claim before saved.Loaded.use_up(_) { not options.make_up or Start.make_up returned _ }
 
   plan = read_saved_plan(options)
-  var (_, start, snapshot) = saved.read(file, plan)
+  loaded = saved.read(file, plan)
+  var start = loaded.start
   if options.make_up { start.make_up() }
   job = Job.new(options, plan, start) catch e { return refuse("--fault: {e}") }
-  change_over(job, () => saved.use_up(file, snapshot))
+  change_over(job, () => loaded.use_up())
 }
 
 fn main() -> u8 {

@@ -97,21 +97,29 @@ pub fn try_out(file: Path) {
 // Fails if the file exists, since that may be another run's stop.
 pub fn write(file: Path, plan: Plan, stop: Stop) { io.save_new(file, encode(plan, stop)) }
 
-// Leaves the file as it is. The snapshot is for `use_up`.
-pub fn read(file: Path, plan: Plan) -> (Stop, Start, Snapshot) {
+// A saved stop that has been read.
+pub type Loaded {
+  pub readonly stop: Stop,
+  pub readonly start: Start,  // how a run would go on from it
+  file: Path,
+  snapshot: Snapshot,
+}
+
+// Leaves the file as it is.
+pub fn read(take file: Path, plan: Plan) -> Loaded {
   snapshot = file_changes.snapshot(file) catch e { fail Refusal.unreadable(e) }
   (stop, start) = decode(snapshot.bytes else fail Refusal.missing, plan)
-  (stop, start, snapshot)
+  Loaded { stop, start, file, snapshot }
 }
 
 // Removes the file that was read. If several runs try that at once, only one succeeds.
-pub fn use_up(file: Path, snapshot: Snapshot) {
+pub fn Loaded.use_up(self) {
   claim if succeeds { Snapshot.remove_if_unchanged returned _ }
 
-  snapshot.remove_if_unchanged(file) catch e {
+  @snapshot.remove_if_unchanged(@file) catch e {
     // If only the sync failed, the file has gone, though the run is refused.
-    if e.reason is :other and snapshot.bytes is some(contents) {
-      io.save_new(file, contents) catch _ {}
+    if e.reason is :other and @snapshot.bytes is some(contents) {
+      io.save_new(@file, contents) catch _ {}
     }
 
     fail Refusal.unremovable(e)

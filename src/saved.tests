@@ -80,10 +80,10 @@ test "whichever change to the disk fails, the file is either used up or left as 
   plan = plan_of(line, lemonade)
   contents = encode(plan, jammed).into_bytes()
   Fs.files["run.saved"] = contents
-  (_, _, snapshot) = read("run.saved", plan)
+  loaded = read("run.saved", plan)
 
   Fs.failing_changes = [each(0..8)]
-  use_up("run.saved", snapshot) catch _ {
+  loaded.use_up() catch _ {
     expect Fs.files.get("run.saved") == contents
     return
   }
