@@ -4,7 +4,7 @@ import tasks
 import ./controls { Alarm, Controls, has_counted }
 import ./faults { Source }
 import ./ledger { Counters }
-import ./watchdog { Watchdog, poll_interval }
+import ./watchdog { Count, Watchdog, poll_interval }
 
 // What was seen in that time.
 pub data Watch {
@@ -13,15 +13,14 @@ pub data Watch {
   admitted: Size,        // the infeed's highest count, or 0 if it gave none
 }
 
-data Post { watchdog: Watchdog }
+// The tasks that watch the machines share one watchdog.
+shared port Sightings = Watchdog { add_pause, hear, snapshot }
 
-fn Post.hear(edit self, source: Source, counters: Counters) {
-  @watchdog.hear(source, counters, poll_interval)
+// The source was read after a pause of its own.
+fn note_sighting(source: Source, counters: Counters) {
+  Sightings.add_pause([source])
+  Sightings.hear([Count { source, counters }])
 }
-
-fn Post.findings(self) -> Watchdog { @watchdog }
-
-shared port Sightings = Post { hear, findings }
 
 // Also returns a watch, unless the call took less than a pause. A cancel doesn't end it, since the
 // call goes on and so does the line.
@@ -46,7 +45,7 @@ fn keep_watch(watchdog: Watchdog) -> Watch? {
 
   if tasks.sleep(poll_interval) is not :woke { return none }
 
-  with Sightings = Post { watchdog } {
+  with Sightings = copy watchdog {
     (admitted, alarms) = tasks.all(
       () => watch_infeed(),
       () => tasks.map_index(
@@ -55,7 +54,7 @@ fn keep_watch(watchdog: Watchdog) -> Watch? {
       ),
     )
 
-    Watch { watchdog: Sightings.findings(), alarms, admitted }
+    Watch { watchdog: Sightings.snapshot(), alarms, admitted }
   }
 }
 
@@ -68,7 +67,7 @@ fn watch_infeed() -> Size {
   var admitted: Size = 0
   while tasks.sleep(poll_interval) is :woke {
     :ok(count) = Controls.read_infeed() else continue
-    Sightings.hear(:infeed, Counters { handled: count })
+    note_sighting(:infeed, Counters { handled: count })
     admitted = max(admitted, count)
   }
 
@@ -84,7 +83,7 @@ fn watch_machine(machine: Size, known: Size) -> Alarm? {
 
   while tasks.sleep(poll_interval) is :woke {
     :ok(reading) = Controls.read(machine, known) else continue
-    if reading.alarm is not some(:restarted) { Sightings.hear(:machine(machine), reading.counters) }
+    if reading.alarm is not some(:restarted) { note_sighting(:machine(machine), reading.counters) }
     if reading.alarm is not none { return reading.alarm }
   }
 

@@ -2,6 +2,9 @@
 // counters show that it has an item to move and is free to move it, so one that may only be empty
 // or held up is never blamed. It doesn't go by the ledger, which can't follow an item past a
 // machine that has stopped reporting.
+//
+// Whoever reads the line tells it of two things as they happen: each pause, and the counts that are
+// read after it. They're separate because the lookout may take over between the two.
 import ./faults { Source }
 import ./layout { Layout }
 import ./ledger { Counters }
@@ -22,6 +25,9 @@ data Gauge {
   dropped: Size = 0,       // how many of those items were rejected, or taken off the conveyor ahead
   wait: Duration? = none,  // its counter has stood still for this long, with nothing in the way
 }
+
+// What a source's counters said, in a reading that can be trusted.
+pub data Count { source: Source, counters: Counters }
 
 pub type Watchdog {
   old_items: Size,
@@ -64,18 +70,39 @@ pub fn Watchdog.new(line: Layout, start: Start) -> Watchdog {
   Watchdog { old_items: start.old_items, gauges }
 }
 
+// This is the only way to get a watchdog back from a port that shares it.
+pub fn Watchdog.snapshot(self) -> Watchdog { self }
+
 pub fn Watchdog.machines(self) -> Size { @gauges.size - 1 }
 
+pub fn Watchdog.sources(self) -> List<Source> { @gauges.map(gauge => gauge.source) }
+
 // It has the reject reports for this many of the machine's items.
-pub fn Watchdog.known(self, machine: Size) -> Size { @gauges[machine + 1].reported }
+pub fn Watchdog.known(self, machine: Size) -> Size { @gauges[position(:machine(machine))].reported }
 
 // A machine pauses when it switches, and the infeed after the last old item.
 pub fn Watchdog.set_paused(edit self, source: Source, is_paused: Bool) {
   @gauges[position(source)].is_paused = is_paused
 }
 
-// Takes in counters that can be trusted. They may be older than some that it already has.
-pub fn Watchdog.count(edit self, source: Source, counters: Counters) {
+// Adds one pause to the wait of each source that's being timed.
+pub fn Watchdog.add_pause(edit self, sources: [Source]) {
+  for source in sources {
+    edit gauge = @gauges[position(source)]
+    gauge.wait = gauge.wait.map(wait => wait + poll_interval)
+  }
+}
+
+// Ends the wait of each source that has moved an item, and starts one for each that's now due to.
+// The counts may be older than some that it already has.
+pub fn Watchdog.hear(edit self, counts: [Count]) {
+  for count in counts { @advance(count.source, count.counters) }
+
+  // Whether a source is due depends on its neighbors' counts too.
+  for count in counts { @start_wait(position(count.source)) }
+}
+
+fn Watchdog.advance(edit self, source: Source, counters: Counters) {
   var at = position(source)
   edit gauge = @gauges[at]
   if counters.handled <= gauge.reported { return }
@@ -91,24 +118,6 @@ pub fn Watchdog.count(edit self, source: Source, counters: Counters) {
     at -= 1
     handled += @gauges[at].dropped
   }
-}
-
-// Adds a pause to every wait. A count from after that pause then ends those that are over.
-pub fn Watchdog.add_pause(edit self, pause: Duration) {
-  for edit gauge in @gauges { gauge.wait = gauge.wait.map(wait => wait + pause) }
-}
-
-// Starts to time whatever is now due to move an item.
-pub fn Watchdog.start_waits(edit self) {
-  for at in 0..@gauges.size { @start_wait(at) }
-}
-
-// Does all that for one source alone, which was read after a pause of its own.
-pub fn Watchdog.hear(edit self, source: Source, counters: Counters, pause: Duration) {
-  at = position(source)
-  @gauges[at].wait = @gauges[at].wait.map(wait => wait + pause)
-  @count(source, counters)
-  @start_wait(at)
 }
 
 fn Watchdog.start_wait(edit self, at: Size) {
@@ -139,7 +148,9 @@ pub fn Watchdog.stalled(self, patience: Duration) -> List<Source> {
 
 // Says whether the machine would have stalled with no patience at all, and still hasn't moved that
 // item by its latest count.
-pub fn Watchdog.is_overdue(self, machine: Size) -> Bool { @gauges[machine + 1].is_late(0ms) }
+pub fn Watchdog.is_overdue(self, machine: Size) -> Bool {
+  @gauges[position(:machine(machine))].is_late(0ms)
+}
 
 // Says whether anything has been due to move an item for this long, and hasn't.
 pub fn Watchdog.has_waited(self, length: Duration) -> Bool {

@@ -19,7 +19,7 @@ import ./reality {
 }
 import ./recipe { Plan, Settings, fits }
 import ./start { Start }
-import ./watchdog { Watchdog, poll_interval }
+import ./watchdog { Count, Watchdog, poll_interval }
 
 // A run's outcome, with the evidence for it that the claims of `run` are about.
 pub data Run {
@@ -503,9 +503,8 @@ fn Worker.poll(edit self) {
   claim if succeeds { not @has_line_fault() }
 
   // A cancel may cut the pause short, and then it mustn't count against any machine.
-  if tasks.sleep(poll_interval) is :woke { @watchdog.add_pause(poll_interval) }
+  if tasks.sleep(poll_interval) is :woke { @watchdog.add_pause(@watchdog.sources()) }
   @read_line(is_running: true)
-  @watchdog.start_waits()
   @halt_if_needed()
 
   // This comes after the halt, since a faulty machine's stale counter would look like a stall.
@@ -544,14 +543,25 @@ fn Worker.read_line(edit self, is_running: Bool) {
 
   @take_in_watch(watch)
 
-  if at_infeed is some(admitted) {
-    @ledger.admit(admitted)
-    @watchdog.count(:infeed, Counters { handled: admitted })
-  } else {
-    @note(:infeed, :silent)
-  }
+  if at_infeed is some(admitted) { @ledger.admit(admitted) } else { @note(:infeed, :silent) }
 
   @take_in_readings(answers)
+  @watchdog.hear(@trusted_counts(at_infeed, answers))
+}
+
+fn Worker.trusted_counts(self, at_infeed: Size?, answers: [Reading?]) -> List<Count> {
+  var counts = List<Count>()
+  if at_infeed is some(admitted) {
+    counts.push(Count { source: :infeed, counters: Counters { handled: admitted } })
+  }
+
+  for machine, answer in answers {
+    if answer is some(reading) and @trusts_counter(machine) {
+      counts.push(Count { source: :machine(machine), counters: reading.counters })
+    }
+  }
+
+  counts
 }
 
 fn ask_for_readings(ledger: Ledger) -> (Size?, List<Reading?>) {
@@ -637,11 +647,7 @@ spec fn Worker.has_taken_in(self, machine: Size, answer: Reading?, earlier: Read
 fn Worker.take_in(edit self, machine: Size, reading: Reading) {
   @readings[machine] = reading
   @note_alarm(machine, reading.alarm)
-
-  // After a restart its counter no longer says which items are done, even if the alarm has gone.
-  if @has_restarted(machine) { return }
-  @ledger.record(machine, reading.counters)
-  @watchdog.count(:machine(machine), reading.counters)
+  if @trusts_counter(machine) { @ledger.record(machine, reading.counters) }
 }
 
 fn Worker.take_in_watch(edit self, take kept: Watch?) {
@@ -669,8 +675,9 @@ fn Worker.note_alarm(edit self, machine: Size, alarm: Alarm?) {
   }
 }
 
-fn Worker.has_restarted(self, machine: Size) -> Bool {
-  @faults.has(Fault { source: :machine(machine), trouble: :restarted })
+// After a restart its counter no longer says which items are done, even if the alarm has gone.
+fn Worker.trusts_counter(self, machine: Size) -> Bool {
+  not @faults.has(Fault { source: :machine(machine), trouble: :restarted })
 }
 
 // Takes an answer from each machine.
