@@ -44,7 +44,7 @@ type Worker {
 
   // These carry the claims of `run` through each step. The `take_in` methods are handed what they
   // take in, and `order` its command, so their callers answer for those.
-  claim every method except [take_in, take_in_readings, take_in_watch] {
+  claim every method except [take_in, take_in_line, take_in_readings, take_in_watch] {
     has_only_learned(old @ledger, @ledger)
   }
   claim every method { keeps_faults(old @faults, @faults) }
@@ -136,12 +136,7 @@ pub fn run(plan: Plan, start: Start, patience: Duration) -> Run {
 
   // So if those reports are true, no old item is really at a machine that's told to switch, or
   // still on its way there. Only `order` switches one, by the claims of the other senders.
-  claim never uses Worker.send except [
-    Worker.order,
-    Worker.stage_settings,
-    Worker.discard_everywhere,
-    Worker.stop_line,
-  ]
+  claim never uses Worker.send except [Worker.order, Worker.order_each, Worker.stop_line]
   claim before Worker.order(worker, machine, command) {
     if command is :switch {
       every real: List<Place> {
@@ -266,16 +261,12 @@ fn Worker.stage_settings(edit self) {
 
   count = @start.switched.count(is_switched => not is_switched)
   io.print_error("Staging {@plan.product} on {count.with_noun("machine", "machines")}.")
-  (answers, watch) = lookout.during(@watchdog, () => tasks.map_index(@readings.size, machine => {
-    if @start.switched[machine] { :done } else { @send(machine, :stage(@plan.settings[machine])) }
-  }))
 
-  prove every controls.send(machine, command) returned answer {
-    answers.get(machine) == answer and command is :stage(_)
-  }
+  commands: List<Command?> = List.filled_by(@readings.size, machine => {
+    if @start.switched[machine] { none } else { :stage(@plan.settings[machine]) }
+  })
 
-  @take_in_watch(watch)
-  @note_answers(answers, refusal: :refused_settings)
+  @order_each(commands, refusal: :refused_settings)
   @halt_if_needed()
 }
 
@@ -331,14 +322,7 @@ fn Worker.discard_everywhere(edit self) {
   claim before Controls.send(_, command) { command is :discard }
   claim if succeeds { not @has_line_fault() }
 
-  (answers, watch) = lookout.during(
-    @watchdog,
-    () => tasks.map_index(@readings.size, machine => @send(machine, :discard)),
-  )
-  prove every controls.send(machine, _) returned answer { answers.get(machine) == answer }
-
-  @take_in_watch(watch)
-  @note_answers(answers)
+  @order_each(List.filled(@readings.size, :discard))
   @wait_for_movement()
 }
 
@@ -370,8 +354,7 @@ fn Worker.follow_boundary(edit self) {
 }
 
 fn Worker.admit_new(edit self) {
-  (answer, watch) = lookout.during(@watchdog, () => controls.send_to_infeed(:admit_new))
-  @take_in_watch(watch)
+  answer = under_watch(edit self, _ => controls.send_to_infeed(:admit_new))
   @note_answer(:infeed, answer)
   @halt_if_needed()
 
@@ -431,12 +414,43 @@ fn Worker.order(edit self, machine: Size, command: Command) {
   claim command is :stop or has_sent_no_stop()
   claim if succeeds { not @has_line_fault() }
 
-  (answer, watch) = lookout.during(@watchdog, () => @send(machine, command))
-  @take_in_watch(watch)
+  answer = under_watch(edit self, worker => worker.send(machine, command))
   @note_answer(:machine(machine), answer)
   @halt_if_needed()
 
   @watchdog.set_paused(:machine(machine), command is :switch)
+}
+
+// Gives all the machines their commands at once. Each has one, or none if it's to be left alone.
+fn Worker.order_each(edit self, commands: [Command?], refusal: Trouble = :refused_command) {
+  proved require every command in commands {
+    command is none | some(:stage(_)) or (command is some(:discard) and refusal.stops_line)
+  }
+
+  claim before Controls.send(machine, sent) {
+    commands.get(machine) is some(some(command)) and identical(sent, command)
+  }
+
+  answers = under_watch(edit self, worker => tasks.map_index(commands.size, machine => {
+    if commands[machine] is some(command) { worker.send(machine, command) } else { :done }
+  }))
+
+  prove every controls.send(machine, sent) returned answer {
+    answers.get(machine) == answer
+      and commands.get(machine) is some(some(command))
+      and identical(sent, command)
+  }
+
+  @note_answers(answers, refusal)
+}
+
+// Makes a call to the running line with the lookout on watch, and takes in what that saw. Each
+// caller notes the answer itself, since its proof has to tie that to the call that it made. Until
+// then the claims on every method don't hold, so this isn't one.
+fn under_watch<T: Owned>(edit worker: Worker, call: fn(Worker) -> T) -> T {
+  (answer, watch) = lookout.during(worker.watchdog, () => call(worker))
+  worker.take_in_watch(watch)
+  answer
 }
 
 // Stops everything at once. A machine that doesn't confirm that may still be moving items, so it
@@ -466,7 +480,7 @@ fn Worker.stop_line(edit self) {
 
   @note_answer(:infeed, at_infeed)
   @note_answers(answers)
-  @read_line(is_running: false)
+  @read_stopped_line()
   @note_overdue()
 
   for at, fault in @faults {
@@ -504,7 +518,7 @@ fn Worker.poll(edit self) {
 
   // A cancel may cut the pause short, and then it mustn't count against any machine.
   if tasks.sleep(poll_interval) is :woke { @watchdog.add_pause(@watchdog.sources()) }
-  @read_line(is_running: true)
+  @read_running_line()
   @halt_if_needed()
 
   // This comes after the halt, since a faulty machine's stale counter would look like a stall.
@@ -525,24 +539,31 @@ spec fn Worker.is_up_to_date(self, machine: Size) -> Bool {
       and @ledger.has_caught_up(machine, reading.counters.handled))
 }
 
-// Reads the infeed and all the machines at once, and brings the ledger up to date.
-fn Worker.read_line(edit self, is_running: Bool) {
-  claim is_faulty(@faults, :infeed) or controls.read_infeed returned some(_)
-  claim every machine in 0..@readings.size { @is_up_to_date(machine) }
-  claim every machine, reading in @readings {
-    is_faulty(@faults, :machine(machine)) or was_polled(machine, reading)
-  }
+// Whatever is sound has been read, and the ledger has caught up with its reading.
+spec fn Worker.has_read_line(self) -> Bool {
+  (is_faulty(@faults, :infeed) or controls.read_infeed returned some(_))
+    and (every machine in 0..@readings.size { @is_up_to_date(machine) })
+    and every machine, reading in @readings {
+      is_faulty(@faults, :machine(machine)) or was_polled(machine, reading)
+    }
+}
 
-  claim @has_only_heard_since(old @readings)
+fn Worker.read_running_line(edit self) {
+  claim @has_read_line(), @has_only_heard_since(old @readings)
 
-  ((at_infeed, answers), watch) = if is_running {
-    lookout.during(@watchdog, () => ask_for_readings(@ledger))
-  } else {
-    (ask_for_readings(@ledger), none)
-  }
+  (at_infeed, answers) = under_watch(edit self, worker => ask_for_readings(worker.ledger))
+  @take_in_line(at_infeed, answers)
+}
 
-  @take_in_watch(watch)
+// This keeps no watch, which would time machines that have been told to stop.
+fn Worker.read_stopped_line(edit self) {
+  claim @has_read_line(), @has_only_heard_since(old @readings)
 
+  (at_infeed, answers) = ask_for_readings(@ledger)
+  @take_in_line(at_infeed, answers)
+}
+
+fn Worker.take_in_line(edit self, at_infeed: Size?, answers: [Reading?]) {
   if at_infeed is some(admitted) { @ledger.admit(admitted) } else { @note(:infeed, :silent) }
 
   @take_in_readings(answers)
