@@ -1,5 +1,10 @@
 // What the worker can ask of the line. Every command is safe to repeat, and a discard and a stop
 // are final, so a command that arrives twice or late does no harm.
+//
+// Claims name calls at two levels, which differ only by a capital. `Controls.read` is the port's
+// operation: one attempt, by the worker or the lookout, which may time out with no harm done.
+// `controls.read` is this module's function: only the worker calls it, and if it gets no answer in
+// all its attempts, the machine is silent. The other three operations have the same pair of names.
 import tasks
 import ./faults { Source }
 import ./ledger { Counters, Verdict }
@@ -35,17 +40,10 @@ pub port Controls {
   read_infeed() within 1s -> Size
 }
 
-// The machine has given this reading.
+// The machine has given this reading, to the worker or to the lookout.
 pub spec fn has_reported(machine: Int, reading: Reading) -> Bool {
   any Controls.read(asked, _) returned answer {
     asked == machine and answer is :ok(given) and identical(given, reading)
-  }
-}
-
-// The machine has given this reading, when it was asked to leave out its first `known` items.
-pub spec fn has_answered(machine: Int, known: Int, reading: Reading) -> Bool {
-  any Controls.read(asked, skipped) returned answer {
-    asked == machine and skipped == known and answer is :ok(given) and identical(given, reading)
   }
 }
 
@@ -133,11 +131,12 @@ pub fn send_to_infeed(command: InfeedCommand) -> Answer {
 }
 
 pub fn read(machine: Size, known: Size) -> Reading? {
-  claim if result is some(reading) { has_answered(machine, known, reading) }
+  claim if result is some(reading) { has_reported(machine, reading) }
 
   // No reading is dropped.
-  claim every Controls.read(asked, _) returned answer {
+  claim every Controls.read(asked, skipped) returned answer {
     asked == machine
+      and skipped == known
       and if answer is :ok(given) { result is some(reading) and identical(given, reading) }
   }
 

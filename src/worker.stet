@@ -4,8 +4,8 @@ part worker_terms
 import io
 import tasks
 import ./controls {
-  Alarm, Answer, Command, Controls, Reading, has_answered, has_counted, has_reported, has_stopped,
-  has_switched, was_reported, was_told_to_stop,
+  Alarm, Answer, Command, Controls, Reading, has_counted, has_reported, has_stopped, has_switched,
+  was_reported, was_told_to_stop,
 }
 import ./faults { Fault, Source, Trouble, is_faulty, is_silent }
 import ./ledger {
@@ -544,7 +544,7 @@ spec fn Worker.has_read_line(self) -> Bool {
   (is_faulty(@faults, :infeed) or controls.read_infeed returned some(_))
     and (every machine in 0..@readings.size { @is_up_to_date(machine) })
     and every machine, reading in @readings {
-      is_faulty(@faults, :machine(machine)) or was_polled(machine, reading)
+      is_faulty(@faults, :machine(machine)) or was_read_by_worker(machine, reading)
     }
 }
 
@@ -598,8 +598,7 @@ fn ask_for_readings(ledger: Ledger) -> (Size?, List<Reading?>) {
 
   claim every machine, answer in result.1 {
     if answer is some(reading) {
-      has_answered(machine, ledger.stations[machine].handled, reading)
-        and was_polled(machine, reading)
+      has_reported(machine, reading) and was_read_by_worker(machine, reading)
     }
   }
 
@@ -607,9 +606,11 @@ fn ask_for_readings(ledger: Ledger) -> (Size?, List<Reading?>) {
     machine < result.1.size and identical(result.1[machine], answer)
   }
 
-  claim every Controls.read(machine, _) returned answer {
+  claim every Controls.read(machine, known) returned answer {
     if answer is :ok(given) {
-      result.1.get(machine) is some(some(reading)) and identical(reading, given)
+      ledger.stations.get(machine)?.handled == known
+        and result.1.get(machine) is some(some(reading))
+        and identical(reading, given)
     }
   }
 

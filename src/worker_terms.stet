@@ -8,8 +8,9 @@ spec fn has_reported_ready(machine: Int, settings: Settings) -> Bool {
   }
 }
 
-// The worker has asked the machine for a reading, and got this one.
-spec fn was_polled(machine: Int, reading: Reading) -> Bool {
+// The worker itself has asked the machine for a reading, and got this one. The claim on what's read
+// after a stop can't use `has_reported`, since the prover can't put the lookout's calls in order.
+spec fn was_read_by_worker(machine: Int, reading: Reading) -> Bool {
   any controls.read(asked, _) returned answer {
     asked == machine and answer is some(given) and identical(given, reading)
   }
@@ -121,7 +122,7 @@ spec fn was_read_after_stop(faults: [Fault], readings: [Reading]) -> Bool {
   (after controls.send(machine, command) returned _ {
     command is not :stop
       or is_faulty(faults, :machine(machine))
-      or (readings.get(machine) is some(reading) and was_polled(machine, reading))
+      or (readings.get(machine) is some(reading) and was_read_by_worker(machine, reading))
   })
     and (after controls.send_to_infeed(command) returned _ {
       command is not :stop or is_faulty(faults, :infeed) or controls.read_infeed returned some(_)
