@@ -1,6 +1,6 @@
 // Carries out a changeover: stages the settings, and then follows the last old item down the line.
-// This file has the rules that every run keeps, and its parts do the work. The top of controls.stet
-// explains how `Controls.read` differs from `controls.read` in a claim.
+// This file has the rules that every run keeps and the order of its steps, and the parts do the
+// work. The top of controls.stet explains how `Controls.read` differs from `controls.read`.
 part worker/steps, worker/commands, worker/readings, worker/stopping, worker/terms
 
 import io
@@ -209,6 +209,41 @@ pub fn run(plan: Plan, start: Start, patience: Duration) -> Run {
   }
 
   Run { outcome: worker.outcome(ending), ledger: worker.ledger, readings: worker.readings }
+}
+
+fn Worker.change_over(edit self) -> Ending {
+  proved require every reading in @readings { reading.prepared is none }
+  claim if succeeds { not @has_line_fault() }
+
+  claim if succeeds and result is :changed_over {
+    has_finished_new_item(@ledger.places, earlier_items(@start))
+  }
+
+  // No machine is told to switch, or to go on with new items, until every machine has confirmed
+  // its staged settings.
+  claim before Controls.send(_, command) {
+    if command is :switch | :resume {
+      every machine, settings in old @plan.settings { has_reported_ready(machine, settings) }
+    }
+  }
+
+  // A changeover that's called off has left the line on the old product.
+  claim if succeeds and result is :called_off {
+    (every controls.send(_, command) returned _ { command is :stage(_) | :discard })
+      and controls.send_to_infeed never called
+  }
+
+  @stage_settings()
+  if not @wait_for_confirmations() {
+    if @start.is_resumed { fail Halt {} }
+    @discard_everywhere()
+    return :called_off
+  }
+
+  @follow_boundary()
+  @wait_for_new_item()
+  @wait_for_movement()
+  :changed_over
 }
 
 // A machine that went silent may not have switched.

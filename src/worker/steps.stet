@@ -1,41 +1,6 @@
 // The steps of a changeover, from staging the settings to the first finished new item.
 part of worker
 
-fn Worker.change_over(edit self) -> Ending {
-  proved require every reading in @readings { reading.prepared is none }
-  claim if succeeds { not @has_line_fault() }
-
-  claim if succeeds and result is :changed_over {
-    has_finished_new_item(@ledger.places, earlier_items(@start))
-  }
-
-  // No machine is told to switch, or to go on with new items, until every machine has confirmed
-  // its staged settings.
-  claim before Controls.send(_, command) {
-    if command is :switch | :resume {
-      every machine, settings in old @plan.settings { has_reported_ready(machine, settings) }
-    }
-  }
-
-  // A changeover that's called off has left the line on the old product.
-  claim if succeeds and result is :called_off {
-    (every controls.send(_, command) returned _ { command is :stage(_) | :discard })
-      and controls.send_to_infeed never called
-  }
-
-  @stage_settings()
-  if not @wait_for_confirmations() {
-    if @start.is_resumed { fail Halt {} }
-    @discard_everywhere()
-    return :called_off
-  }
-
-  @follow_boundary()
-  @wait_for_new_item()
-  @wait_for_movement()
-  :changed_over
-}
-
 fn Worker.stage_settings(edit self) {
   claim before Controls.send(_, command) { command is :stage(_) }
 
