@@ -113,6 +113,19 @@ pub spec fn is_exact(ledger: Ledger, real: [Place]) -> Bool {
   every at, place in ledger.places { place is :set_aside(_) or real.get(at) == place }
 }
 
+// A ledger stays well founded if all that it takes in is true.
+pub proof fn stays_well_founded(earlier: Ledger, later: Ledger, real: [Place]) {
+  about is_well_founded(earlier, real), is_well_founded(later, real)
+
+  require is_well_founded(earlier, real), has_same_removals(earlier.places, later.places)
+  require later.places.size == earlier.places.size or later.places.size <= real.size
+  require every verdict: Verdict {
+    if later.rests_on(verdict) { earlier.rests_on(verdict) or is_true(verdict, real) }
+  }
+
+  claim is_well_founded(later, real)
+}
+
 pub proof fn true_verdicts_give_true_places(ledger: Ledger, real: [Place]) {
   about is_well_founded(ledger, real)
 

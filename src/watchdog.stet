@@ -42,6 +42,8 @@ fn position(source: Source) -> Size {
 }
 
 pub fn Watchdog.new(line: Layout, start: Start) -> Watchdog {
+  claim result.machines() == start.ledger.stations.size
+
   admitted = start.ledger.places.size
   var gauges: List<Gauge> = [
     Gauge {

@@ -199,16 +199,30 @@ pub fn run(plan: Plan, start: Start, patience: Duration) -> Run {
     }
   }
 
-  readings = List.filled(plan.layout.machines.size, Reading {})
-  watchdog = Watchdog.new(plan.layout, start)
-  var worker = Worker { plan, start, patience, ledger: start.ledger, readings, watchdog }
+  var worker = Worker.new(plan, start, patience)
   ending = worker.change_over() catch Halt(_) {
     reason: Ending = if worker.has_cause_to_stop() { :stopped } else { :interrupted }
     worker.stop_line()
     reason
   }
 
-  Run { outcome: worker.outcome(ending), ledger: worker.ledger, readings: worker.readings }
+  outcome = Outcome {
+    ending,
+    faults: worker.faults,
+    places: worker.ledger.places,
+    switched: known_switches(worker.readings, worker.faults),
+    made_up: start.made_up,
+  }
+
+  Run { outcome, ledger: worker.ledger, readings: worker.readings }
+}
+
+fn Worker.new(plan: Plan, start: Start, patience: Duration) -> Worker {
+  proved require start.switched.size == plan.settings.size
+
+  readings = List.filled(plan.layout.machines.size, Reading {})
+  watchdog = Watchdog.new(plan.layout, start)
+  Worker { plan, start, patience, ledger: start.ledger, readings, watchdog }
 }
 
 fn Worker.change_over(edit self) -> Ending {
@@ -247,10 +261,10 @@ fn Worker.change_over(edit self) -> Ending {
 }
 
 // A machine that went silent may not have switched.
-fn Worker.outcome(self, ending: Ending) -> Outcome {
-  switched = List.filled_by(@readings.size, machine => {
-    @readings[machine].is_switched and not is_silent(@faults, :machine(machine))
-  })
+fn known_switches(readings: [Reading], faults: [Fault]) -> List<Bool> {
+  claim result.size == readings.size
 
-  Outcome { ending, faults: @faults, places: @ledger.places, switched, made_up: @start.made_up }
+  List.filled_by(readings.size, machine => {
+    readings[machine].is_switched and not is_silent(faults, :machine(machine))
+  })
 }

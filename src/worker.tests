@@ -6,15 +6,7 @@ import ./tests/sketches { Sketch, busy_line, plan_of }
 test "a restarted machine's counter isn't trusted again when its alarm goes" {
   plan = plan_of(Sketch { ..busy_line, others: [] })
   start = Start.fresh(plan)
-  var worker = Worker {
-    plan,
-    start,
-    patience: 1s,
-    ledger: Ledger.new(1),
-    readings: [Reading {}],
-    watchdog: Watchdog.new(plan.layout, start),
-  }
-
+  var worker = Worker.new(plan, start, patience: 1s)
   worker.ledger.admit(2)
   worker.take_in(0, Reading { counters: Counters { handled: 1 }, alarm: :restarted })
 
