@@ -22,6 +22,7 @@ pub fn run(layout: Layout) {
 // Runs the line until `work` ends. A cancel only reaches `work`, since a real line goes on until
 // it's told to stop.
 pub fn run_during<R: Owned>(layout: Layout, work: fn() -> R) -> R {
+  // `tasks.all` starts the line first, so it can't miss the wake.
   ended = Notify.new()
   (result, _) = tasks.all(
     () => {
