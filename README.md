@@ -1,16 +1,47 @@
 # recipe-switch
 
-Changes a simulated production line over to a new product while the last old items are still on it. It checks a recipe against each machine's limits, stages it everywhere, and waits until every machine has confirmed it. It then follows the item counters and reject reports, and switches each machine once its last old item has gone. It reports the changeover once a new item has been finished, or else which items to set aside after a fault. A stop can be saved, and the changeover resumed from there, making up the old items that it cost if you like.
+This command changes a simulated production line over to a new product while the last old items are still on it. If something goes wrong, it stops the line and tells you which items to set aside.
 
-The infeed and the machines run in real time, each at its own pace, and the worker talks to all of them at once.
+A line is a row of machines, with an *infeed* that admits items to the first one. A machine either passes an item on or rejects it. You give the command a line file, which describes the machines, and a recipe, which has their settings for the new product. The infeed and the machines then run in real time, each at its own pace.
 
-## Running it
+## Changing over
+The examples on this page run in order, from the project's folder. This one builds the command, and changes a bottling line from cola to lemonade in about three seconds:
 
     stet build -o tmp/recipe-switch
     tmp/recipe-switch examples/line.json examples/lemonade.json
+
+It prints its progress on standard error:
+
+    Staging lemonade on 4 machines.
+    Every machine has confirmed its settings.
+    Switched rinser.
+    Admitting lemonade.
+    Switched filler.
+    Switched capper.
+    Switched labeler.
+
+The command first checks the recipe against each machine's limits. It then *stages* the settings, which means that each machine prepares them while it goes on working with the old ones. Once every machine has confirmed them, the command follows the machines' item counters and reject reports, and switches each one when its last old item has gone. When a new item has been finished, it prints a report on standard output:
+
+    Changed over from cola to lemonade.
+
+    machine  set for   rejected items
+    rinser   lemonade  none
+    filler   lemonade  7, 29
+    capper   lemonade  30, 32
+    labeler  lemonade  18
+
+    46 admitted = 27 finished + 5 rejected + 0 set aside + 14 on the line
+
+Items are numbered from 1 in the order that they're admitted, old ones first. Since the line runs in real time, your numbers may differ from those on this page by an item or two.
+
+If the recipe doesn't fit, or a machine doesn't confirm its settings, the changeover is *called off*. The machines discard whatever was staged, and the line keeps running on its old settings.
+
+## When the line stops
+A machine counts as *faulty* if it jams, restarts, stalls, stops answering, or refuses any command but the staging. The command then stops the line. Here `--fault` makes the filler restart at item 33, and `--save` keeps the stop for the examples below:
+
     tmp/recipe-switch examples/line.json examples/lemonade.json --fault filler=restart@33 --save tmp/stop
 
-Progress goes to standard error, and the report to standard output. The last command prints this, give or take an item, since the line keeps moving until it's stopped:
+The report says which items may have been spoiled, and which can stay:
 
     Stopped during the change from cola to lemonade.
     filler restarted, and lost its counter and any new settings.
@@ -27,24 +58,45 @@ Progress goes to standard error, and the report to standard output. The last com
 
     41 admitted = 19 finished + 4 rejected + 6 set aside + 12 on the line
 
-Items are numbered from 1 in the order that they're admitted, old ones first. If a faulty machine went on working, some of the items to set aside may be further down the line, in a reject bin or among the finished ones.
+If a faulty machine went on working, some of the items to set aside may be further down the line, in a reject bin or among the finished ones. If a machine stopped answering, the table says that it's set for "(unknown)".
 
-| Exit code | Meaning |
+Ctrl-C also stops the line and prints the report, which takes about nine seconds if a machine is silent. Pressing it again changes nothing.
+
+### Simulating faults
+`--fault MACHINE=KIND` makes a machine misbehave, and can be repeated.
+
+| Kind | The machine |
 |-|-|
-| 0 | The line changed over, and has finished a new item. Or `--show` printed its report |
-| 1 | It was called off, as the recipe doesn't fit or a machine didn't confirm it. The line keeps its old settings |
-| 2 | A file or an option is wrong, or the stop can't be resumed, made up or shown |
-| 3 | The line was stopped after a fault, or after trouble with staging in a resumed run |
-| 4 | The report couldn't be written, or the stop couldn't be saved |
+| `refuse` | refuses the new settings |
+| `hang` | never finishes preparing them |
+| `garble` | prepares other settings than it was sent |
+| `stick` | refuses to switch |
+| `jam@ITEM` | stops at that item, and raises an alarm |
+| `stall@ITEM` | stops at that item, with no alarm |
+| `silence@ITEM` | stops answering, but goes on working |
+| `restart@ITEM` | loses its counter and any new settings, but goes on working |
 
-Ctrl-C stops the line and prints the report, which takes about nine seconds if a machine is silent. Pressing it again changes nothing.
+### Slow machines
+The line file gives each machine a rated time to prepare its settings, and a rated cycle in which to move an item. The *patience* is how much longer it may take. That's three seconds, unless you give another, as in `--patience 500ms`. A machine has *stalled* if it's free to move an item and outlasts the patience.
 
-Any stop may come before a stall has outlasted the patience. So a machine that has been free to move an item for longer than its rated cycle, and still hasn't, counts as faulty too. The report says "filler was overdue when the line stopped", and sets its items aside. The other machines are still timed while the worker waits for a silent one.
+Another fault or Ctrl-C may stop the line before the patience has run out. So at any stop, a machine is *overdue* if it has been free to move an item for longer than its rated cycle, and still hasn't. It counts as faulty too: the report says "filler was overdue when the line stopped", and sets its items aside. The other machines are still timed while the command waits for a silent one.
+
+## Saved stops
+With `--save FILE`, a stop by a fault or a signal is saved in FILE, which mustn't exist yet. If its folder is missing or can't be written to, the run is refused before anything moves.
+
+### Showing one
+If the report of a saved stop is lost, `--show` prints it again, word for word. This prints the one above:
+
+    tmp/recipe-switch examples/line.json examples/lemonade.json --show tmp/stop
+
+Nothing moves, and FILE is left as it was. Resuming uses a stop up, so show it first. The option is refused if FILE is missing or damaged, or if the line file or the recipe has changed. It can't be used with `--save`, `--resume`, `--make-up` or `--fault`. A stop that was saved before this option existed shows as "Stopped", with no lines on faults.
 
 ### Resuming
-With `--save FILE`, a stop by a fault or a signal is saved in FILE, which mustn't exist yet. If its folder is missing or can't be written to, the run is refused before anything moves. Mend the machines, take the set-aside items away wherever they've got to, and leave the others where they are. To go on from the stop above:
+Mend the machines, take the set-aside items away wherever they've got to, and leave the others where they are. Then go on from the stop:
 
     tmp/recipe-switch examples/line.json examples/lemonade.json --resume tmp/stop
+
+This time the line changes over:
 
     Changed over from cola to lemonade.
     Items 33-38 were set aside earlier.
@@ -60,13 +112,6 @@ With `--save FILE`, a stop by a fault or a signal is saved in FILE, which mustn'
 The machines that were set for the old product, or were "(unknown)", are staged again. Old items move at once, and new ones wait until those machines have confirmed their settings. Only this run's `--fault` and `--patience` apply. It's never called off, and it ends once an item that it admitted itself has been finished as the new product. The rejected items and the totals cover the whole changeover.
 
 A saved stop serves once. FILE is removed before anything moves, and if the line stops again, that stop is saved there. The run is refused, and FILE left as it was, if FILE is missing or damaged or can't be removed, if it's a symbolic link, or if any value in the line file or the recipe has changed.
-
-### Showing a saved stop
-If the report of a saved stop is lost, `--show` prints it again, word for word:
-
-    tmp/recipe-switch examples/line.json examples/lemonade.json --show tmp/stop
-
-Nothing moves, and FILE is left as it was, so do this before you resume it. It's refused if FILE is missing or damaged, or if the line file or the recipe has changed. It can't be used with `--save`, `--resume`, `--make-up` or `--fault`. A stop that was saved before this option existed shows as "Stopped", with no lines on faults.
 
 ### Making up old items
 A stop leaves the old product's order short. With `--resume`, `--make-up` adds an item to the old batch for each old one that earlier stops set aside and that hasn't been made up yet. Rejected items and new items aren't made up.
@@ -92,7 +137,7 @@ The added items are numbered on from the end of the old batch, and are old items
 
 It's too late to make items up once a new item has been admitted or a machine is set for the new product. The run is then refused, and FILE left as it was, so you can still resume it without the option.
 
-### The files
+## The files
 The line file has the old `product`, the number of `old_items` still to be admitted, the time between admissions (`infeed_ms`), and the `machines` in order. Each machine has these:
 
 | Field | Meaning | Default |
@@ -106,19 +151,14 @@ The line file has the old `product`, the number of `old_items` still to be admit
 
 The recipe has the new `product`, and under `settings` a value for every setting of every machine. Values and limits have up to six decimal places.
 
-### Options
-`--patience 3s` is how much longer than its rated time a machine may take to prepare, or to move an item. `--fault MACHINE=KIND` makes a machine misbehave, and can be repeated.
-
-| Kind | The machine |
+## Exit codes
+| Exit code | Meaning |
 |-|-|
-| `refuse` | refuses the new settings |
-| `hang` | never finishes preparing them |
-| `garble` | prepares other settings than it was sent |
-| `stick` | refuses to switch |
-| `jam@ITEM` | stops at that item, and raises an alarm |
-| `stall@ITEM` | stops at that item, with no alarm |
-| `silence@ITEM` | stops answering, but goes on working |
-| `restart@ITEM` | loses its counter and any new settings, but goes on working |
+| 0 | The line changed over, and has finished a new item. Or `--show` printed its report |
+| 1 | It was called off, as the recipe doesn't fit or a machine didn't confirm it. The line keeps its old settings |
+| 2 | A file or an option is wrong, or the stop can't be resumed, made up or shown |
+| 3 | The line was stopped after a fault, or after trouble with staging in a resumed run |
+| 4 | The report couldn't be written, or the stop couldn't be saved |
 
 ## Limits
 - A stall that began within about a cycle of the last reading before a stop can't be told from normal work, so its machine isn't named and its items aren't set aside.
@@ -131,7 +171,7 @@ The recipe has the new `product`, and under `settings` a value for every setting
 - A signal allows 30 seconds to stop the line and save the stop, and then ends the program. So the stop is lost if progress can't be printed for that long, as in a terminal that's paused with Ctrl-S.
 
 ## What's proved
-The worker keeps a ledger of where each item is. The proofs are about that ledger, the commands that the worker sends and the outcome that it returns. They hold whatever the machines answer, and whichever messages are lost. They don't say that a run ends, or that it ends well.
+The *worker* is the part of the program that talks to the infeed and the machines, all at once. It keeps a *ledger*, which is its record of where each item is. The proofs are about that ledger, the commands that the worker sends and the outcome that it returns, from which the report is worded. They hold whatever the machines answer, and whichever messages are lost. They don't say that a run ends, or that it ends well.
 
 ### Changing over
 - A recipe is accepted exactly when it gives each machine all its settings and no others, within its limits, and names no other machine. A machine is only ever sent the settings that the recipe has under its name.
@@ -171,18 +211,21 @@ The next two rules are about a stop, and the items that the infeed has counted. 
 - Every item that isn't set aside is just where the outcome says.
 
 ## What's only tested
-- That a sound line does change over, at any patience and even if its first new items are rejected, and that no sound machine is blamed or called overdue, even on a busy computer.
-- That a stall is noticed, at any machine and any item, and so is a machine that doesn't get ready.
-- That a stop finds just the machines that are overdue, and none that's empty, paused or held up.
-- That a silent machine or an unanswered command hides no stall that the counters show, and that watching for one doesn't delay the stop.
-- That a line isn't left running with a machine that had stalled by the time that a new item was finished or the run was called off, and that a called-off line keeps running on its old settings, with nothing staged.
-- That the simulated line does what the proofs assume, and pauses when it switches, so that each item is made with its own product's settings, before and after resuming.
-- That a resumed line is set as the report's table said, that its old items move at once, and that its new ones wait with no machine blamed. Trouble with staging then stops it.
-- That just a stop is saved, that a damaged file or a changed line file or recipe is refused, and that only one of two runs gets the same stop.
-- That `--save` refuses a FILE that can't be written, and that `--show` prints just what the run did.
-- That `--make-up` takes effect in the run, so that the infeed really admits the added items, and that a stop from before the option existed can be resumed.
-- That the report has the right stretches, the right figure for each part of the total and the end of a longer batch, and warns of items that a faulty infeed didn't count.
-- That a restarted machine's counter stays untrusted if its alarm goes.
-- The reading of files and options, signals and exit codes, and that a further Ctrl-C changes nothing.
+Tests check the following, but no proof covers it.
+- A sound line does change over, at any patience and even if its first new items are rejected. No sound machine is blamed or called overdue, even on a busy computer.
+- A stall is noticed, at any machine and any item, and so is a machine that doesn't get ready.
+- A stop finds just the machines that are overdue, and none that's empty, paused or held up.
+- A silent machine or an unanswered command hides no stall that the counters show, and watching for one doesn't delay the stop.
+- A line isn't left running with a machine that had stalled by the time that a new item was finished or the run was called off. A called-off line keeps running on its old settings, with nothing staged.
+- The simulated line does what the proofs assume, and pauses when it switches, so that each item is made with its own product's settings, before and after resuming.
+- A resumed line is set as the report's table said. Its old items move at once, and its new ones wait with no machine blamed. Trouble with staging then stops it.
+- Only a stop is saved. A damaged file or a changed line file or recipe is refused, and only one of two runs gets the same stop.
+- `--save` refuses a FILE that can't be written, and `--show` prints just what the run did.
+- `--make-up` takes effect in the run, so that the infeed really admits the added items. A stop from before the option existed can be resumed.
+- The report has the right stretches, the right figure for each part of the total and the end of a longer batch, and warns of items that a faulty infeed didn't count.
+- A restarted machine's counter stays untrusted if its alarm goes.
+- Files and options are read as this page says, signals and exit codes work as it says, and a further Ctrl-C changes nothing.
 
 The tests compare each run with an audit that knows where each item really is. They draw lines of up to 7 machines and 60 old items, with rejects and faults among both the old and the new items, and run them over a link that loses, delays and reorders messages. One fixed line also gets every single message fault, and another gets a jam, stall, silence or restart at each machine and each of its first 36 items, and is then resumed. Drawn lines are also stopped and resumed up to five times, by faults, cancels and lost messages, and what they make up is compared with a model that remembers each item.
+
+The worker's tests are in src/tests/worker/ and the whole command's in src/tests/command/, with a file for each subject.
