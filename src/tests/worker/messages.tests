@@ -70,16 +70,7 @@ test "over a noisy link, a changeover that's called off leaves nothing staged" (
   expect_safe_over_noisy_link(plan_of(sketch), [mishap], seed)
 }
 
-test "it takes three unanswered calls to stop a changeover" {
-  plan = plan_of(busy_line)
-
-  // Each kind also gets its own search, which is short enough for every call to be hit.
-  kinds: List<sim.FaultKind> = each(
-    [:lost_request, :lost_reply, :late_request],
-    [:lost_request],
-    [:lost_reply],
-    [:late_request],
-  )
+fn expect_three_attempts(plan: Plan, kinds: [sim.FaultKind]) {
   with Floor = Audit.new(plan), Controls = Wiring {}, Controls = Link {} {
     outcome = simulate(only: kinds, () => run_with_line(plan))
     unanswered = Controls.send.calls.count(call => call.result is some(:timed_out))
@@ -90,6 +81,23 @@ test "it takes three unanswered calls to stop a changeover" {
       expect unanswered >= 3 and outcome.faults.map(fault => fault.trouble) == [:silent]
     }
   }
+}
+
+test "it takes three unanswered calls to stop a changeover" {
+  // Each kind also gets its own search, so that more of the calls are hit.
+  kinds: List<sim.FaultKind> = each(
+    [:lost_request, :lost_reply, :late_request],
+    [:lost_request],
+    [:lost_reply],
+    [:late_request],
+  )
+  expect_three_attempts(plan_of(busy_line), kinds)
+}
+
+test "no single unanswered call stops a run that's short enough for every call to be hit" {
+  two_machines = Sketch { ..busy_line, others: busy_line.others[..1] }
+  kind = each(sim.FaultKind.lost_request, :lost_reply, :late_request)
+  expect_three_attempts(plan_of(two_machines), [kind])
 }
 
 test "a refusal is an answer, so its command isn't sent again" {
